@@ -1,0 +1,41 @@
+// A song's phrases and takes, and all that the producer has noted about them.
+import json { Json }
+
+// A rating is one key. The other bounds are far past any real song, and keep the sums small.
+pub type Rating = Int where 1 <= it <= 9
+pub type Points = Int where 0 <= it <= 1000
+pub type Hundredths = Decimal(2)
+pub type Tempo = Hundredths where 1 <= it <= 1000  // in beats a minute
+pub type Beats = Hundredths where 0.01 <= it <= 10_000
+
+pub data Take { name: Text, file: Text = "", microphone: Text = "", tempo: Tempo = 120 }
+
+// One phrase in one take. Without a rating, the take doesn't contain the phrase.
+pub data Cell { rating: Rating? = none }
+
+pub data Phrase {
+  name: Text,
+  beats: Beats = 8,
+  // A note is held from this phrase into the next, so no splice can fall between them.
+  is_held: Bool = false,
+  // The position of the take that has to supply this phrase.
+  pin: Size? = none,
+  // One for each take.
+  cells: List<Cell>,
+}
+
+// What a splice costs, in the same points as the ratings.
+pub data Costs { splice: Points = 2, microphone_change: Points = 3, per_bpm: Points = 1 }
+
+pub data Song {
+  title: Text = "Untitled",
+  costs: Costs = Costs {},
+  takes: List<Take> = [],
+  phrases: List<Phrase> = [],
+}
+  where phrases.all(phrase => phrase.cells.size == takes.size),
+    "a phrase needs a cell for each take",
+    phrases.all(phrase => phrase.pin is not some(pin) or pin < takes.size),
+    "a pin has to name a take"
+
+pub Song is Json { is_saved = true }
