@@ -3,6 +3,9 @@
 // How well the rest of a song can go depends only on which take supplied the phrase before. So the
 // search works back from the end, noting the best next step after each take, and then follows
 // those steps from the start.
+part proofs/comp
+
+import ./rules
 import ./song { Costs, Song, Take }
 
 pub data Score { total: Int = 0, splices: Int = 0 }
@@ -38,6 +41,11 @@ fn Score.beats(self, other: Score) -> Bool {
 // Returns the score from phrase `at` to the end, if it comes from `source` and the phrase before
 // came from `previous`, or none if that isn't allowed. `later` is the next phrase's steps.
 fn score_through(song: Song, at: Size, previous: Size, source: Size, later: [Step?]) -> Score? {
+  require at < song.phrases.size, previous < song.takes.size, source < song.takes.size
+
+  claim (result is not none) == can_follow(song, at, previous, source, later)
+  claim if result is some(score) { is_score_through(score, song, at, previous, source, later) }
+
   phrase = song.phrases[at]
   rating = try phrase.cells[source].rating
   if phrase.pin is some(pin) and pin != source { return none }
@@ -51,8 +59,14 @@ fn score_through(song: Song, at: Size, previous: Size, source: Size, later: [Ste
 
 // A tie goes to the earliest take.
 fn best_step(song: Song, at: Size, previous: Size, later: [Step?]) -> Step? {
+  require at < song.phrases.size, previous < song.takes.size
+
+  claim is_best_step(result, song, at, previous, later, song.takes.size)
+
   var best: Step? = none
   for source in 0..song.takes.size {
+    invariant is_best_step(best, song, at, previous, later, source)
+
     score = score_through(song, at, previous, source, later) else continue
     if best is not some(step) or score.beats(step.score) { best = Step { source, score } }
   }
@@ -60,12 +74,23 @@ fn best_step(song: Song, at: Size, previous: Size, later: [Step?]) -> Step? {
   best
 }
 
+fn best_steps(song: Song, at: Size, later: [Step?]) -> Steps {
+  require at < song.phrases.size
+
+  claim are_best_steps(result, song, at, later)
+
+  List.filled_by(song.takes.size, previous => best_step(song, at, previous, later))
+}
+
 // Returns the steps for each phrase, and an empty list for the end of the song.
 fn plan(song: Song) -> List<Steps> {
+  claim is_plan(result, song, 0)
+
   var steps = List.filled(song.phrases.size + 1, Steps())
   for at in reverse 0..song.phrases.size {
-    steps[at] =
-      List.filled_by(song.takes.size, previous => { best_step(song, at, previous, steps[at + 1]) })
+    invariant is_plan(steps, song, at)
+
+    steps[at] = best_steps(song, at, steps[at + 1])
   }
 
   steps
@@ -73,17 +98,53 @@ fn plan(song: Song) -> List<Steps> {
 
 // Returns the best comp, or none if no path is allowed.
 pub fn best(song: Song) -> Comp? {
+  // Each phrase comes from one take that contains it, pins are honored, and no held note is cut.
+  claim if result is some(comp) { rules.is_allowed(song, comp.path) }
+
+  // The score that's reported is the path's own.
+  claim if result is some(comp) {
+    comp.score.total == rules.total(song, comp.path)
+      and comp.score.splices == rules.splice_count(comp.path)
+  }
+
+  // If any path is allowed there's a comp, and that path has no higher total, nor the same total
+  // with fewer splices.
+  claim every other: List<Size> {
+    if rules.is_allowed(song, other) {
+      result is some(comp)
+        and is_unbeaten(comp.score, rules.total(song, other), rules.splice_count(other))
+    }
+  }
+
   if song.phrases.is_empty() { return Comp { path: [], score: Score {} } }
   if song.takes.is_empty() { return none }
 
-  // Nothing comes before the first phrase, so its steps are all the same.
   steps = plan(song)
+  prove every other: List<Size> {
+    if rules.is_allowed(song, other) {
+      steps[0][0] is some(step)
+        and is_unbeaten(step.score, rules.total(song, other), rules.splice_count(other))
+    }
+  } by {
+    no_path_beats_the_plan(song, steps, other, 0)
+  }
+
+  // Nothing comes before the first phrase, so its steps are all the same.
   first = try steps[0][0]
-  var path: List<Size> = [first.source]
-  for at in 1..song.phrases.size {
-    step = steps[at][path[at - 1]] else panic("a step is only planned if the song can be finished")
+  var path = List<Size>(), previous: Size = 0
+  for at in 0..song.phrases.size {
+    invariant path.size == at and previous < song.takes.size and previous == take_before(path, at)
+    invariant is_allowed_so_far(song, path)
+    invariant is_on_course(song, steps, path, first.score)
+
+    step = steps[at][previous] else panic("a step is only planned if the song can be finished")
     path.push(step.source)
+    previous = step.source
   }
 
   Comp { path, score: first.score }
+}
+
+pub spec fn is_unbeaten(score: Score, total: Int, splices: Int) -> Bool {
+  total < score.total or (total == score.total and splices >= score.splices)
 }
