@@ -6,7 +6,7 @@ import io
 import screen_io { ScreenIo }
 import terminal
 import extra/term_ui as ui
-import ./song { Song }
+import ./app { App }
 import ./song_file
 import ./view
 
@@ -19,11 +19,11 @@ Options is cli.Cli { file as "FILE" }
 const time_to_stop = 5s
 
 // Takes over the terminal, runs the view until it ends, and then puts the terminal back.
-fn run_on_screen(edit song: Song) -> ui.Ending {
+fn run_on_screen(edit app: App) -> ui.Ending {
   options = ui.Options { uses_mouse: false, uses_alt: false }
   (ending, received) = terminal.full_screen(time_to_stop, screen => with ScreenIo = screen.io() {
-    ui.run(edit song, options, (edit draft, edit provider) => with ui.View = edit provider {
-      view.show(draft)
+    ui.run(edit app, options, (edit draft, edit provider) => with ui.View = edit provider {
+      view.show(edit draft)
     })
   })
 
@@ -39,11 +39,10 @@ fn complain(message: Str) -> u8 {
 
 fn main() -> u8 {
   options = cli.read<Options>("best-take") catch e { return cli.report(e) }
-  var song = song_file.load(options.file.path()) catch e {
-    return complain("can't read the song: {e}")
-  }
+  song = song_file.load(options.file.path()) catch e { return complain("can't read the song: {e}") }
 
-  ending = run_on_screen(edit song) catch e { return complain("can't use the terminal: {e}") }
+  var app = App.new(song)
+  ending = run_on_screen(edit app) catch e { return complain("can't use the terminal: {e}") }
 
   match ending {
     :quit => 0

@@ -39,3 +39,10 @@ pub data Song {
     "a pin has to name a take"
 
 pub Song is Json { is_saved = true }
+
+// Whether no note is held into this phrase. That's so at both ends of the song.
+pub fn Song.can_cut_before(self, at: Size) -> Bool {
+  at == 0 or at >= @phrases.size or not @phrases[at - 1].is_held
+}
+
+pub fn decimal_text(number: Hundredths) -> Text { number.text().without_trailing_zeros() }

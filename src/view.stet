@@ -1,13 +1,72 @@
 // What the screen shows, and what each key does.
 import extra/term_ui as ui
-import ./song { Song }
+import extra/tui { Style }
+import ./app { App }
+import ./grid
+import ./sheet { Sheet }
+import ./song { decimal_text }
 
-pub fn show(song: Song) {
-  ui.label(song.title)
-  for phrase in song.phrases {
-    ratings = phrase.cells.map(cell => if cell.rating is some(rating) { "{rating}" } else { "·" })
-    ui.label("{phrase.name} {ratings.join(" ")}")
+const page_rows = 10
+
+// This runs again after every key, so it changes the state only inside a handler.
+pub fn show(edit app: App) {
+  title_bar(app.sheet.value)
+  ui.canvas((edit frame) => grid.draw(edit frame, app.sheet.value, app.cursor))
+  ui.separator()
+  ui.label(cell_details(app))
+  ui.label(phrase_details(app))
+  movement_keys(edit app)
+  if ui.is_pressed(:char('q')) { ui.quit() }
+}
+
+fn title_bar(sheet: Sheet) {
+  ui.row(gap: 2, padding: (1, 0), style: Style { reverse: true }, () => {
+    ui.label(sheet.song.title, style: Style { bold: true }, width: :fill)
+    ui.label(
+      if sheet.comp is some(comp) {
+        "total {comp.score.total}, {comp.score.splices.with_noun("splice", "splices")}"
+      } else {
+        "no comp yet"
+      }
+    )
+  })
+}
+
+fn cell_details(app: App) -> Text {
+  if not app.has_cell() { return "" }
+  (song, source) = (app.sheet.song, app.sheet.song.takes[app.cursor.source])
+  parts: List<Text> = [
+    "Take {source.name}",
+    source.file,
+    "mic {grid.microphone_letter(song, app.cursor.source)} {source.microphone}".trim(),
+    "{decimal_text(source.tempo)} bpm",
+  ]
+  parts.filter(part => not part.is_empty()).join(", ")
+}
+
+fn phrase_details(app: App) -> Text {
+  phrase = app.sheet.song.phrases.get(app.cursor.at) else return ""
+  var details = phrase.name
+  if app.sheet.chosen(app.cursor.at) is some(source) {
+    details += ": from take {app.sheet.song.takes[source].name}"
   }
 
-  if ui.is_pressed(:char('q')) { ui.quit() }
+  if app.sheet.splice_before(app.cursor.at) is some(cost) {
+    details += ", spliced in for {cost.base}"
+    if cost.microphone > 0 { details += " + {cost.microphone} mic" }
+    if cost.tempo > 0 { details += " + {cost.tempo} tempo" }
+  }
+
+  details
+}
+
+fn movement_keys(edit app: App) {
+  if ui.is_pressed(:up) { app.move_by(-1, 0) }
+  if ui.is_pressed(:down) { app.move_by(1, 0) }
+  if ui.is_pressed(:left) { app.move_by(0, -1) }
+  if ui.is_pressed(:right) { app.move_by(0, 1) }
+  if ui.is_pressed(:page_up) { app.move_by(-page_rows, 0) }
+  if ui.is_pressed(:page_down) { app.move_by(page_rows, 0) }
+  if ui.is_pressed(:home) { app.move_by(-app.cursor.at, 0) }
+  if ui.is_pressed(:end) { app.move_by(app.sheet.song.phrases.size, 0) }
 }

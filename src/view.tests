@@ -1,0 +1,75 @@
+// A Session runs the view with no terminal.
+import ./app { Cursor }
+import ./samples { Sketch, song_of }
+import ./song { Song, Take }
+
+const up = "\x1b[A"
+const down = "\x1b[B"
+const right = "\x1b[C"
+const left = "\x1b[D"
+const end = "\x1b[F"
+
+type Desk { app: App, session: ui.Session }
+
+fn Desk.new(take song: Song, size: (Int, Int) = (80, 24)) -> Desk {
+  Desk { app: App.new(song), session: ui.Session.new(size) }
+}
+
+// Returns the text on the screen after these keys.
+fn Desk.press(edit self, keys: Str) -> Text {
+  @session.send_keys(keys, uses_alt: false)
+  @session.render((edit provider) => with ui.View = edit provider { show(edit @app) }).text()
+}
+
+// The lines of the table's body, without their trailing spaces.
+fn body(screen: Str, count: Size) -> List<Text> {
+  screen.lines()[5..5 + count].map(line => Text(line.trim_end()))
+}
+
+test "the comp is drawn through the table, with its splices, pins and held notes" {
+  var desk = Desk(song_of(["9 2 1", "1 . 9 ~", "5 5 6", "7* 8 9"]))
+  screen = desk.press("{down}{right}{right}")
+  expect body(screen, 4) == [
+    "  1 A            [9]  2   1",
+    "┏ 2 B            ╰1───·──[9]   -2",
+    "┗ 3 C             5   5  [6]",
+    "  4 D            [7]*─8───9╯   -2",
+  ]
+  expect screen.contains("total 27, 2 splices")
+    and screen.contains("B: from take 3, spliced in for 2")
+}
+
+test "the header and the details show changes of microphone and tempo" {
+  var song = song_of(["9 .", ". 9"])
+  song.takes[1] = Take { name: "2", file: "vox2.wav", microphone: "SM7", tempo: 118.5 }
+  var desk = Desk(song)
+  screen = desk.press("{down}{right}")
+  expect screen.lines()[2].words().list() == ["mic", "A", "B"]
+  expect screen.lines()[3].words().list() == ["bpm", "120", "118.5", "cost"]
+  expect screen.contains("Take 2, vox2.wav, mic B SM7, 118.5 bpm")
+  expect screen.contains("spliced in for 2 + 3 mic + 2 tempo")
+}
+
+test "the cursor stops at the edges" {
+  var desk = Desk(song_of(["1 2", "3 4"]))
+  _ = desk.press("{up}{left}")
+  expect desk.app.cursor == Cursor { at: 0, source: 0 }
+  _ = desk.press("{down}{right}".repeat(3))
+  expect desk.app.cursor == Cursor { at: 1, source: 1 }
+}
+
+test "twelve takes fit in 80 columns, and a larger table scrolls" {
+  var twelve = Desk(song_of(["5 ".repeat(12)]))
+  expect not twelve.press("").contains("more")
+
+  row = "{"5 ".repeat(29)}9"
+  var desk = Desk(song_of(List.filled(40, row[..])))
+  expect desk.press("").contains("→ 18 more")
+  screen = desk.press("{end}{right.repeat(29)}")
+  expect screen.contains("← 18 more") and screen.contains("40 N") and screen.contains("[9]")
+}
+
+test "a screen of any size can be drawn" (sketch: Sketch, columns: u8, rows: u8) {
+  var desk = Desk(sketch.song(), (Int(columns), Int(rows)))
+  _ = desk.press("{end}{right}")
+}
