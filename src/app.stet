@@ -1,11 +1,21 @@
 // The state of the interface, and what the producer can do to it.
 import ./sheet { Sheet }
-import ./song { Song }
+import ./song { Rating, Refusal, Song }
 
 // `at` is the position of a phrase, and `source` that of a take. Each is 0 while there are none.
 pub data Cursor { at: Size = 0, source: Size = 0 }
 
-pub type App { pub readonly sheet: Frozen<Sheet>, pub readonly cursor: Cursor = Cursor {} }
+// A version of the song, and where the cursor was when it was changed.
+data Version { sheet: Frozen<Sheet>, cursor: Cursor }
+
+pub type App {
+  pub readonly sheet: Frozen<Sheet>,
+  pub readonly cursor: Cursor = Cursor {},
+  // What the last key did, or why it did nothing.
+  pub notice: Text = "",
+  past: List<Version> = [],
+  future: List<Version> = [],
+}
 
 pub fn App.new(take song: Song) -> App { App { sheet: Frozen.of(Sheet.new(song)) } }
 
@@ -23,3 +33,68 @@ pub fn App.move_by(edit self, rows: Int, columns: Int) {
 }
 
 fn nearest_position(wanted: Int, count: Size) -> Size { max(0, min(wanted, count - 1)) }
+
+// Every change to the song comes through here, so each can be undone, and one that's refused
+// leaves nothing half done.
+fn App.change<E>(edit self, apply: fn(edit Song) fails E) {
+  var changed = copy @sheet.song
+  apply(edit changed)
+  if changed == @sheet.song { return }
+
+  before = replace(edit @sheet, Frozen.of(Sheet.new(changed)))
+  if before.comp is some(was) and @sheet.comp is some(now) and was.path != now.path {
+    @notice = "The comp changed. Its total was {was.score.total}, and is now {now.score.total}."
+  }
+
+  @past.push(Version { sheet: before, cursor: @cursor })
+  @future.clear()
+}
+
+// Changes the song at the cursor, or else says why it can't.
+fn App.change_cell(edit self, apply: fn(edit Song, Cursor) fails Refusal) -> Bool {
+  if not @has_cell() {
+    @notice = "The table needs a phrase and a take first."
+    return false
+  }
+
+  cursor = @cursor
+  @change((edit song) => apply(edit song, cursor)) catch refusal {
+    @notice = refusal.message
+    return false
+  }
+
+  true
+}
+
+// The cursor then moves down, so that a take can be rated while it plays.
+pub fn App.rate(edit self, rating: Rating?) {
+  if @change_cell((edit song, cursor) => song.rate(cursor.at, cursor.source, rating)) {
+    @move_by(1, 0)
+  }
+}
+
+pub fn App.toggle_pin(edit self) {
+  _ = @change_cell((edit song, cursor) => song.toggle_pin(cursor.at, cursor.source))
+}
+
+pub fn App.toggle_hold(edit self) {
+  _ = @change_cell((edit song, cursor) => song.toggle_hold(cursor.at))
+}
+
+pub fn App.undo(edit self) {
+  version = @past.pop() else return @notice.add("There's nothing to undo.")
+  @future.push(@restore(version))
+}
+
+pub fn App.redo(edit self) {
+  version = @future.pop() else return @notice.add("There's nothing to redo.")
+  @past.push(@restore(version))
+}
+
+// Goes to that version, and returns the one that it replaces.
+fn App.restore(edit self, version: Version) -> Version {
+  replaced = replace(edit @sheet, version.sheet)
+  @cursor = version.cursor
+  @move_by(0, 0)  // That version may have fewer phrases or takes.
+  Version { sheet: replaced, cursor: version.cursor }
+}

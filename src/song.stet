@@ -46,3 +46,30 @@ pub fn Song.can_cut_before(self, at: Size) -> Bool {
 }
 
 pub fn decimal_text(number: Hundredths) -> Text { number.text().without_trailing_zeros() }
+
+pub table Refusal | message: Str {
+  pinned          | "This phrase is pinned to this take. Unpin it first, with p."
+  not_contained   | "This take doesn't contain this phrase. Rate it first."
+  last_phrase     | "No phrase comes after this one, so there's no boundary to mark."
+}
+
+// A rating of none says that the take doesn't contain the phrase.
+pub fn Song.rate(edit self, at: Size, source: Size, rating: Rating?) {
+  if rating is none and @phrases[at].pin == source { fail Refusal.pinned }
+  @phrases[at].cells[source].rating = rating
+}
+
+pub fn Song.toggle_pin(edit self, at: Size, source: Size) {
+  if @phrases[at].pin == source {
+    @phrases[at].pin = none
+  } else {
+    if @phrases[at].cells[source].rating is none { fail Refusal.not_contained }
+    @phrases[at].pin = source
+  }
+}
+
+// Marks or clears the boundary after this phrase.
+pub fn Song.toggle_hold(edit self, at: Size) {
+  if at + 1 == @phrases.size { fail Refusal.last_phrase }
+  @phrases[at].is_held = not @phrases[at].is_held
+}

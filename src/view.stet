@@ -10,12 +10,33 @@ const page_rows = 10
 
 // This runs again after every key, so it changes the state only inside a handler.
 pub fn show(edit app: App) {
+  // A notice lasts until the next key.
+  ui.intercept_keys(_ => {
+    app.notice.clear()
+    false
+  })
+
   title_bar(app.sheet.value)
   ui.canvas((edit frame) => grid.draw(edit frame, app.sheet.value, app.cursor))
   ui.separator()
   ui.label(cell_details(app))
-  ui.label(phrase_details(app))
+  if app.notice.is_empty() {
+    ui.label(phrase_details(app))
+  } else {
+    ui.label(app.notice, style: Style { color: :yellow, bold: true })
+  }
+
+  key_line([
+    ("1-9", "rate"),
+    ("0", "not in take"),
+    ("p", "pin"),
+    ("h", "held note"),
+    ("u", "undo"),
+    ("r", "redo"),
+    ("q", "quit"),
+  ])
   movement_keys(edit app)
+  marking_keys(edit app)
   if ui.is_pressed(:char('q')) { ui.quit() }
 }
 
@@ -58,6 +79,28 @@ fn phrase_details(app: App) -> Text {
   }
 
   details
+}
+
+fn key_line(keys: [(Str, Str)]) {
+  ui.styled_text(
+    keys.flat_map(((key, meaning)) => [
+      tui.Run { text: key, style: Style { color: :cyan, bold: true } },
+      tui.Run { text: " {meaning}  ", style: Style { dim: true } },
+    ]),
+    wraps: false,
+  )
+}
+
+fn marking_keys(edit app: App) {
+  for rating in 1..=9 {
+    if ui.is_pressed(:char(Char(u8('0' + rating)))) { app.rate(rating) }
+  }
+
+  if ui.is_pressed(:char('0')) { app.rate(none) }
+  if ui.is_pressed(:char('p')) { app.toggle_pin() }
+  if ui.is_pressed(:char('h')) { app.toggle_hold() }
+  if ui.is_pressed(:char('u')) { app.undo() }
+  if ui.is_pressed(:char('r')) { app.redo() }
 }
 
 fn movement_keys(edit app: App) {

@@ -73,3 +73,67 @@ test "a screen of any size can be drawn" (sketch: Sketch, columns: u8, rows: u8)
   var desk = Desk(sketch.song(), (Int(columns), Int(rows)))
   _ = desk.press("{end}{right}")
 }
+
+test "a digit rates a phrase and moves down, and 0 says that the take lacks it" {
+  var desk = Desk(song_of(["5 .", "5 5", "5 ."]))
+  screen = desk.press("{right}908")
+  expect desk.app.sheet.song == song_of(["5 9", "5 .", "5 8"])
+  expect screen.contains("The comp changed. Its total was 17, and is now 18.")
+  expect not desk.press(up).contains("The comp changed")
+}
+
+test "p pins a phrase, moves the pin or removes it" {
+  var desk = Desk(song_of(["9 2"]))
+  expect desk.press("p{right}p").contains("[2]*")
+  expect desk.app.sheet.song == song_of(["9 2*"])
+  expect desk.press("p").contains("[9]")
+}
+
+test "h takes away a splice" {
+  var desk = Desk(song_of(["9 2", "1 9"]))
+  expect desk.press("h").contains("total 11, 0 splices")
+  expect desk.press("h").contains("total 16, 1 splice")
+}
+
+test "a mark that makes no sense is refused, with the reason" {
+  (keys, reason) =
+    each(("0", "Unpin it first"), ("{right}p", "Rate it first"), ("{down}h", "no boundary"))
+  song = song_of(["9* .", "5 5"])
+  var desk = Desk(song)
+  expect desk.press(keys).contains(reason) and desk.app.sheet.song == song
+}
+
+test "an empty table can't be marked" {
+  var desk = Desk(Song {})
+  expect desk.press(each("5", "0", "p", "h")).contains("needs a phrase and a take")
+}
+
+test "undo goes back to the cell that changed, and a new change ends redo" {
+  var desk = Desk(song_of(["1", "1", "1"]))
+  _ = desk.press("78u")
+  expect desk.app.sheet.song == song_of(["7", "1", "1"]) and desk.app.cursor.at == 1
+  expect desk.press("uu").contains("nothing to undo")
+  _ = desk.press("rr")
+  expect desk.app.sheet.song == song_of(["7", "8", "1"])
+  expect desk.press("u3r").contains("nothing to redo")
+}
+
+test "whatever is pressed, undo leads back to the song as it was" (
+  sketch: Sketch,
+  choices: List<u8>,
+) {
+  var desk = Desk(sketch.song())
+  _ = desk.press("")
+  presses = choices.first_items(40)
+  for choice in presses {
+    events = desk.session.active_events()
+    desk.session.send_event(events[choice % events.size])
+    _ = desk.press("")
+    expect desk.app.has_cell()
+      or desk.app.sheet.song.phrases.is_empty()
+      or desk.app.sheet.song.takes.is_empty()
+  }
+
+  for _ in presses { desk.app.undo() }
+  expect desk.app.sheet.song == sketch.song()
+}
