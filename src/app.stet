@@ -13,6 +13,8 @@ pub type App {
   pub readonly cursor: Cursor = Cursor {},
   // What the last key did, or why it did nothing.
   pub notice: Text = "",
+  // Goes up each time that the song changes.
+  pub readonly revision: Int = 0,
   past: List<Version> = [],
   future: List<Version> = [],
 }
@@ -48,6 +50,7 @@ fn App.change<E>(edit self, apply: fn(edit Song) fails E) {
 
   @past.push(Version { sheet: before, cursor: @cursor })
   @future.clear()
+  @revision += 1
 }
 
 // Changes the song at the cursor, or else says why it can't.
@@ -94,6 +97,7 @@ pub fn App.redo(edit self) {
 // Goes to that version, and returns the one that it replaces.
 fn App.restore(edit self, version: Version) -> Version {
   replaced = replace(edit @sheet, version.sheet)
+  @revision += 1
   @cursor = version.cursor
   @move_by(0, 0)  // That version may have fewer phrases or takes.
   Version { sheet: replaced, cursor: version.cursor }

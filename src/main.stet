@@ -3,11 +3,12 @@
 // Assembles the strongest performance of a song from its takes.
 import cli
 import io
+import json
 import screen_io { ScreenIo }
 import terminal
 import extra/term_ui as ui
 import ./app { App }
-import ./song_file
+import ./song_file { SongFile }
 import ./view
 
 // Rates the takes of the song in FILE, and finds the best path through them.
@@ -18,12 +19,30 @@ Options is cli.Cli { file as "FILE" }
 // How long the program has to finish after a signal such as SIGTERM.
 const time_to_stop = 5s
 
+const save_retry_interval = 2s
+
+// `save_problem` says why the latest save failed, if it did.
+type State { app: App, file: SongFile, save_problem: Text? = none }
+
+// Saves each change as it's made. The work goes on after a failure, and the save is tried again.
+fn autosave(edit state: State) {
+  has_changed = ui.has_changed("song", "{state.app.revision}")
+  is_retry_due = state.save_problem is not none and ui.every("retry", save_retry_interval)
+  if has_changed or is_retry_due {
+    state.save_problem = none
+    state.file.save(state.app.sheet.song) catch e { state.save_problem = "{e}" }
+  }
+
+  if state.save_problem is some(problem) { view.unsaved_banner(problem) }
+}
+
 // Takes over the terminal, runs the view until it ends, and then puts the terminal back.
-fn run_on_screen(edit app: App) -> ui.Ending {
+fn run_on_screen(edit state: State) -> ui.Ending {
   options = ui.Options { uses_mouse: false, uses_alt: false }
   (ending, received) = terminal.full_screen(time_to_stop, screen => with ScreenIo = screen.io() {
-    ui.run(edit app, options, (edit draft, edit provider) => with ui.View = edit provider {
-      view.show(edit draft)
+    ui.run(edit state, options, (edit draft, edit provider) => with ui.View = edit provider {
+      view.show(edit draft.app)
+      autosave(edit draft)
     })
   })
 
@@ -39,10 +58,16 @@ fn complain(message: Str) -> u8 {
 
 fn main() -> u8 {
   options = cli.read<Options>("best-take") catch e { return cli.report(e) }
-  song = song_file.load(options.file.path()) catch e { return complain("can't read the song: {e}") }
+  (file, song) = song_file.open(options.file.path()) catch e {
+    return complain("can't read the song: {e}")
+  }
 
-  var app = App.new(song)
-  ending = run_on_screen(edit app) catch e { return complain("can't use the terminal: {e}") }
+  var state = State { app: App.new(song), file }
+  ending = run_on_screen(edit state) catch e { return complain("can't use the terminal: {e}") }
+  state.file.save(state.app.sheet.song) catch e {
+    Console.print(json.encode(state.app.sheet.song))
+    return complain("can't save the song, so it's printed above: {e}")
+  }
 
   match ending {
     :quit => 0

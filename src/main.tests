@@ -1,9 +1,9 @@
 // These tests run the real main on a simulated machine.
-import json
 import extra/tui
 import server/scenarios { HostProcess, becomes_true, read_file, run_command, start_command }
-import server/scenarios { write_file }
+import server/scenarios { main_host, write_file }
 import ./samples { song_of }
+import ./song { Song }
 
 // Runs a scene on a machine whose song.json has these rows.
 fn with_song(rows: [Str], scene: fn()) {
@@ -66,5 +66,63 @@ test "it says so if there's no terminal" with scenarios {
   with_song(["7"], () => {
     ran = run_command("song.json")
     expect ran.exit_code == 1 and ran.stderr.contains("can't use the terminal")
+  })
+}
+
+fn saved_song() -> Song {
+  json.decode<Song>(read_file("song.json") else panic("it's missing"))
+}
+
+test "a change is saved by the time that it's shown, however the program ends" with scenarios {
+  with_song(["1 1", "1 1"], () => {
+    program = open("song.json")
+    press(program, "ph78", "[8]")
+    program.signal(each(:kill, :term, :hup))
+    _ = program.wait_for_exit(10s)
+    expect saved_song() == song_of(["7* 1 ~", "8 1"])
+  })
+}
+
+test "an undo is saved too, even if q comes straight after it" with scenarios {
+  with_song(["1", "1"], () => {
+    program = open("song.json")
+    program.type_text("78uq")
+    expect program.wait_for_exit(5s) == 0 and saved_song() == song_of(["7", "1"])
+  })
+}
+
+test "just looking makes no file" with scenarios {
+  with_song(["1"], () => {
+    program = open("new.json", "Untitled")
+    program.type_text("q")
+    expect program.wait_for_exit(5s) == 0 and read_file("new.json") is none
+  })
+}
+
+test "of two copies that change the song at once, one saves and the other says so" with scenarios {
+  with_song(["1"], () => {
+    programs = [open("song.json"), open("song.json")]
+    programs[0].type_text("7")
+    programs[1].type_text("8")
+    expect becomes_true(5s, () => programs.any(program => screen(program).contains("NOT SAVED")))
+
+    loser = if saved_song() == song_of(["7"]) { 1 } else { 0 }
+    for program in programs { program.type_text("q") }
+    expect programs[loser].wait_for_exit(5s) == 1 and programs[1 - loser].wait_for_exit(5s) == 0
+    expect programs[loser].terminal_output().contains(json.encode(song_of(["{7 + loser}"])))
+    expect saved_song() == song_of(["{8 - loser}"])
+  })
+}
+
+test "a full disk is reported, and the song is saved once there's room" with scenarios {
+  with_song(["1"], () => {
+    program = open("song.json")
+    main_host().edit_disk(disk => disk.free_bytes = 0)
+    press(program, "7", "NOT SAVED")
+    expect saved_song() == song_of(["1"])
+
+    main_host().edit_disk(disk => disk.free_bytes = 1 << 20)
+    expect becomes_true(5s, () => not screen(program).contains("NOT SAVED"))
+    expect saved_song() == song_of(["7"])
   })
 }

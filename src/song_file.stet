@@ -3,6 +3,19 @@ import io
 import json
 import ./song { Song }
 
+// How long a save waits for another copy of the program to finish its own.
+const turn_wait = 2s
+
+pub type SongFile {
+  path: Path,
+  // The song as it was last read or saved, or none if a failed save has left that in doubt.
+  saved: Frozen<Song>?,
+  // The file's bytes as they were last seen, and those that the latest save tried to write. A save
+  // can fail after it has replaced the file, so only other bytes than these are someone else's.
+  seen: List<u8>? = none,
+  written: List<u8>? = none,
+}
+
 pub data Invalid { place: Text, reason: Text }
 
 pub Invalid is Shown {
@@ -11,12 +24,41 @@ pub Invalid is Shown {
   }
 }
 
-// A file that isn't there yet is a new song.
-pub fn load(path: Path) -> Song {
-  bytes = io.read(path) catch io.Error { reason: :missing, .. } { return Song {} }
-  json.decode_saved<Song>(bytes) catch e {
-    // A json.Error's own message hides an unknown name, which the producer needs in order to mend
-    // it.
+pub data ChangedElsewhere {}
+
+pub ChangedElsewhere is Shown {
+  fn text(self) -> LogLine { "another program has changed the file" }
+}
+
+// A file that isn't there yet is a new song, and is made at the first change.
+pub fn open(path: Path) -> (SongFile, Song) {
+  bytes = io.read(path) catch io.Error { reason: :missing, .. } {
+    return (SongFile { path, saved: Frozen.of(Song {}) }, Song {})
+  }
+
+  song = json.decode_saved<Song>(bytes) catch e {
+    // A json.Error's own message hides an unknown name, which is what the producer has to mend.
     fail Invalid { place: e.path, reason: "{e.reason}" }
   }
+
+  (SongFile { path, saved: Frozen.of(song), seen: bytes }, song)
+}
+
+// Saves the song, unless the file has it already. It won't replace what someone else has written.
+pub fn SongFile.save(edit self, song: Song) {
+  if @saved is some(saved) and saved.value == song { return }
+
+  bytes = "{json.pretty(json.encode(song))}\n".into_bytes()
+  @saved = none
+  io.update(copy @path, wait: turn_wait, found => {
+    if found is some(contents) {
+      if @seen != contents and @written != contents { fail ChangedElsewhere {} }
+      @seen = contents
+    }
+
+    @written = bytes
+    bytes
+  })
+
+  (@saved, @seen) = (Frozen.of(song), bytes)
 }

@@ -40,6 +40,14 @@ pub fn show(edit app: App) {
   if ui.is_pressed(:char('q')) { ui.quit() }
 }
 
+pub fn unsaved_banner(problem: Str) {
+  ui.text("NOT SAVED: {problem}. If you quit, your version is printed.", style: Style {
+    color: :white,
+    background: :red,
+    bold: true,
+  })
+}
+
 fn title_bar(sheet: Sheet) {
   ui.row(gap: 2, padding: (1, 0), style: Style { reverse: true }, () => {
     ui.label(sheet.song.title, style: Style { bold: true }, width: :fill)

@@ -1,0 +1,35 @@
+import system { FakeDisk }
+import ./samples { Sketch, song_of }
+
+with Fs, Disk, FileInfo, FileControl = FakeDisk.new()
+
+fn reopened() -> Song { open("song.json").1 }
+
+test "a song reads back as it was saved" (sketch: Sketch) {
+  run_as_written()  // The tests below are the ones about a failing disk.
+  var file = open("song.json").0
+  file.save(sketch.song())
+  expect reopened() == sketch.song()
+}
+
+test "a save that fails at any point isn't taken for someone else's change" {
+  var file = open("song.json").0
+  file.save(song_of(["1"]))
+  Fs.failing_changes = [each(0..12)]
+  file.save(song_of(["2"])) catch io.Error(_) {}
+  Fs.failing_changes = []
+
+  last = song_of([each("1", "3")])
+  file.save(last)
+  expect reopened() == last
+}
+
+test "a power cut during a save leaves the old song or the new one" {
+  var file = open("song.json").0
+  file.save(song_of(["1"]))
+  Fs.power_loss_after = each(0..12)
+  var is_saved = true
+  file.save(song_of(["2"])) catch io.Error(_) { is_saved = false }
+  Disk.restart(each(0..4))
+  expect reopened() == song_of(["2"]) or (not is_saved and reopened() == song_of(["1"]))
+}
