@@ -1,4 +1,5 @@
 // The state of the interface, and what the producer can do to it.
+import ./form { Form }
 import ./sheet { Sheet }
 import ./song { Rating, Refusal, Song }
 
@@ -15,6 +16,7 @@ pub type App {
   pub notice: Text = "",
   // Goes up each time that the song changes.
   pub readonly revision: Int = 0,
+  pub form: Form? = none,
   past: List<Version> = [],
   future: List<Version> = [],
 }
@@ -82,6 +84,38 @@ pub fn App.toggle_pin(edit self) {
 
 pub fn App.toggle_hold(edit self) {
   _ = @change_cell((edit song, cursor) => song.toggle_hold(cursor.at))
+}
+
+pub fn App.remove_phrase(edit self) {
+  at = @cursor.at
+  name = (@sheet.song.phrases.get(at) else return).name
+  @change((edit song) => song.remove_phrase(at))
+  @move_by(0, 0)
+  @notice = "Removed the phrase {name}. Press u to undo."
+}
+
+pub fn App.remove_take(edit self) {
+  source = @cursor.source
+  name = (@sheet.song.takes.get(source) else return).name
+  @change((edit song) => song.remove_take(source))
+  @move_by(0, 0)
+  @notice = "Removed take {name}, with its ratings and pins. Press u to undo."
+}
+
+pub fn App.open_form(edit self, subject: form.Subject) { @form = Form.about(subject, @sheet.song) }
+
+// Closes the form if it's filled in correctly. Otherwise returns the field that's wrong.
+pub fn App.submit_form(edit self) -> Size? {
+  var filled = try @form.take()
+  @change((edit song) => filled.apply(edit song)) catch mistake {
+    filled.problem = mistake.message
+    @form = filled
+    return mistake.field
+  }
+
+  if filled.subject is :new_phrase(at) { @cursor.at = at }
+  if filled.subject is :new_take { @cursor = Cursor { source: @sheet.song.takes.size - 1 } }
+  none
 }
 
 pub fn App.undo(edit self) {

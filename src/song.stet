@@ -8,6 +8,8 @@ pub type Hundredths = Decimal(2)
 pub type Tempo = Hundredths where 1 <= it <= 1000  // in beats a minute
 pub type Beats = Hundredths where 0.01 <= it <= 10_000
 
+pub const usual_beats: Beats = 8
+
 pub data Take { name: Text, file: Text = "", microphone: Text = "", tempo: Tempo = 120 }
 
 // One phrase in one take. Without a rating, the take doesn't contain the phrase.
@@ -15,7 +17,7 @@ pub data Cell { rating: Rating? = none }
 
 pub data Phrase {
   name: Text,
-  beats: Beats = 8,
+  beats: Beats = usual_beats,
   // A note is held from this phrase into the next, so no splice can fall between them.
   is_held: Bool = false,
   // The position of the take that has to supply this phrase.
@@ -72,4 +74,39 @@ pub fn Song.toggle_pin(edit self, at: Size, source: Size) {
 pub fn Song.toggle_hold(edit self, at: Size) {
   if at + 1 == @phrases.size { fail Refusal.last_phrase }
   @phrases[at].is_held = not @phrases[at].is_held
+}
+
+// A phrase that's put inside a held note is held on both sides, so that no mark is lost.
+pub fn Song.insert_phrase(edit self, at: Size, name: Str, beats: Beats) {
+  cells = List.filled(@takes.size, Cell {})
+  @phrases.insert(at, Phrase { name, beats, is_held: not @can_cut_before(at), cells })
+}
+
+// Its neighbors are tied to each other if a note was held into it.
+pub fn Song.remove_phrase(edit self, at: Size) {
+  @phrases.remove(at)
+  if at > 0 and at == @phrases.size { @phrases[at - 1].is_held = false }
+}
+
+pub fn Song.add_take(edit self, take added: Take) {
+  phrases = @phrases.map(phrase => Phrase { ..phrase, cells: phrase.cells + [Cell {}] })
+  self = Song { ..self, takes: @takes + [added], phrases }
+}
+
+pub fn Song.remove_take(edit self, source: Size) {
+  var takes = copy @takes
+  takes.remove(source)
+  self = Song { ..self, takes, phrases: @phrases.map(phrase => phrase.without_take(source)) }
+}
+
+fn Phrase.without_take(self, source: Size) -> Phrase {
+  var cells = copy @cells
+  cells.remove(source)
+  pin: Size? = match @pin {
+    some(pinned) if pinned < source => pinned
+    some(pinned) if pinned > source => pinned - 1
+    else => none
+  }
+
+  Phrase { ..self, cells, pin }
 }

@@ -1,7 +1,8 @@
 // What the screen shows, and what each key does.
 import extra/term_ui as ui
 import extra/tui { Style }
-import ./app { App }
+import ./app { App, Cursor }
+import ./form { Form }
 import ./grid
 import ./sheet { Sheet }
 import ./song { decimal_text }
@@ -35,9 +36,18 @@ pub fn show(edit app: App) {
     ("r", "redo"),
     ("q", "quit"),
   ])
+  key_line([
+    ("a", "add phrase"),
+    ("t", "add take"),
+    ("n", "name"),
+    ("m", "mic, tempo"),
+    ("c", "costs"),
+  ])
   movement_keys(edit app)
+  table_keys(edit app)
   marking_keys(edit app)
   if ui.is_pressed(:char('q')) { ui.quit() }
+  form_dialog(edit app)
 }
 
 pub fn unsaved_banner(problem: Str) {
@@ -62,7 +72,7 @@ fn title_bar(sheet: Sheet) {
 }
 
 fn cell_details(app: App) -> Text {
-  if not app.has_cell() { return "" }
+  if app.sheet.song.takes.is_empty() { return "Press t to add a take." }
   (song, source) = (app.sheet.song, app.sheet.song.takes[app.cursor.source])
   parts: List<Text> = [
     "Take {source.name}",
@@ -74,7 +84,7 @@ fn cell_details(app: App) -> Text {
 }
 
 fn phrase_details(app: App) -> Text {
-  phrase = app.sheet.song.phrases.get(app.cursor.at) else return ""
+  phrase = app.sheet.song.phrases.get(app.cursor.at) else return "Press a to add a phrase."
   var details = phrase.name
   if app.sheet.chosen(app.cursor.at) is some(source) {
     details += ": from take {app.sheet.song.takes[source].name}"
@@ -109,6 +119,52 @@ fn marking_keys(edit app: App) {
   if ui.is_pressed(:char('h')) { app.toggle_hold() }
   if ui.is_pressed(:char('u')) { app.undo() }
   if ui.is_pressed(:char('r')) { app.redo() }
+}
+
+fn table_keys(edit app: App) {
+  Cursor { at, source } = app.cursor
+  after = min(at + 1, app.sheet.song.phrases.size)
+  if ui.is_pressed(:char('a')) { app.open_form(:new_phrase(after)) }
+  if ui.is_pressed(:char('i')) { app.open_form(:new_phrase(at)) }
+  if ui.is_pressed(:char('n')) { app.open_form(:phrase(at)) }
+  if ui.is_pressed(:char('t')) { app.open_form(:new_take) }
+  if ui.is_pressed(:char('m')) { app.open_form(:old_take(source)) }
+  if ui.is_pressed(:char('c')) { app.open_form(:settings) }
+  if ui.is_pressed(:char('x')) { app.remove_phrase() }
+  if ui.is_pressed(:char('X')) { app.remove_take() }
+}
+
+fn form_dialog(edit app: App) {
+  title = (app.form else return).title
+  ui.dialog("form", title, width: :fixed(60), () => {
+    if edit app.form is some(open) and form_fields(edit open) {
+      if app.submit_form() is some(wrong) { ui.focus("field {wrong}") }
+    }
+
+    if ui.is_pressed(:escape) { app.form = none }
+  })
+}
+
+// Returns true when Enter is pressed.
+fn form_fields(edit open: Form) -> Bool {
+  var is_submitted = false
+  for number in 0..open.fields.size {
+    ui.row(padding: (1, 0), () => {
+      ui.label(
+        open.fields[number].label,
+        style: Style { bold: ui.has_focus("field {number}") },
+        width: :fixed(26),
+      )
+      if ui.text_input("field {number}", edit open.fields[number].value) { is_submitted = true }
+    })
+  }
+
+  ui.column(padding: (1, 0), () => {
+    ui.text(open.problem, style: ui.theme().error)
+    key_line([("Enter", "save"), ("Tab", "next"), ("Ctrl-U", "clear"), ("Esc", "cancel")])
+  })
+
+  is_submitted
 }
 
 fn movement_keys(edit app: App) {

@@ -1,5 +1,4 @@
 // A Session runs the view with no terminal.
-import ./app { Cursor }
 import ./samples { Sketch, song_of }
 import ./song { Song, Take }
 
@@ -8,6 +7,7 @@ const down = "\x1b[B"
 const right = "\x1b[C"
 const left = "\x1b[D"
 const end = "\x1b[F"
+const clear = "\x15"
 
 type Desk { app: App, session: ui.Session }
 
@@ -136,4 +136,54 @@ test "whatever is pressed, undo leads back to the song as it was" (
 
   for _ in presses { desk.app.undo() }
   expect desk.app.sheet.song == sketch.song()
+}
+
+test "a song can be entered from nothing" {
+  var desk = Desk(Song {})
+  expect desk.press("").contains("Press t to add a take.")
+  _ = desk.press("aVerse\t{clear}6.5\raChorus\r")
+  _ = desk.press("t\ta.wav\tU87\t{clear}92\r93t\r39")
+  song = desk.app.sheet.song
+  expect song.phrases.map(phrase => (phrase.name, phrase.beats))
+    == [("Verse", 6.5), ("Chorus", 6.5)]
+  expect song.takes == [
+    Take { name: "1", file: "a.wav", microphone: "U87", tempo: 92 },
+    Take { name: "2", microphone: "U87", tempo: 92 },
+  ]
+  expect desk.press("").contains("total 16, 1 splice")
+}
+
+test "phrases are inserted, renamed and removed at the cursor" {
+  var desk = Desk(song_of(["1", "2"]))
+  _ = desk.press("iIntro\r{down}n again\r")
+  expect desk.press("{end}x").contains("Removed the phrase B.")
+  expect desk.app.sheet.song.phrases.map(phrase => phrase.name) == ["Intro", "A again"]
+  expect desk.app.cursor.at == 1
+}
+
+test "a new take doesn't get the name of one that's still there" {
+  var desk = Desk(song_of(["1 2"]))
+  _ = desk.press("Xt\r")
+  expect desk.app.sheet.song.takes.map(source => source.name) == ["2", "3"]
+}
+
+test "changing a cost or a microphone changes the comp" {
+  var desk = Desk(song_of(["9 5", "5 9"]))
+  expect desk.press("c\t{clear}0\r").contains("total 18, 1 splice")
+  expect desk.press("m\t\tU87\r").contains("total 15, 1 splice")
+  expect desk.press("{right}m\t\t u87 \r").contains("total 18, 1 splice")
+}
+
+test "a mistake keeps the form open at the field that's wrong, and changes nothing" {
+  (keys, message, field) = each(
+    ("a \r", "It needs a name.", 0),
+    ("n\t{clear}0\r", "A length is", 1),
+    ("m{clear}2\r", "Another take has that name.", 0),
+    ("m\t\t\t.005\t\r", "A tempo is", 3),
+    ("c!\t\t{clear}-1\t\r", "A cost is", 2),
+  )
+  song = song_of(["9 5"])
+  var desk = Desk(song)
+  expect desk.press(keys).contains(message) and desk.session.focused_name() == "field {field}"
+  expect not desk.press("\x1b").contains(message) and desk.app.sheet.song == song
 }

@@ -1,0 +1,116 @@
+// The forms for what takes more than a key: their fields, and how what's typed changes the song.
+import unicode
+import ./song { Beats, Costs, Hundredths, Points, Song, Take, Tempo, decimal_text, usual_beats }
+
+// What a form is about. A number is the position of a phrase or a take.
+pub type Subject = new_phrase(Size) | phrase(Size) | new_take | old_take(Size) | settings
+
+pub data Field { label: Text, value: Text }
+pub data Form { subject: Subject, title: Text, fields: List<Field>, problem: Text = "" }
+pub data Mistake { field: Size, message: Text }
+
+// Returns the form, filled in from the song, or none if its subject isn't there.
+pub fn Form.about(subject: Subject, song: Song) -> Form? {
+  (title, fields): (Text, List<Field>) = match subject {
+    :new_phrase(at) =>
+      ("New phrase", phrase_fields("", song.phrases.get(max(at - 1, 0))?.beats else usual_beats))
+    :phrase(at) => {
+      phrase = try song.phrases.get(at)
+      ("Phrase {at + 1}", phrase_fields(phrase.name, phrase.beats))
+    }
+    :new_take => ("New take", take_fields(next_take(song)))
+    :old_take(source) => ("Take", take_fields(try song.takes.get(source)))
+    :settings => ("Song and costs", settings_fields(song))
+  }
+
+  Form { subject, title, fields }
+}
+
+pub fn Form.apply(self, edit song: Song) {
+  match @subject {
+    :new_phrase(at) => song.insert_phrase(at, @name(), @beats(1))
+    :phrase(at) => (song.phrases[at].name, song.phrases[at].beats) = (@name(), @beats(1))
+    :new_take => song.add_take(@read_take(song.takes))
+    :old_take(source) =>
+      song.takes[source] = @read_take(song.takes[..source] + song.takes[source + 1..])
+    :settings => {
+      song.title = @name()
+      song.costs = Costs { splice: @points(1), microphone_change: @points(2), per_bpm: @points(3) }
+    }
+  }
+}
+
+fn phrase_fields(name: Str, beats: Beats) -> List<Field> {
+  [
+    Field { label: "Name or words", value: name },
+    Field { label: "Length in beats", value: decimal_text(beats) },
+  ]
+}
+
+fn take_fields(source: Take) -> List<Field> {
+  [
+    Field { label: "Name", value: source.name },
+    Field { label: "Audio file", value: source.file },
+    Field { label: "Microphone", value: source.microphone },
+    Field { label: "Tempo in bpm", value: decimal_text(source.tempo) },
+  ]
+}
+
+fn settings_fields(song: Song) -> List<Field> {
+  [
+    Field { label: "Title", value: song.title },
+    Field { label: "Cost of any splice", value: "{song.costs.splice}" },
+    Field { label: "  more if the mic changes", value: "{song.costs.microphone_change}" },
+    Field { label: "  more for each bpm apart", value: "{song.costs.per_bpm}" },
+  ]
+}
+
+// A new take gets a free number, and the microphone and tempo of the one before.
+fn next_take(song: Song) -> Take {
+  var number = song.takes.size + 1
+  while song.takes.any(other => other.name == "{number}") { number += 1 }
+  last = song.takes.last() else return Take { name: "{number}" }
+  Take { ..last, name: "{number}", file: "" }
+}
+
+fn Form.read_take(self, others: [Take]) -> Take {
+  name = @name()
+  if others.any(other => other.name == name) {
+    fail Mistake { field: 0, message: "Another take has that name." }
+  }
+
+  // Typing u87 for U87 mustn't be charged as a change of microphone.
+  key = unicode.name_key(@text(2))
+  known = others.first_where(other => unicode.name_key(other.microphone) == key)
+  microphone = if known is some(other) { other.microphone } else { Text(@text(2)) }
+  Take { name, file: @text(1), microphone, tempo: @tempo(3) }
+}
+
+fn Form.text(self, field: Size) -> Str { unicode.trim(@fields[field].value) }
+
+// Every form that has a name has it first.
+fn Form.name(self) -> Text {
+  if @text(0).is_empty() { fail Mistake { field: 0, message: "It needs a name." } }
+  @text(0)
+}
+
+fn Form.points(self, field: Size) -> Points {
+  if @text(field).to_int() is some(number) and Points.of(number) is some(points) { return points }
+  fail Mistake { field, message: "A cost is a whole number from 0 to 1000." }
+}
+
+fn Form.tempo(self, field: Size) -> Tempo {
+  if Hundredths.read(@text(field)) is some(number) and Tempo.of(number) is some(tempo) {
+    return tempo
+  }
+
+  fail Mistake { field, message: "A tempo is from 1 to 1000, to two decimal places at most." }
+}
+
+fn Form.beats(self, field: Size) -> Beats {
+  if Hundredths.read(@text(field)) is some(number) and Beats.of(number) is some(beats) {
+    return beats
+  }
+
+  fail Mistake { field, message: "A length is from 0.01 to 10000 beats." }
+}
