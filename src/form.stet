@@ -1,9 +1,18 @@
 // The forms for what takes more than a key: their fields, and how what's typed changes the song.
 import unicode
-import ./song { Beats, Costs, Hundredths, Points, Song, Take, Tempo, decimal_text, usual_beats }
+import ./song {
+  Beats, Costs, Cue, Hundredths, Points, Song, Take, Tempo, decimal_text, usual_beats,
+}
+import ./timing
 
 // What a form is about. A number is the position of a phrase or a take.
-pub type Subject = new_phrase(Size) | phrase(Size) | new_take | old_take(Size) | settings
+pub type Subject =
+  | new_phrase(Size)
+  | phrase(Size)
+  | new_take
+  | old_take(Size)
+  | cue(at: Size, source: Size)
+  | settings
 
 pub data Field { label: Text, value: Text }
 pub data Form { subject: Subject, title: Text, fields: List<Field>, problem: Text = "" }
@@ -20,6 +29,14 @@ pub fn Form.about(subject: Subject, song: Song) -> Form? {
     }
     :new_take => ("New take", take_fields(next_take(song)))
     :old_take(source) => ("Take", take_fields(try song.takes.get(source)))
+    :cue(at, source) => {
+      cell = try (try song.phrases.get(at)).cells.get(source)
+      value = if cell.cue is some(cue) { timing.text(cue.units) } else { "" }
+      (
+        "Phrase {at + 1} in take {song.takes[source].name}",
+        [Field { label: "Starts at, as in 1:05.25", value }],
+      )
+    }
     :settings => ("Song and costs", settings_fields(song))
   }
 
@@ -33,6 +50,7 @@ pub fn Form.apply(self, edit song: Song) {
     :new_take => song.add_take(@read_take(song.takes))
     :old_take(source) =>
       song.takes[source] = @read_take(song.takes[..source] + song.takes[source + 1..])
+    :cue(at, source) => song.phrases[at].cells[source].cue = @cue(0)
     :settings => {
       song.title = @name()
       song.costs = Costs { splice: @points(1), microphone_change: @points(2), per_bpm: @points(3) }
@@ -113,4 +131,14 @@ fn Form.beats(self, field: Size) -> Beats {
   }
 
   fail Mistake { field, message: "A length is from 0.01 to 10000 beats." }
+}
+
+// An empty field removes the cue.
+fn Form.cue(self, field: Size) -> Cue? {
+  if @text(field).is_empty() { return none }
+  if timing.read_cue(@text(field)) is some(cue) { return cue }
+  fail Mistake {
+    field,
+    message: "Type a time such as 1:05.25, up to 24 hours, or nothing to go by the tempo.",
+  }
 }

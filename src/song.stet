@@ -7,13 +7,16 @@ pub type Points = Int where 0 <= it <= 1000
 pub type Hundredths = Decimal(2)
 pub type Tempo = Hundredths where 1 <= it <= 1000  // in beats a minute
 pub type Beats = Hundredths where 0.01 <= it <= 10_000
+pub type Seconds = Decimal(3)
+pub type Cue = Seconds where 0 <= it <= 86_400
 
 pub const usual_beats: Beats = 8
 
 pub data Take { name: Text, file: Text = "", microphone: Text = "", tempo: Tempo = 120 }
 
-// One phrase in one take. Without a rating, the take doesn't contain the phrase.
-pub data Cell { rating: Rating? = none }
+// One phrase in one take. Without a rating, the take doesn't contain the phrase. A cue says
+// when the phrase starts in the take's recording.
+pub data Cell { rating: Rating? = none, cue: Cue? = none }
 
 pub data Phrase {
   name: Text,
@@ -82,9 +85,15 @@ pub fn Song.insert_phrase(edit self, at: Size, name: Str, beats: Beats) {
   @phrases.insert(at, Phrase { name, beats, is_held: not @can_cut_before(at), cells })
 }
 
-// Its neighbors are tied to each other if a note was held into it.
+// The next phrase takes over its place in each recording, and any note that was held into it.
 pub fn Song.remove_phrase(edit self, at: Size) {
-  @phrases.remove(at)
+  removed = @phrases.remove(at)
+  if at < @phrases.size {
+    for source, cell in removed.cells {
+      if @phrases[at].cells[source].cue is none { @phrases[at].cells[source].cue = cell.cue }
+    }
+  }
+
   if at > 0 and at == @phrases.size { @phrases[at - 1].is_held = false }
 }
 

@@ -6,6 +6,7 @@ import ./form { Form }
 import ./grid
 import ./sheet { Sheet }
 import ./song { decimal_text }
+import ./timing
 
 const page_rows = 10
 
@@ -41,6 +42,7 @@ pub fn show(edit app: App) {
     ("t", "add take"),
     ("n", "name"),
     ("m", "mic, tempo"),
+    ("s", "start time"),
     ("c", "costs"),
   ])
   movement_keys(edit app)
@@ -79,8 +81,17 @@ fn cell_details(app: App) -> Text {
     source.file,
     "mic {grid.microphone_letter(song, app.cursor.source)} {source.microphone}".trim(),
     "{decimal_text(source.tempo)} bpm",
+    cell_times(app),
   ]
   parts.filter(part => not part.is_empty()).join(", ")
+}
+
+fn cell_times(app: App) -> Text {
+  if not app.has_cell() { return "" }
+  Cursor { at, source } = app.cursor
+  span = timing.spans(app.sheet.song, source)[at]
+  is_cued = app.sheet.song.phrases[at].cells[source].cue is not none
+  "{timing.text(span.start)}{if is_cued { " (set)" } else { "" }} to {timing.text(span.end)}"
 }
 
 fn phrase_details(app: App) -> Text {
@@ -129,6 +140,7 @@ fn table_keys(edit app: App) {
   if ui.is_pressed(:char('n')) { app.open_form(:phrase(at)) }
   if ui.is_pressed(:char('t')) { app.open_form(:new_take) }
   if ui.is_pressed(:char('m')) { app.open_form(:old_take(source)) }
+  if ui.is_pressed(:char('s')) { app.open_form(:cue(at, source)) }
   if ui.is_pressed(:char('c')) { app.open_form(:settings) }
   if ui.is_pressed(:char('x')) { app.remove_phrase() }
   if ui.is_pressed(:char('X')) { app.remove_take() }

@@ -187,3 +187,12 @@ test "a mistake keeps the form open at the field that's wrong, and changes nothi
   expect desk.press(keys).contains(message) and desk.session.focused_name() == "field {field}"
   expect not desk.press("\x1b").contains(message) and desk.app.sheet.song == song
 }
+
+test "s sets when a phrase starts in a take, and an empty time goes back to the tempo" {
+  var desk = Desk(song_of(["5 5", "5 5"]))
+  expect desk.press("s1:02.5\r").contains("1:02.500 (set) to 1:06.500")
+  expect desk.press(down).contains("1:06.500 to 1:10.500")
+  expect desk.press(right).contains("0:04.000 to 0:08.000")
+  expect desk.press("{up}{left}s{clear}soon\r").contains("Type a time such as")
+  expect desk.press("{clear}\r").contains("0:00.000 to 0:04.000")
+}

@@ -1,0 +1,51 @@
+import ./samples { song_of }
+
+fn times(song: Song) -> List<(Int, Int)> { spans(song, 0).map(span => (span.start, span.end)) }
+
+test "phrases follow each other at the take's own tempo" {
+  var song = song_of(["5 5", ". 5", "5 5"])
+  song.takes[0].tempo = 96
+  song.phrases[1].beats = 2.5
+  expect times(song) == [(0, 5000), (5000, 6563), (6563, 11_563)]
+  expect spans(song, 1)[2] == Span { start: 5250, end: 9250 }
+}
+
+test "a cue moves its phrase and the later ones, and ends the phrase before" {
+  var song = song_of(["5", "5", "5", "5"])
+  song.phrases[0].cells[0].cue = 10
+  song.phrases[2].cells[0].cue = 18.5
+  expect times(song) == [(10_000, 14_000), (14_000, 18_500), (18_500, 22_500), (22_500, 26_500)]
+}
+
+test "a cue on a phrase that the take lacks doesn't stretch the one before" {
+  var song = song_of(["5", ".", "5"])
+  song.phrases[1].cells[0].cue = 60
+  expect times(song) == [(0, 4000), (60_000, 64_000), (64_000, 68_000)]
+}
+
+test "rounding doesn't add up over a long song" {
+  var song = song_of(List.filled(700, "5"[..]))
+  song.takes[0].tempo = 70
+  expect times(song)[699].1 == 80 * 60_000
+}
+
+test "removing the phrase with a take's cue hands the cue on" {
+  var song = song_of(["5", "5", "5"])
+  song.phrases[0].cells[0].cue = 10
+  song.phrases[2].cells[0].cue = 30
+  song.remove_phrase(0)
+  expect times(song) == [(10_000, 30_000), (30_000, 34_000)]
+  song.remove_phrase(0)
+  expect times(song) == [(30_000, 34_000)]
+}
+
+expect text(65_250) == "1:05.250" and text(3_725_001) == "1:02:05.001"
+expect read_cue(each("65.25", "1:05.25", "0:1:5.250")) == 65.25
+
+expect read_cue(
+  each("", "1:", "-1", "1:-5", "1:60", "1.5:00", "1.0001", "1:1:1:1", "24:00:01", "x")
+) is none
+
+test "a time reads back as it's written" (cue: Cue) { expect read_cue(text(cue.units)) == cue }
+
+test "any text can be typed as a time" (typed: Text) { _ = read_cue(typed) }
