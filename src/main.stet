@@ -1,4 +1,4 @@
-// best-take FILE
+// best-take [--print] FILE
 //
 // Assembles the strongest performance of a song from its takes.
 import cli
@@ -8,11 +8,15 @@ import screen_io { ScreenIo }
 import terminal
 import extra/term_ui as ui
 import ./app { App }
+import ./report
 import ./song_file { SongFile }
 import ./view
 
 // Rates the takes of the song in FILE, and finds the best path through them.
-data Options { file: cli.File }
+data Options {
+  file: cli.File,
+  print: Bool,  // just print the edit list
+}
 
 Options is cli.Cli { file as "FILE" }
 
@@ -56,13 +60,24 @@ fn complain(message: Str) -> u8 {
   1
 }
 
+// Returns 1 if there's no edit list to cut from.
+fn print_report(app: App) -> u8 {
+  printed = report.of_sheet(app.sheet.value)
+  Console.print(printed.text)
+  if printed.is_usable { 0 } else { 1 }
+}
+
 fn main() -> u8 {
   options = cli.read<Options>("best-take") catch e { return cli.report(e) }
   (file, song) = song_file.open(options.file.path()) catch e {
     return complain("can't read the song: {e}")
   }
 
+  if options.print and file.is_new() { return complain("can't read the song: no such file") }
+
   var state = State { app: App.new(song), file }
+  if options.print { return print_report(state.app) }
+
   ending = run_on_screen(edit state) catch e { return complain("can't use the terminal: {e}") }
   state.file.save(state.app.sheet.song) catch e {
     Console.print(json.encode(state.app.sheet.song))
@@ -70,7 +85,10 @@ fn main() -> u8 {
   }
 
   match ending {
-    :quit => 0
+    :quit => {
+      _ = print_report(state.app)  // It's no failure to quit before the table is finished.
+      0
+    }
     :interrupted => 130  // as a shell reports Ctrl-C
   }
 }

@@ -28,12 +28,12 @@ fn open(file: Str, expected: Str = "Test") -> HostProcess {
   program
 }
 
-test "it shows the song in the file, and q quits" with scenarios {
+test "it shows the song in the file, and q prints the edit list" with scenarios {
   with_song(["7 ."], () => {
     program = open("song.json")
     expect screen(program).contains("7")
     program.type_text("q")
-    expect program.wait_for_exit(5s) == 0
+    expect program.wait_for_exit(5s) == 0 and screen(program).contains("Test: edit list")
   })
 }
 
@@ -124,5 +124,15 @@ test "a full disk is reported, and the song is saved once there's room" with sce
     main_host().edit_disk(disk => disk.free_bytes = 1 << 20)
     expect becomes_true(5s, () => not screen(program).contains("NOT SAVED"))
     expect saved_song() == song_of(["7"])
+  })
+}
+
+test "--print needs no terminal, and fails if there's no edit list" with scenarios {
+  with_song(["9 1", "1 9"], () => {
+    ran = run_command("--print song.json")
+    expect ran.exit_code == 0 and ran.stdout.contains("Total 16")
+    write_file("song.json", json.encode(song_of(["9", "."])))
+    expect run_command("--print song.json").exit_code == 1
+    expect run_command("--print missing.json").stderr.contains("no such file")
   })
 }

@@ -119,3 +119,8 @@ fn Phrase.without_take(self, source: Size) -> Phrase {
 
   Phrase { ..self, cells, pin }
 }
+
+// The rating of a cell that's on a comp's path.
+pub fn Song.chosen_rating(self, at: Size, source: Size) -> Rating {
+  @phrases[at].cells[source].rating else panic("a comp only uses takes that contain the phrase")
+}

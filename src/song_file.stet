@@ -44,6 +44,8 @@ pub fn open(path: Path) -> (SongFile, Song) {
   (SongFile { path, saved: Frozen.of(song), seen: bytes }, song)
 }
 
+pub fn SongFile.is_new(self) -> Bool { @seen is none }
+
 // Saves the song, unless the file has it already. It won't replace what someone else has written.
 pub fn SongFile.save(edit self, song: Song) {
   if @saved is some(saved) and saved.value == song { return }

@@ -1,0 +1,81 @@
+// The edit list, as it's printed.
+import printf
+import unicode
+import ./clips
+import ./comp { Comp }
+import ./sheet { Sheet }
+import ./song { Song }
+import ./timing { Span }
+
+// `is_usable` says whether it has an edit list that can be cut from.
+pub data Report { text: Text, is_usable: Bool }
+
+pub fn of_sheet(sheet: Sheet) -> Report {
+  (lines, is_usable) = edit_list(sheet)
+  all: List<Text> = ["{sheet.song.title}: edit list"] + lines
+
+  // Names come from a file that anyone may have written.
+  Report { text: all.map(line => printf.replace_control_chars(line)).join("\n"), is_usable }
+}
+
+// Returns the edit list's lines and true, or else why there's no list and false.
+fn edit_list(sheet: Sheet) -> (List<Text>, Bool) {
+  song = sheet.song
+  if song.phrases.is_empty() { return (["There are no phrases yet."], false) }
+  comp = sheet.comp else return (["There's no comp yet."], false)
+
+  spans = List.filled_by(song.takes.size, source => timing.spans(song, source))
+  problems = timing_problems(song, comp, spans)
+  if not problems.is_empty() { return (problems, false) }
+  ([summary(song, comp), ""] + clip_table(sheet, comp, spans), true)
+}
+
+// Cues that are out of order would give a clip that ends before it starts, or that skips a phrase.
+fn timing_problems(song: Song, comp: Comp, spans: [List<Span>]) -> List<Text> {
+  var problems = List<Text>()
+  for at, source in comp.path {
+    Span { start, end } = spans[source][at]
+    if end <= start {
+      problems.push(
+        "In take {song.takes[source].name}, phrase {at + 1} would start at {timing.text(start)} and end at {timing.text(end)}. Correct the start times."
+      )
+    }
+  }
+
+  problems
+}
+
+fn summary(song: Song, comp: Comp) -> Text {
+  var ratings = 0
+  for at, source in comp.path { ratings += song.chosen_rating(at, source) }
+  "Total {comp.score.total}: {ratings} in ratings, less {ratings - comp.score.total} for {comp.score.splices.with_noun("splice", "splices")}"
+}
+
+fn clip_table(sheet: Sheet, comp: Comp, spans: [List<Span>]) -> List<Text> {
+  var rows: List<List<Text>> = [
+    ["Phrases", "Take", "File", "In", "Out", "At", "Cost", "Begins with"],
+  ]
+  var position = 0
+  for clip in clips.of_path(comp.path) {
+    source = sheet.song.takes[clip.source]
+    (start, end) = (spans[clip.source][clip.first].start, spans[clip.source][clip.end - 1].end)
+    rows.push([
+      phrase_numbers(clip.first, clip.end),
+      source.name,
+      source.file,
+      timing.text(start),
+      timing.text(end),
+      timing.text(position),
+      if sheet.splice_before(clip.first) is some(cost) { "{cost.total()}" } else { "" },
+      sheet.song.phrases[clip.first].name,
+    ])
+    position += end - start
+  }
+
+  aligned = unicode.format_table(rows, [:left, :left, :left, :right, :right, :right, :right])
+  aligned.lines().map(line => Text(line)) + ["", "Length {timing.text(position)}"]
+}
+
+fn phrase_numbers(first: Size, end: Size) -> Text {
+  if end == first + 1 { "{end}" } else { "{first + 1}-{end}" }
+}

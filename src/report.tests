@@ -1,0 +1,58 @@
+import ./samples { Sketch, song_of }
+
+fn report_of(song: Song) -> Report { of_sheet(Sheet(song)) }
+
+test "each clip has its own take's times, and its place in the comp" {
+  var song = song_of(["9 .", "9 .", "2 9", "1 9", "9 ."])
+  song.takes[0].file = "one.wav"
+  song.takes[1].tempo = 119
+  song.phrases[0].cells[0].cue = 61.5
+  song.phrases[2].cells[1].cue = 2
+  report = report_of(song)
+  expect report.is_usable
+  expect report.text == """
+    Test: edit list
+    Total 39: 45 in ratings, less 6 for 2 splices
+
+    Phrases  Take  File           In       Out        At  Cost  Begins with
+    1-2      1     one.wav  1:01.500  1:09.500  0:00.000        A
+    3-4      2              0:02.000  0:10.067  0:08.000     3  C
+    5        1     one.wav  1:17.500  1:21.500  0:16.067     3  E
+
+    Length 0:20.067
+    """
+}
+
+test "times that run backward are reported in place of a wrong list" {
+  var song = song_of(["9", "9", "9"])
+  song.phrases[2].cells[0].cue = 3
+  report = report_of(song)
+  expect not report.is_usable and not report.text.contains("Length")
+  expect report.text.contains("In take 1, phrase 2 would start at 0:04.000 and end at 0:03.000.")
+}
+
+test "there's no list without a comp" {
+  expect not report_of(each(Song {}, song_of(["9", "."]))).is_usable
+}
+
+test "a name can't send codes to the terminal" {
+  var song = song_of(["1"])
+  (song.title, song.phrases[0].name, song.takes[0].name) = ("\x1b[2J", "\x1b[2J", "\x1b[2J")
+  expect not report_of(song).text.contains("\x1b")
+}
+
+test "the printed list names each phrase once, from its chosen take" (sketch: Sketch) {
+  sheet = Sheet(sketch.song())
+  comp = sheet.comp else return
+  text = of_sheet(sheet).text
+  var listed = List<(Int, Text)>()
+  for line in text.lines() {
+    [numbers, name, ..] = line.words().list() else continue
+    (first, last) = numbers.cut('-')
+    from = first.to_int() else continue
+    to = (last else first).to_int() else panic("a range ends in a number")
+    for number in from..=to { listed.push((number, name)) }
+  }
+
+  expect listed == List.filled_by(comp.path.size, at => (at + 1, "{comp.path[at] + 1}"))
+}
