@@ -1,7 +1,7 @@
 // The forms for what takes more than a key: their fields, and how what's typed changes the song.
 import unicode
 import ./song {
-  Beats, Costs, Cue, Hundredths, Points, Song, Take, Tempo, decimal_text, usual_beats,
+  Beats, Costs, Cue, Hundredths, Points, Rating, Song, Take, Tempo, decimal_text, usual_beats,
 }
 import ./timing
 
@@ -54,6 +54,7 @@ pub fn Form.apply(self, edit song: Song) {
     :settings => {
       song.title = @name()
       song.costs = Costs { splice: @points(1), microphone_change: @points(2), per_bpm: @points(3) }
+      song.good_enough = @rating(4)
     }
   }
 }
@@ -80,6 +81,7 @@ fn settings_fields(song: Song) -> List<Field> {
     Field { label: "Cost of any splice", value: "{song.costs.splice}" },
     Field { label: "  more if the mic changes", value: "{song.costs.microphone_change}" },
     Field { label: "  more for each bpm apart", value: "{song.costs.per_bpm}" },
+    Field { label: "Sing again if rated below", value: "{song.good_enough}" },
   ]
 }
 
@@ -115,6 +117,11 @@ fn Form.name(self) -> Text {
 fn Form.points(self, field: Size) -> Points {
   if @text(field).to_int() is some(number) and Points.of(number) is some(points) { return points }
   fail Mistake { field, message: "A cost is a whole number from 0 to 1000." }
+}
+
+fn Form.rating(self, field: Size) -> Rating {
+  if @text(field).to_int() is some(number) and Rating.of(number) is some(rating) { return rating }
+  fail Mistake { field, message: "A rating is from 1 to 9." }
 }
 
 fn Form.tempo(self, field: Size) -> Tempo {

@@ -5,7 +5,7 @@ import ./sheet { Sheet }
 import ./song { Song, decimal_text }
 
 const header_rows = 4
-const notes_width = 11
+const notes_width = 10
 const min_name_width = 12
 const min_column_width = 4
 const max_column_width = 10
@@ -66,6 +66,7 @@ pub fn draw(edit frame: Frame, sheet: Sheet, cursor: Cursor) {
     row = header_rows + at - rows.first
     draw_name(edit frame, row, sheet.song, at, layout, is_selected: at == cursor.at)
     draw_splice(edit frame, row, sheet, at, layout)
+    draw_warning(edit frame, row, sheet, at, layout)
     for source in layout.takes.first..layout.takes.end {
       is_selected = cursor == Cursor { at, source }
       draw_cell(edit frame, (layout.left_of(source), row), sheet, at, source, is_selected)
@@ -158,6 +159,17 @@ fn draw_splice(edit frame: Frame, row: Int, sheet: Sheet, at: Size, layout: Layo
   }
 
   frame.put(layout.left_of(layout.takes.end), row, "{-cost.total()}".pad_start(4), path_style)
+}
+
+fn draw_warning(edit frame: Frame, row: Int, sheet: Sheet, at: Size, layout: Layout) {
+  column = layout.left_of(layout.takes.end) + 5
+  if sheet.has_pin_conflict(at) {
+    frame.put(column, row, "clash", Style { color: :red, bold: true })
+  } else if sheet.retake_at(at) is some(retake) {
+    is_missing = retake.reason is :in_no_take | :no_take_has_the_stretch
+    (word, color): (Str, tui.Color) = if is_missing { ("gap", :red) } else { ("again", :yellow) }
+    frame.put(column, row, word, Style { color, bold: true })
+  }
 }
 
 // The brackets and the star say what the colors do, for a terminal that has none.

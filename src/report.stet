@@ -1,4 +1,4 @@
-// The edit list, as it's printed.
+// The edit list and the phrases to sing again, as they're printed.
 import printf
 import unicode
 import ./clips
@@ -12,7 +12,7 @@ pub data Report { text: Text, is_usable: Bool }
 
 pub fn of_sheet(sheet: Sheet) -> Report {
   (lines, is_usable) = edit_list(sheet)
-  all: List<Text> = ["{sheet.song.title}: edit list"] + lines
+  all: List<Text> = ["{sheet.song.title}: edit list"] + lines + [""] + retake_list(sheet)
 
   // Names come from a file that anyone may have written.
   Report { text: all.map(line => printf.replace_control_chars(line)).join("\n"), is_usable }
@@ -22,12 +22,32 @@ pub fn of_sheet(sheet: Sheet) -> Report {
 fn edit_list(sheet: Sheet) -> (List<Text>, Bool) {
   song = sheet.song
   if song.phrases.is_empty() { return (["There are no phrases yet."], false) }
-  comp = sheet.comp else return (["There's no comp yet."], false)
+  comp = sheet.comp else return (why_no_comp(sheet), false)
 
   spans = List.filled_by(song.takes.size, source => timing.spans(song, source))
   problems = timing_problems(song, comp, spans)
   if not problems.is_empty() { return (problems, false) }
   ([summary(song, comp), ""] + clip_table(sheet, comp, spans), true)
+}
+
+fn why_no_comp(sheet: Sheet) -> List<Text> {
+  conflicts = sheet.pin_conflicts.map(stretch => {
+    "At {phrase_numbers(stretch.first, stretch.end)}, no one take suits the pins and the held notes."
+  })
+
+  [Text("There's no comp yet.")] + conflicts
+}
+
+fn retake_list(sheet: Sheet) -> List<Text> {
+  if sheet.retakes.is_empty() { return ["Nothing needs singing again."] }
+
+  var lines: List<Text> = ["Worth singing again"]
+  for retake in sheet.retakes {
+    lines.push("{"{retake.at + 1}".pad_start(3)} {sheet.song.phrases[retake.at].name}")
+    lines.push("      {retake.explanation(sheet.song)}")
+  }
+
+  lines
 }
 
 // Cues that are out of order would give a clip that ends before it starts, or that skips a phrase.

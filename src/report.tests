@@ -20,6 +20,8 @@ test "each clip has its own take's times, and its place in the comp" {
     5        1     one.wav  1:17.500  1:21.500  0:16.067     3  E
 
     Length 0:20.067
+
+    Nothing needs singing again.
     """
 }
 
@@ -35,6 +37,18 @@ test "there's no list without a comp" {
   expect not report_of(each(Song {}, song_of(["9", "."]))).is_usable
 }
 
+test "it says what stands in the way of a comp" {
+  expect report_of(song_of(["9* 9 ~", "9 9*", ". ."])).text == """
+    Test: edit list
+    There's no comp yet.
+    At 1-2, no one take suits the pins and the held notes.
+
+    Worth singing again
+      3 C
+          No take contains it.
+    """
+}
+
 test "a name can't send codes to the terminal" {
   var song = song_of(["1"])
   (song.title, song.phrases[0].name, song.takes[0].name) = ("\x1b[2J", "\x1b[2J", "\x1b[2J")
@@ -47,6 +61,7 @@ test "the printed list names each phrase once, from its chosen take" (sketch: Sk
   text = of_sheet(sheet).text
   var listed = List<(Int, Text)>()
   for line in text.lines() {
+    if line.starts_with("Length") { break }
     [numbers, name, ..] = line.words().list() else continue
     (first, last) = numbers.cut('-')
     from = first.to_int() else continue

@@ -1,15 +1,35 @@
-// A song together with its best comp, so that the search runs once for each change.
+// A song together with all that follows from it, so that the search runs once for each change.
 import ./comp { Comp }
+import ./retakes { Retake, Stretch }
 import ./song { Song }
 
-pub type Sheet { pub readonly song: Song, pub readonly comp: Comp? }
+pub type Sheet {
+  pub readonly song: Song,
+  pub readonly comp: Comp?,
+  pub readonly retakes: List<Retake>,
+  pub readonly pin_conflicts: List<Stretch>,
+}
   // The comp is never left over from an earlier version of the song.
   claim @comp == comp.best(@song)
 
 pub fn Sheet.new(take song: Song) -> Sheet {
   claim result.song == song
 
-  Sheet { comp: comp.best(song), song }
+  best = comp.best(song)
+  Sheet {
+    retakes: retakes.find(song, best),
+    pin_conflicts: retakes.pin_conflicts(song),
+    comp: best,
+    song,
+  }
+}
+
+pub fn Sheet.retake_at(self, at: Size) -> Retake? {
+  @retakes.first_where(retake => retake.at == at)
+}
+
+pub fn Sheet.has_pin_conflict(self, at: Size) -> Bool {
+  @pin_conflicts.any(stretch => stretch.first <= at < stretch.end)
 }
 
 // The position of the take that supplies this phrase.

@@ -35,6 +35,8 @@ pub data Costs { splice: Points = 2, microphone_change: Points = 3, per_bpm: Poi
 pub data Song {
   title: Text = "Untitled",
   costs: Costs = Costs {},
+  // A phrase whose chosen take is rated below this is worth singing again.
+  good_enough: Rating = 6,
   takes: List<Take> = [],
   phrases: List<Phrase> = [],
 }

@@ -22,10 +22,11 @@ pub fn show(edit app: App) {
   ui.canvas((edit frame) => grid.draw(edit frame, app.sheet.value, app.cursor))
   ui.separator()
   ui.label(cell_details(app))
+  ui.label(phrase_details(app))
   if app.notice.is_empty() {
-    ui.label(phrase_details(app))
+    ui.label(advice(app.sheet.value, app.cursor.at), style: Style { color: :yellow })
   } else {
-    ui.label(app.notice, style: Style { color: :yellow, bold: true })
+    ui.label(app.notice, style: Style { bold: true })
   }
 
   key_line([
@@ -108,6 +109,12 @@ fn phrase_details(app: App) -> Text {
   }
 
   details
+}
+
+fn advice(sheet: Sheet, at: Size) -> Text {
+  if sheet.has_pin_conflict(at) { return "No one take suits the pins and the held notes here." }
+  retake = sheet.retake_at(at) else return ""
+  retake.explanation(sheet.song)
 }
 
 fn key_line(keys: [(Str, Str)]) {

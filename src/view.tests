@@ -64,9 +64,9 @@ test "twelve takes fit in 80 columns, and a larger table scrolls" {
 
   row = "{"5 ".repeat(29)}9"
   var desk = Desk(song_of(List.filled(40, row[..])))
-  expect desk.press("").contains("→ 18 more")
+  expect desk.press("").contains("→ 17 more")
   screen = desk.press("{end}{right.repeat(29)}")
-  expect screen.contains("← 18 more") and screen.contains("40 N") and screen.contains("[9]")
+  expect screen.contains("← 17 more") and screen.contains("40 N") and screen.contains("[9]")
 }
 
 test "a screen of any size can be drawn" (sketch: Sketch, columns: u8, rows: u8) {
@@ -195,4 +195,14 @@ test "s sets when a phrase starts in a take, and an empty time goes back to the 
   expect desk.press(right).contains("0:04.000 to 0:08.000")
   expect desk.press("{up}{left}s{clear}soon\r").contains("Type a time such as")
   expect desk.press("{clear}\r").contains("0:00.000 to 0:04.000")
+}
+
+test "the table marks weak phrases, gaps and pins that clash, and says why" {
+  var desk = Desk(song_of(["4 3", ". .", "9* 9 ~", "9 9*"]))
+  screen = desk.press("")
+  expect body(screen, 4).map(line => Text(line.cut_last(' ').1 else ""))
+    == ["again", "gap", "clash", "clash"]
+  expect screen.contains("no comp yet") and screen.contains("No take is rated above 4.")
+  expect desk.press(end).contains("No one take suits the pins")
+  expect not desk.press("c\t\t\t\t{clear}4\r").contains("again")
 }
