@@ -17,6 +17,8 @@ pub type App {
   // Goes up each time that the song changes.
   pub readonly revision: Int = 0,
   pub form: Form? = none,
+  // The lines of the edit list or the help, while they cover the table.
+  pub page: Frozen<List<Text>>? = none,
   past: List<Version> = [],
   future: List<Version> = [],
 }
@@ -100,6 +102,10 @@ pub fn App.remove_take(edit self) {
   @change((edit song) => song.remove_take(source))
   @move_by(0, 0)
   @notice = "Removed take {name}, with its ratings and pins. Press u to undo."
+}
+
+pub fn App.open_page(edit self, text: Str) {
+  @page = Frozen.of(text.lines().map(line => Text(line)))
 }
 
 pub fn App.open_form(edit self, subject: form.Subject) { @form = Form.about(subject, @sheet.song) }

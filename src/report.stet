@@ -1,11 +1,15 @@
 // The edit list and the phrases to sing again, as they're printed.
 import printf
 import unicode
+import extra/tui
 import ./clips
 import ./comp { Comp }
 import ./sheet { Sheet }
 import ./song { Song }
 import ./timing { Span }
+
+// This keeps a usual edit list within 80 columns.
+const opening_words_width = 16
 
 // `is_usable` says whether it has an edit list that can be cut from.
 pub data Report { text: Text, is_usable: Bool }
@@ -87,7 +91,7 @@ fn clip_table(sheet: Sheet, comp: Comp, spans: [List<Span>]) -> List<Text> {
       timing.text(end),
       timing.text(position),
       if sheet.splice_before(clip.first) is some(cost) { "{cost.total()}" } else { "" },
-      sheet.song.phrases[clip.first].name,
+      tui.truncate(sheet.song.phrases[clip.first].name, opening_words_width),
     ])
     position += end - start
   }

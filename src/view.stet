@@ -4,6 +4,8 @@ import extra/tui { Style }
 import ./app { App, Cursor }
 import ./form { Form }
 import ./grid
+import ./help
+import ./report
 import ./sheet { Sheet }
 import ./song { decimal_text }
 import ./timing
@@ -19,6 +21,21 @@ pub fn show(edit app: App) {
   })
 
   title_bar(app.sheet.value)
+  if app.page is none { table_screen(edit app) } else { page_screen(edit app) }
+}
+
+fn page_screen(edit app: App) {
+  lines = app.page else return
+  ui.scroll_list("page", lines.value.size, at => ui.text(lines.value[at]))
+  key_line([("↑↓", "scroll"), ("Esc", "back")])
+
+  // Here q only goes back, as it does in a pager.
+  for key in [tui.Key.escape, :char('q'), :char('e'), :char('?')] {
+    if ui.is_pressed(key) { app.page = none }
+  }
+}
+
+fn table_screen(edit app: App) {
   ui.canvas((edit frame) => grid.draw(edit frame, app.sheet.value, app.cursor))
   ui.separator()
   ui.label(cell_details(app))
@@ -31,11 +48,12 @@ pub fn show(edit app: App) {
 
   key_line([
     ("1-9", "rate"),
-    ("0", "not in take"),
+    ("0", "absent"),
     ("p", "pin"),
     ("h", "held note"),
     ("u", "undo"),
-    ("r", "redo"),
+    ("e", "edit list"),
+    ("?", "help"),
     ("q", "quit"),
   ])
   key_line([
@@ -49,6 +67,8 @@ pub fn show(edit app: App) {
   movement_keys(edit app)
   table_keys(edit app)
   marking_keys(edit app)
+  if ui.is_pressed(:char('e')) { app.open_page(report.of_sheet(app.sheet.value).text) }
+  if ui.is_pressed(:char('?')) { app.open_page(help.text) }
   if ui.is_pressed(:char('q')) { ui.quit() }
   form_dialog(edit app)
 }

@@ -206,3 +206,16 @@ test "the table marks weak phrases, gaps and pins that clash, and says why" {
   expect desk.press(end).contains("No one take suits the pins")
   expect not desk.press("c\t\t\t\t{clear}4\r").contains("again")
 }
+
+test "e shows the edit list and ? the keys, and nothing can be marked behind them" {
+  (key, text) = each(("e", "Test: edit list"), ("?", "Every change is saved at once."))
+  var desk = Desk(song_of(["9 1"]))
+  expect desk.press(key).contains(text)
+  expect desk.press("5xq").contains("[9]") and not desk.session.has_quit()
+}
+
+test "a long edit list scrolls" {
+  var desk = Desk(song_of(List.filled(30, "1"[..])))
+  expect not desk.press("e").contains(" 30 D")
+  expect desk.press(end).contains(" 30 D")
+}
