@@ -137,6 +137,8 @@ pub fn best(song: Song) -> Comp? {
     invariant is_allowed_so_far(song, path)
     invariant is_on_course(song, steps, path, first.score)
 
+    // So the claims above aren't met by panicking on the next line.
+    prove steps[at][previous] is not none
     step = steps[at][previous] else panic("a step is only planned if the song can be finished")
     path.push(step.source)
     previous = step.source

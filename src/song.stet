@@ -105,8 +105,24 @@ pub fn Song.add_take(edit self, take added: Take) {
 }
 
 pub fn Song.remove_take(edit self, source: Size) {
+  require source < @takes.size
+
+  // The other takes keep their ratings, cues and pins.
+  claim @takes == (old @takes).without(source) and @phrases.size == (old @phrases).size
+  claim every at, was in old @phrases {
+    @phrases[at].cells == was.cells.without(source)
+      and @phrases[at].is_held == was.is_held
+      and if was.pin is some(pinned) and pinned != source {
+        @phrases[at].pin is some(pin) and @takes[pin] == (old @takes)[pinned]
+      } else {
+        @phrases[at].pin is none
+      }
+  }
+
   var takes = copy @takes
   takes.remove(source)
+
+  // allow(slow-guard): Checking each phrase takes less time than rebuilding it just did.
   self = Song { ..self, takes, phrases: @phrases.map(phrase => phrase.without_take(source)) }
 }
 
