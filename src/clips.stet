@@ -8,6 +8,7 @@ pub fn of_path(path: [Size]) -> List<Clip> {
 
   var clips = List<Clip>()
   for at, source in path {
+    // The clips cover the phrases before this one.
     invariant are_clips_of(clips, path, at)
 
     if at > 0 and path[at - 1] == source {

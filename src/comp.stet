@@ -65,6 +65,7 @@ fn best_step(song: Song, at: Size, previous: Size, later: [Step?]) -> Step? {
 
   var best: Step? = none
   for source in 0..song.takes.size {
+    // It's the best among the takes before this one.
     invariant is_best_step(best, song, at, previous, later, source)
 
     score = score_through(song, at, previous, source, later) else continue
@@ -88,6 +89,7 @@ fn plan(song: Song) -> List<Steps> {
 
   var steps = List.filled(song.phrases.size + 1, Steps())
   for at in reverse 0..song.phrases.size {
+    // The later phrases are planned already.
     invariant is_plan(steps, song, at)
 
     steps[at] = best_steps(song, at, steps[at + 1])

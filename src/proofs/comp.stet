@@ -115,8 +115,5 @@ proof fn no_path_beats_the_plan(song: Song, steps: [Steps], path: [Size], at: Si
 
   if at + 1 < path.size { no_path_beats_the_plan(song, steps, path, at + 1) }
   spec previous = take_before(path, at)
-  prove previous < song.takes.size and path[at] < song.takes.size
   prove is_best_step(steps[at][previous], song, at, previous, steps[at + 1], song.takes.size)
-  prove can_follow(song, at, previous, path[at], steps[at + 1])
-  prove path[..at + 1][..at] == path[..at]
 }
