@@ -66,7 +66,7 @@ pub fn draw(edit frame: Frame, sheet: Sheet, cursor: Cursor) {
     row = header_rows + at - rows.first
     draw_name(edit frame, row, sheet.song, at, layout, is_selected: at == cursor.at)
     draw_splice(edit frame, row, sheet, at, layout)
-    draw_warning(edit frame, row, sheet, at, layout)
+    draw_margin(edit frame, row, sheet, at, layout)
     for source in layout.takes.first..layout.takes.end {
       is_selected = cursor == Cursor { at, source }
       draw_cell(edit frame, (layout.left_of(source), row), sheet, at, source, is_selected)
@@ -143,9 +143,9 @@ table hold_mark(is_tied_above: Bool, is_tied_below: Bool) -> Str {
   true  | false => "┗"
 }
 
-// Draws a line from the take that's left to the one that's entered, and says what that costs.
+// Draws a line from the take that's left to the one that's entered.
 fn draw_splice(edit frame: Frame, row: Int, sheet: Sheet, at: Size, layout: Layout) {
-  cost = sheet.splice_before(at) else return
+  if sheet.splice_before(at) is none { return }
   (some(from), some(to)) =
     (sheet.chosen(at - 1), sheet.chosen(at)) else panic("a splice joins two takes")
   (start, end) = (layout.left_of(min(from, to)), layout.left_of(max(from, to)) + 2)
@@ -157,12 +157,13 @@ fn draw_splice(edit frame: Frame, row: Int, sheet: Sheet, at: Size, layout: Layo
     mark = if column != corner { "─" } else if from < to { "╰" } else { "╯" }
     frame.put(column, row, mark, path_style)
   }
-
-  frame.put(layout.left_of(layout.takes.end), row, "{-cost.total()}".pad_start(4), path_style)
 }
 
-fn draw_warning(edit frame: Frame, row: Int, sheet: Sheet, at: Size, layout: Layout) {
-  column = layout.left_of(layout.takes.end) + 5
+// The cost of the splice before this phrase, and then a word if the phrase needs attention.
+fn draw_margin(edit frame: Frame, row: Int, sheet: Sheet, at: Size, layout: Layout) {
+  cost = (sheet.splice_before(at).map(splice => "{-splice.total()}") else "").pad_start(4)
+  frame.put(layout.left_of(layout.takes.end), row, cost, path_style)
+  column = layout.left_of(layout.takes.end) + cost.size + 1
   if sheet.has_pin_conflict(at) {
     frame.put(column, row, "clash", Style { color: :red, bold: true })
   } else if sheet.retake_at(at) is some(retake) {

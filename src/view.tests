@@ -219,3 +219,10 @@ test "a long edit list scrolls" {
   expect not desk.press("e").contains(" 30 D")
   expect desk.press(end).contains(" 30 D")
 }
+
+test "a large cost isn't covered by the word beside it" {
+  var song = song_of(["9 .", ". 1"])
+  (song.costs.per_bpm, song.takes[1].tempo) = (1000, 140)
+  var desk = Desk(song)
+  expect desk.press("").contains("-20002 again")
+}
