@@ -1,0 +1,64 @@
+#!/usr/bin/env python3
+"""Types into the built program, $PROGRAM, on a pseudo-terminal, and checks what it saves."""
+import fcntl
+import json
+import os
+import pty
+import select
+import struct
+import subprocess
+import termios
+
+PROGRAM = os.environ["PROGRAM"]
+
+
+def type_into(file, keys):
+    """Runs the program to its end, and returns all that it wrote."""
+    keyboard, terminal = pty.openpty()
+    fcntl.ioctl(terminal, termios.TIOCSWINSZ, struct.pack("4H", 24, 80, 0, 0))
+    program = subprocess.Popen([PROGRAM, file], stdin=terminal, stdout=terminal)
+    os.close(terminal)
+    output = b""
+    try:
+        while select.select([keyboard], [], [], 30)[0]:
+            try:
+                chunk = os.read(keyboard, 65536)
+            except OSError:
+                break  # On Linux, this is how a read says that the terminal was closed.
+            if not chunk:
+                break
+            output += chunk
+            if keys and b"quit" in output:
+                os.write(keyboard, keys.encode())
+                keys = ""
+        assert program.wait(10) == 0, output
+    finally:
+        program.kill()
+        os.close(keyboard)
+    return output.decode()
+
+
+def printed(file):
+    return subprocess.run([PROGRAM, "--print", file], capture_output=True, text=True, check=True).stdout
+
+
+# A song is entered from nothing: two phrases, and two takes that are each good in one.
+output = type_into("song.json", "aVerse\raChorus\rt\r93t\r38q")
+assert "Total 15: 17 in ratings, less 2 for 1 splice" in output, output
+assert os.listdir(".") == ["song.json"]
+
+# The next run carries on from the file, and a held note takes the splice away.
+type_into("song.json", "hq")
+assert "Total 12: 12 in ratings, less 0 for 0 splices" in printed("song.json")
+assert "Sing 1-2 in one go." in printed("song.json")
+
+# Far more than any real session. Each take in turn is a 9 for five phrases, and the rest are 1s.
+takes = [{"name": str(take + 1)} for take in range(100)]
+phrases = [
+    {"name": "la", "cells": [{"rating": 9 if take == at // 5 else 1} for take in range(100)]}
+    for at in range(500)
+]
+with open("large.json", "w") as file:
+    json.dump({"takes": takes, "phrases": phrases}, file)
+assert "Total 4302: 4500 in ratings, less 198 for 99 splices" in printed("large.json")
+assert "Total 4301" in type_into("large.json", "8q")
