@@ -17,3 +17,36 @@ A *comp* is the producer's word for the path: one take for each phrase.
 5. I'm told that there's no comp only when there really is none.
 6. The edit list is the highlighted comp: every phrase once, in order, at its take's own times.
 7. My ratings aren't lost: not by a crash, a slip of a key, or a second copy of the program.
+
+## Other rules
+The comp
+- A take contains a phrase only once it's rated there.
+- Of equal totals, the comp with fewer splices wins, and then the one that uses earlier takes sooner.
+- Part of a bpm between two takes is charged as a whole one.
+- Microphones are the same if their names are, and a blank one is a name too. A name that's typed in
+  a form takes another take's spelling if it differs only in case.
+- If any phrase can't be supplied, nothing is highlighted, and the phrases at fault are marked.
+
+Editing
+- A phrase can't be pinned to a take that lacks it, and a pinned rating can't be cleared.
+- Removing a take drops its pins. Removing asks no question, since it can be undone until quitting.
+- A phrase that's added inside a held note is held on both sides.
+- Removing a phrase says that it was never in the song: the next one takes over its start times,
+  where it has none of its own, and any note that was held into it.
+- A new take copies the last one's microphone and tempo. A form won't give two takes the same name.
+- Costs are 0 to 1,000, tempos 1 to 1,000, lengths 0.01 to 10,000 beats, and start times up to 24 hours.
+
+Times and retakes
+- With no start time set, the song starts at 0:00 of a take, even if the take lacks the first phrases.
+- A phrase ends where the next one starts in that take. If the take lacks the next one, or there's
+  none, it runs for its own beats.
+- If start times make a chosen phrase end no later than it starts, that's printed in place of the list.
+- A weak phrase is named even if it's pinned. If it's part of a held note, the whole stretch is asked for.
+- Without a comp, the phrases named are those that are missing, or are below the bar in every take.
+
+The file and exit codes
+- A file that isn't a valid song is refused and left alone. A new one is made at the first change.
+- If a save fails, or another program has changed the file, a banner says so and the save is retried.
+  If it still fails on quitting, the song is printed as JSON in place of the edit list.
+- It exits with 1 if it can't read or save the song or use the terminal, or if `--print` has no edit
+  list to give, and with 130 after Ctrl-C, which prints no list.

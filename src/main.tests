@@ -136,3 +136,12 @@ test "--print needs no terminal, and fails if there's no edit list" with scenari
     expect run_command("--print missing.json").stderr.contains("no such file")
   })
 }
+
+const example: [u8] = embed "../examples/harbor-lights.json"
+
+test "the example song gives the total that README.md shows" with scenarios {
+  with_song(["1"], () => {
+    write_file("song.json", example)
+    expect run_command("--print song.json").stdout.contains("Total 121: 129 in ratings, less 8")
+  })
+}
