@@ -1,3 +1,4 @@
+import ./model
 import ./samples { Sketch, song_of }
 
 fn path_of(song: Song) -> List<Size>? { best(song)?.path }
@@ -74,13 +75,8 @@ fn judge(song: Song, path: [Size]) -> (Int, Int)? {
     if at + 1 == path.size or path[at + 1] == path[at] { continue }
     if phrase.is_held { return none }
 
-    (a, b) = (song.takes[path[at]], song.takes[path[at + 1]])
     splices += 1
-    total -= song.costs.splice
-    if a.microphone != b.microphone { total -= song.costs.microphone_change }
-    for _ in min(a.tempo.units, b.tempo.units)..max(a.tempo.units, b.tempo.units) by 100 {
-      total -= song.costs.per_bpm
-    }
+    total -= model.splice_cost(song, path[at], path[at + 1])
   }
 
   (total, splices)

@@ -1,3 +1,4 @@
+import ./model
 import ./samples { Sketch, song_of }
 
 fn report_of(song: Song) -> Report { of_sheet(Sheet(song)) }
@@ -55,13 +56,23 @@ test "a name can't send codes to the terminal" {
   expect not report_of(song).text.contains("\x1b")
 }
 
+// The phrases that would end no later than they start. With any of those, there's no list.
+fn backward_phrases(song: Song, path: [Size]) -> List<Size> {
+  var backward = List<Size>()
+  for at, source in path {
+    if model.end_of(song, at, source) <= model.start_of(song, at, source) { backward.push(at) }
+  }
+
+  backward
+}
+
 test "the printed list names each phrase once, from its chosen take" (sketch: Sketch) {
   sheet = Sheet(sketch.song())
   comp = sheet.comp else return
   text = of_sheet(sheet).text
   var listed = List<(Int, Text)>()
   for line in text.lines() {
-    if line.starts_with("Length") { break }
+    if line.starts_with("Length") or line == "Worth singing again" { break }
     [numbers, name, ..] = line.words().list() else continue
     (first, last) = numbers.cut('-')
     from = first.to_int() else continue
@@ -69,5 +80,77 @@ test "the printed list names each phrase once, from its chosen take" (sketch: Sk
     for number in from..=to { listed.push((number, name)) }
   }
 
-  expect listed == List.filled_by(comp.path.size, at => (at + 1, "{comp.path[at] + 1}"))
+  count = if backward_phrases(sheet.song, comp.path).is_empty() { comp.path.size } else { 0 }
+  expect listed == List.filled_by(count, at => (at + 1, "{comp.path[at] + 1}"))
+}
+
+// A row of the printed list, read back.
+data Row { phrases: Text, take_name: Text, file: Text, times: List<Int>, rest: List<Text> }
+
+fn printed_rows(text: Str) -> List<Row> {
+  lines = text.lines()
+  end = lines.find_where(line => line.starts_with("Length")) else panic("a list has a length")
+  lines[4..end - 1].map(line => {
+    words = line.words().map(word => Text(word))
+    Row {
+      phrases: words[0],
+      take_name: words[1],
+      file: words[2],
+      times: words[3..6].map(word => model.read_time(word)),
+      rest: copy words[6..],
+    }
+  })
+}
+
+// The rows that this path should have, and how long they last.
+fn expected_rows(song: Song, path: [Size]) -> (List<Row>, Int) {
+  var rows = List<Row>(), first: Size = 0, length = 0
+  for last, source in path {
+    if path.get(last + 1) == source { continue }
+
+    var rest: List<Text> = [song.phrases[first].name]
+    if first > 0 {
+      rest.insert(0, "{model.splice_cost(song, path[first - 1], source)}")
+    }
+
+    rows.push(Row {
+      phrases: if first == last { "{last + 1}" } else { "{first + 1}-{last + 1}" },
+      take_name: song.takes[source].name,
+      file: song.takes[source].file,
+      times: [model.start_of(song, first, source), model.end_of(song, last, source), length],
+      rest,
+    })
+
+    for at in first..=last {
+      length += model.end_of(song, at, source) - model.start_of(song, at, source)
+    }
+
+    first = last + 1
+  }
+
+  (rows, length)
+}
+
+test "every column of the printed list is the model's, unless a phrase runs backward" (
+  sketch: Sketch,
+) {
+  song = sketch.song()
+  comp = Sheet(song).comp else return
+  if song.phrases.is_empty() { return }
+
+  report = report_of(song)
+  backward = backward_phrases(song, comp.path)
+  expect report.is_usable == backward.is_empty()
+  expect report.text.count("Correct the start times.") == backward.size
+  if not report.is_usable {
+    expect not report.text.contains("Length")
+    expect backward.all(
+      at => report.text.contains("In take {comp.path[at] + 1}, phrase {at + 1} would")
+    )
+    return
+  }
+
+  (rows, length) = expected_rows(song, comp.path)
+  expect printed_rows(report.text) == rows
+  expect report.text.contains("\nLength {timing.text(length)}\n")
 }

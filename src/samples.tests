@@ -1,5 +1,5 @@
 // Songs for the tests of every module.
-import ./song { Cell, Costs, Hundredths, Phrase, Rating, Song, Take }
+import ./song { Beats, Cell, Costs, Cue, Hundredths, Phrase, Rating, Seconds, Song, Take }
 
 // Makes a song from a row of text for each phrase, with a word for each take. A word is a rating,
 // or "." if the take doesn't contain the phrase, and a "*" after it is a pin. A "~" at the end of
@@ -31,29 +31,42 @@ pub data Sketch {
   take_count: TakeCount,
   takes: [TakeSketch; 3],
   costs: [Few; 3],
+  good_enough: Rating,
   phrases: PhraseSketches,
 }
 
 pub type PhraseSketches = List<PhraseSketch> where it.size <= 6
 pub data TakeSketch { has_other_microphone: Bool, tempo_step: Few }
-pub data PhraseSketch { ratings: [u8; 3], hold: u8, pin: u8 }
+pub data PhraseSketch { ratings: [u8; 3], cues: [u8; 3], length: u8, hold: u8, pin: u8 }
 
 pub fn Sketch.song(self) -> Song {
   takes = List.filled_by(@take_count, source => Take {
     name: "{source + 1}",
+    file: "vox{source + 1}.wav",
     microphone: if @takes[source].has_other_microphone { "SM7" } else { "U87" },
     tempo: Hundredths.units(12_000 + 50 * @takes[source].tempo_step),
   })
 
   phrases = List.filled_by(@phrases.size, at => Phrase {
     name: "P{at}",
+    beats: lengths[@phrases[at].length % lengths.size],
     is_held: @phrases[at].hold % 4 == 1,
     pin: if @phrases[at].pin % 7 == 1 { Size(@phrases[at].pin) % @take_count } else { none },
     cells: List.filled_by(@take_count, source => Cell {
       rating: Rating.of((Int(@phrases[at].ratings[source]) + 3) % 10),
+      cue: cue_of(at, @phrases[at].cues[source]),
     }),
   })
 
   costs = Costs { splice: @costs[0], microphone_change: @costs[1], per_bpm: @costs[2] }
-  Song { costs, takes, phrases }
+  Song { costs, good_enough: @good_enough, takes, phrases }
+}
+
+const lengths: [Beats] = [8, 6.5, 0.01, 3.33, 16]
+
+// A third of the cells have a start time. Nearly all of those are in order, as no phrase lasts
+// 10 s, and the rest are at the very start of the recording.
+fn cue_of(at: Size, choice: u8) -> Cue? {
+  if choice % 3 != 1 { return none }
+  Cue.of(Seconds.units(if choice % 8 == 7 { 0 } else { 10_000 * at + 7 * Int(choice) }))
 }

@@ -1,4 +1,6 @@
-import ./samples { song_of }
+import ./model
+import ./samples { Sketch, song_of }
+import ./song { Beats, Cell, Phrase, Take }
 
 fn times(song: Song) -> List<(Int, Int)> { spans(song, 0).map(span => (span.start, span.end)) }
 
@@ -39,6 +41,27 @@ test "removing the phrase with a take's cue hands the cue on" {
   expect times(song) == [(30_000, 34_000)]
 }
 
+fn modeled_spans(song: Song, source: Size) -> List<Span> {
+  List.filled_by(song.phrases.size, at => Span {
+    start: model.start_of(song, at, source),
+    end: model.end_of(song, at, source),
+  })
+}
+
+test "each take has the times that the model gives it" (sketch: Sketch) {
+  song = sketch.song()
+  for source in 0..song.takes.size { expect spans(song, source) == modeled_spans(song, source) }
+}
+
+test "any tempo, lengths and start times agree with the model" (
+  tempo: Tempo,
+  rows: List<(Beats, Cell)>,
+) {
+  phrases = rows.map(((beats, cell)) => Phrase { name: "la", beats, cells: [cell] })
+  song = Song { takes: [Take { name: "1", tempo }], phrases }
+  expect spans(song, 0) == modeled_spans(song, 0)
+}
+
 expect text(65_250) == "1:05.250" and text(3_725_001) == "1:02:05.001"
 expect read_cue(each("65.25", "1:05.25", "0:1:5.250")) == 65.25
 
@@ -47,5 +70,9 @@ expect read_cue(
 ) is none
 
 test "a time reads back as it's written" (cue: Cue) { expect read_cue(text(cue.units)) == cue }
+
+test "any time is written so that a person reads the same one" (ms: u32) {
+  expect model.read_time(text(ms)) == ms
+}
 
 test "any text can be typed as a time" (typed: Text) { _ = read_cue(typed) }
