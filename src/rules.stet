@@ -1,7 +1,7 @@
-// What a path through the takes has to honor, and what it scores. A path has the position of a
-// take for each phrase.
+// What a path through the takes has to honor, what it scores, and where its phrases lie in the
+// recordings. A path has the position of a take for each phrase.
 //
-// These are the definitions that the search in comp.stet is proved against. They never run.
+// These are the definitions that the program is proved against. They never run.
 import ./song { Song }
 
 pub spec fn is_allowed(song: Song, path: [Size]) -> Bool {
@@ -43,4 +43,46 @@ pub spec fn join_cost(song: Song, from: Size, to: Size) -> Int {
   song.costs.splice
     + (if a.microphone == b.microphone { 0 } else { song.costs.microphone_change })
     + song.costs.per_bpm * ((hundredths + 99) / 100)
+}
+
+// When a phrase starts in a take's recording, in milliseconds.
+pub spec fn start_time(song: Song, at: Int, source: Int) -> Int {
+  latest_cue(song, at, source) + duration(song, source, beats_since_cue(song, at, source))
+}
+
+// A phrase ends where the next one starts, or after its own beats if the take lacks the next one.
+pub spec fn end_time(song: Song, at: Int, source: Int) -> Int {
+  if contains(song, at + 1, source) { return start_time(song, at + 1, source) }
+  latest_cue(song, at, source)
+    + duration(song, source, beats_since_cue(song, at, source) + beats(song, at))
+}
+
+// The last start time that was set in this take, up to this phrase, or else 0:00.
+pub spec fn latest_cue(song: Song, at: Int, source: Int) -> Int {
+  if cue(song, at, source) is some(ms) { return ms }
+  if at <= 0 { 0 } else { latest_cue(song, at - 1, source) }
+}
+
+// The hundredths of a beat from that time to the start of this phrase.
+pub spec fn beats_since_cue(song: Song, at: Int, source: Int) -> Int {
+  claim result >= 0
+
+  if at <= 0 or cue(song, at, source) is not none { return 0 }
+  beats_since_cue(song, at - 1, source) + beats(song, at - 1)
+}
+
+// How long so many hundredths of a beat last in a take, to the nearest millisecond.
+pub spec fn duration(song: Song, source: Int, hundredths: Int) -> Int {
+  if not (0 <= source < song.takes.size) { return 0 }
+  tempo = song.takes[source].tempo.units
+  (2 * hundredths * 60_000 + tempo) / (2 * tempo)
+}
+
+pub spec fn cue(song: Song, at: Int, source: Int) -> Int? {
+  if not (0 <= at < song.phrases.size and 0 <= source < song.phrases[at].cells.size) { return none }
+  (try song.phrases[at].cells[source].cue).units
+}
+
+pub spec fn beats(song: Song, at: Int) -> Int {
+  if 0 <= at < song.phrases.size { song.phrases[at].beats.units } else { 0 }
 }

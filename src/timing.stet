@@ -1,4 +1,5 @@
 // Where each phrase lies in a take's recording. Times here are in milliseconds.
+import ./rules
 import ./song { Cue, Seconds, Song, Tempo }
 
 pub data Span { start: Int, end: Int }
@@ -9,11 +10,40 @@ pub data Span { start: Int, end: Int }
 // the start of the recording, at the take's tempo. A phrase ends where the next starts, but if the
 // take lacks the next one, it just runs for its own beats.
 pub fn spans(song: Song, source: Size) -> List<Span> {
+  require source < song.takes.size
+
   claim result.size == song.phrases.size
+  claim every at, span in result {
+    span.start == rules.start_time(song, at, source)
+      and span.end == rules.end_time(song, at, source)
+  }
+
+  // A phrase starts just when the producer said that it does, and never before the recording.
+  claim every at, span in result {
+    span.start >= 0
+      and (song.phrases[at].cells[source].cue is not some(cue) or span.start == cue.units)
+  }
+
+  // Nothing that was sung between two phrases is dropped or heard twice.
+  claim every at in 1..result.size {
+    if rules.contains(song, at, source) { result[at - 1].end == result[at].start }
+  }
 
   tempo = song.takes[source].tempo
   var found = List<Span>(), anchor = 0, hundredths = 0
   for at, phrase in song.phrases {
+    invariant found.size == at and hundredths >= 0 and anchor >= 0
+    invariant anchor == rules.latest_cue(song, at - 1, source)
+    invariant hundredths == rules.beats_since_cue(song, at - 1, source) + rules.beats(song, at - 1)
+    invariant every done, span in found {
+      span.start == rules.start_time(song, done, source) and span.start >= 0
+    }
+
+    invariant every done in 0..at - 1 { found[done].end == rules.end_time(song, done, source) }
+
+    // The latest phrase runs for its own beats, until a cue on this one says otherwise.
+    invariant at == 0 or found[at - 1].end == anchor + rules.duration(song, source, hundredths)
+
     cell = phrase.cells[source]
     if cell.cue is some(cue) {
       (anchor, hundredths) = (cue.units, 0)
@@ -31,6 +61,13 @@ pub fn spans(song: Song, source: Size) -> List<Span> {
 
 // How long so many hundredths of a beat last, to the nearest millisecond.
 fn duration(hundredths: Int, tempo: Tempo) -> Int {
+  require hundredths >= 0
+
+  claim result == (2 * hundredths * 60_000 + tempo.units) / (2 * tempo.units)
+
+  // It's out by half a millisecond at most.
+  claim 2 * (result * tempo.units - hundredths * 60_000).abs() <= tempo.units
+
   (hundredths * 60_000 + tempo.units / 2) / tempo.units
 }
 
