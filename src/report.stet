@@ -2,8 +2,8 @@
 import printf
 import unicode
 import extra/tui
-import ./clips
 import ./comp { Comp }
+import ./edit_list { EditList }
 import ./sheet { Sheet }
 import ./song { Song }
 import ./timing { Span }
@@ -15,7 +15,7 @@ const opening_words_width = 16
 pub data Report { text: Text, is_usable: Bool }
 
 pub fn of_sheet(sheet: Sheet) -> Report {
-  (lines, is_usable) = edit_list(sheet)
+  (lines, is_usable) = edit_list_lines(sheet)
   all: List<Text> = ["{sheet.song.title}: edit list"] + lines + [""] + retake_list(sheet)
 
   // Names come from a file that anyone may have written.
@@ -23,15 +23,19 @@ pub fn of_sheet(sheet: Sheet) -> Report {
 }
 
 // Returns the edit list's lines and true, or else why there's no list and false.
-fn edit_list(sheet: Sheet) -> (List<Text>, Bool) {
+fn edit_list_lines(sheet: Sheet) -> (List<Text>, Bool) {
   song = sheet.song
   if song.phrases.is_empty() { return (["There are no phrases yet."], false) }
   comp = sheet.comp else return (why_no_comp(sheet), false)
 
-  spans = List.filled_by(song.takes.size, source => timing.spans(song, source))
-  problems = timing_problems(song, comp, spans)
-  if not problems.is_empty() { return (problems, false) }
-  ([summary(song, comp), ""] + clip_table(sheet, comp, spans), true)
+  list = edit_list.of_path(song, comp.path) catch backward {
+    return (
+      backward.phrases.map(((at, span)) => timing_problem(song, at, comp.path[at], span)),
+      false,
+    )
+  }
+
+  ([summary(song, comp), ""] + clip_table(sheet, list), true)
 }
 
 fn why_no_comp(sheet: Sheet) -> List<Text> {
@@ -54,19 +58,8 @@ fn retake_list(sheet: Sheet) -> List<Text> {
   lines
 }
 
-// Cues that are out of order would give a clip that ends before it starts, or that skips a phrase.
-fn timing_problems(song: Song, comp: Comp, spans: [List<Span>]) -> List<Text> {
-  var problems = List<Text>()
-  for at, source in comp.path {
-    Span { start, end } = spans[source][at]
-    if end <= start {
-      problems.push(
-        "In take {song.takes[source].name}, phrase {at + 1} would start at {timing.text(start)} and end at {timing.text(end)}. Correct the start times."
-      )
-    }
-  }
-
-  problems
+fn timing_problem(song: Song, at: Size, source: Size, span: Span) -> Text {
+  "In take {song.takes[source].name}, phrase {at + 1} would start at {timing.text(span.start)} and end at {timing.text(span.end)}. Correct the start times."
 }
 
 fn summary(song: Song, comp: Comp) -> Text {
@@ -75,29 +68,27 @@ fn summary(song: Song, comp: Comp) -> Text {
   "Total {comp.score.total}: {ratings} in ratings, less {ratings - comp.score.total} for {comp.score.splices.with_noun("splice", "splices")}"
 }
 
-fn clip_table(sheet: Sheet, comp: Comp, spans: [List<Span>]) -> List<Text> {
+fn clip_table(sheet: Sheet, list: EditList) -> List<Text> {
   var rows: List<List<Text>> = [
     ["Phrases", "Take", "File", "In", "Out", "At", "Cost", "Begins with"],
   ]
-  var position = 0
-  for clip in clips.of_path(comp.path) {
+  for entry in list.entries {
+    edit_list.Entry { clip, span, position } = entry
     source = sheet.song.takes[clip.source]
-    (start, end) = (spans[clip.source][clip.first].start, spans[clip.source][clip.end - 1].end)
     rows.push([
       phrase_numbers(clip.first, clip.end),
       source.name,
       source.file,
-      timing.text(start),
-      timing.text(end),
+      timing.text(span.start),
+      timing.text(span.end),
       timing.text(position),
       if sheet.splice_before(clip.first) is some(cost) { "{cost.total()}" } else { "" },
       tui.truncate(sheet.song.phrases[clip.first].name, opening_words_width),
     ])
-    position += end - start
   }
 
   aligned = unicode.format_table(rows, [:left, :left, :left, :right, :right, :right, :right])
-  aligned.lines().map(line => Text(line)) + ["", "Length {timing.text(position)}"]
+  aligned.lines().map(line => Text(line)) + ["", "Length {timing.text(list.length)}"]
 }
 
 fn phrase_numbers(first: Size, end: Size) -> Text {

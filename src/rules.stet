@@ -57,6 +57,13 @@ pub spec fn end_time(song: Song, at: Int, source: Int) -> Int {
     + duration(song, source, beats_since_cue(song, at, source) + beats(song, at))
 }
 
+// How long the first `count` phrases of a path last, when they're played one after another.
+pub spec fn comp_time(song: Song, path: [Size], count: Int) -> Int {
+  if not (0 < count <= path.size) { return 0 }
+  at = count - 1
+  comp_time(song, path, at) + end_time(song, at, path[at]) - start_time(song, at, path[at])
+}
+
 // The last start time that was set in this take, up to this phrase, or else 0:00.
 pub spec fn latest_cue(song: Song, at: Int, source: Int) -> Int {
   if cue(song, at, source) is some(ms) { return ms }

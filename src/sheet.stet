@@ -1,6 +1,7 @@
 // A song together with all that follows from it, so that the search runs once for each change.
 import ./comp { Comp }
 import ./retakes { Retake, Stretch }
+import ./rules
 import ./song { Song }
 
 pub type Sheet {
@@ -37,6 +38,15 @@ pub fn Sheet.chosen(self, at: Size) -> Size? { (try @comp).path[at] }
 
 // What the splice just before this phrase costs, if there is one.
 pub fn Sheet.splice_before(self, at: Size) -> comp.SpliceCost? {
+  require at < @song.phrases.size
+
+  claim (result is not none)
+    == (@comp is some(best) and at > 0 and best.path[at - 1] != best.path[at])
+  claim if result is some(cost) and @comp is some(best) {
+    cost.base + cost.microphone + cost.tempo
+      == rules.join_cost(@song, best.path[at - 1], best.path[at])
+  }
+
   if at == 0 { return none }
   (from, to) = (try @chosen(at - 1), try @chosen(at))
   if from == to { return none }
