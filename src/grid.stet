@@ -24,6 +24,10 @@ data Layout { number_width: Size, name_width: Size, column_width: Size, takes: W
 
 // Returns the items to show, with the selected one near the middle if they don't all fit.
 fn window_around(selected: Size, count: Size, room: Int) -> Window {
+  claim result.first <= result.end <= count
+  claim if selected < count { result.first <= selected < result.end }
+  claim result.end - result.first == min(count, max(room, 1))
+
   shown = min(count, max(room, 1))
   first = (selected - shown / 2).clamp(0, count - shown)
   Window { first, end: first + shown }

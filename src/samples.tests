@@ -1,4 +1,5 @@
 // Songs for the tests of every module.
+import random
 import ./song { Beats, Cell, Costs, Cue, Hundredths, Phrase, Rating, Seconds, Song, Take }
 
 // Makes a song from a row of text for each phrase, with a word for each take. A word is a rating,
@@ -69,4 +70,34 @@ const lengths: [Beats] = [8, 6.5, 0.01, 3.33, 16]
 fn cue_of(at: Size, choice: u8) -> Cue? {
   if choice % 3 != 1 { return none }
   Cue.of(Seconds.units(if choice % 8 == 7 { 0 } else { 10_000 * at + 7 * Int(choice) }))
+}
+
+// A song that may be too large for the screen. Its marks all suit one path, so that it has a comp,
+// except that one in eight has a phrase in no take.
+pub fn large_song(seed: u64) -> Song {
+  var rng = random.new(seed)
+  takes = List.filled_by(1 + rng.below(30), source => Take {
+    name: "{source + 1}",
+    microphone: "{rng.below(2)}",
+    tempo: Hundredths.units(12_000 + 25 * rng.below(2)),
+  })
+
+  var phrases = List<Phrase>(), kept = rng.below(takes.size)
+  for _ in 0..1 + rng.below(110) {
+    is_held = rng.below(4) == 0
+    phrases.push(Phrase {
+      name: ["la", "[9] 港の灯", "a line that's far too long for its column"][rng.below(3)],
+      is_held,
+      pin: if rng.below(6) == 0 { kept } else { none },
+      cells: List.filled_by(takes.size, source => Cell {
+        rating: Rating.of(if source == kept { 5 } else { rng.below(10) }),
+      }),
+    })
+
+    if not is_held { kept = rng.below(takes.size) }
+  }
+
+  var song = Song { takes, phrases }
+  if rng.below(8) == 0 { song.insert_phrase(rng.below(phrases.size), "unsung", 8) }
+  song
 }

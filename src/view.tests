@@ -1,5 +1,7 @@
 // A Session runs the view with no terminal.
-import ./samples { Sketch, song_of }
+import random
+import ./samples { Sketch, large_song, song_of }
+import ./table_reader
 import ./song { Song, Take }
 
 const up = "\x1b[A"
@@ -16,9 +18,11 @@ fn Desk.new(take song: Song, size: (Int, Int) = (80, 24)) -> Desk {
 }
 
 // Returns the text on the screen after these keys.
-fn Desk.press(edit self, keys: Str) -> Text {
+fn Desk.press(edit self, keys: Str) -> Text { @frame_after(keys).text() }
+
+fn Desk.frame_after(edit self, keys: Str) -> tui.Frame {
   @session.send_keys(keys, uses_alt: false)
-  @session.render((edit provider) => with ui.View = edit provider { show(edit @app) }).text()
+  @session.render((edit provider) => with ui.View = edit provider { show(edit @app) })
 }
 
 // The lines of the table's body, without their trailing spaces.
@@ -67,6 +71,33 @@ test "twelve takes fit in 80 columns, and a larger table scrolls" {
   expect desk.press("").contains("→ 17 more")
   screen = desk.press("{end}{right.repeat(29)}")
   expect screen.contains("← 17 more") and screen.contains("40 N") and screen.contains("[9]")
+}
+
+test "just the comp is highlighted in a table that fits, wherever the cursor is" (
+  sketch: Sketch,
+  at: u8,
+  source: u8,
+) {
+  song = sketch.song()
+  if song.phrases.is_empty() { return }
+
+  cursor = Cursor { at: at % song.phrases.size, source: source % song.takes.size }
+  var desk = Desk(song)
+  frame = desk.frame_after("{down.repeat(cursor.at)}{right.repeat(cursor.source)}")
+  table_reader.expect_table(frame, song, cursor)
+  expect not frame.text().contains("more")
+}
+
+test "just the comp is highlighted in a table that's scrolled" (seed: u64) {
+  song = large_song(seed)
+  var rng = random.new(seed ^ 1)
+  var desk = Desk(song)
+  for _ in 0..3 {
+    cursor = Cursor { at: rng.below(song.phrases.size), source: rng.below(song.takes.size) }
+    desk.app.move_by(cursor.at - desk.app.cursor.at, cursor.source - desk.app.cursor.source)
+    desk.session.resize((60 + rng.below(70), 12 + rng.below(30)))
+    table_reader.expect_table(desk.frame_after(""), song, cursor)
+  }
 }
 
 test "a screen of any size can be drawn" (sketch: Sketch, columns: u8, rows: u8) {

@@ -1,0 +1,98 @@
+// Reads the table off a drawn screen as a person would: each take by its heading, and each phrase
+// by its number. It knows nothing of the layout, but needs the takes to be named with numbers.
+import extra/tui { Frame, Style }
+import ./app { Cursor }
+import ./comp
+import ./song { Song }
+
+const take_row = 1
+const rule_row = 4
+
+// What's in one column of one row. A wide character is in two.
+data Spot { char: Char, style: Style }
+
+fn spots_of(frame: Frame) -> List<List<Spot>> {
+  frame.runs().map(runs => {
+    var row = List<Spot>()
+    for run in runs {
+      for char in run.text.chars {
+        row.grow_by(tui.display_width("{char}"), Spot { char, style: run.style })
+      }
+    }
+
+    row.grow_to(frame.columns, Spot { char: ' ', style: Style {} })
+    row
+  })
+}
+
+fn Spot.is_lit(self) -> Bool { @style.background is not :usual }
+
+// Returns the column and the name of each take that has a heading.
+fn headings(row: [Spot]) -> List<(Size, Text)> {
+  var found = List<(Size, Text)>()
+  for column, spot in row {
+    if not spot.char.is_digit() { continue }
+    if not row[column - 1].char.is_digit() { found.push((column, "")) }
+    found[found.size - 1].1.push_char(spot.char)
+  }
+
+  found
+}
+
+// Checks that the screen shows an unbroken part of this song's table with the cursor in it, that
+// just the comp's cells are highlighted, and that it says how much is out of sight.
+pub fn expect_table(frame: Frame, song: Song, cursor: Cursor) {
+  (spots, lines) = (spots_of(frame), frame.text().lines().map(line => Text(line)))
+  columns = headings(spots[take_row])
+  first_take = song.takes.find_where(source => source.name == columns[0].1) else panic("it's named")
+  end_take = first_take + columns.size
+  expect columns.map(((_, name)) => name)
+    == song.takes[first_take..end_take].map(source => source.name)
+
+  numbers = phrase_numbers(lines[rule_row + 1..])
+  (first, end) = (numbers[0] - 1, numbers[0] - 1 + numbers.size)
+  expect numbers == List.filled_by(numbers.size, row => first + row + 1)
+  expect first <= cursor.at < end and first_take <= cursor.source < end_take
+
+  path = comp.best(song)?.path
+  for at in first..end {
+    row = spots[rule_row + 1 + at - first]
+    var lit = 0
+    for index, (column, _) in columns {
+      source = first_take + index
+      is_chosen = path is some(chosen) and chosen[at] == source
+      is_selected = cursor == Cursor { at, source }
+      [before, digit, after, star] = row[column - 1..column + 3] else panic("that's four")
+      expect "{digit.char}"
+        == (song.phrases[at].cells[source].rating.map(rating => "{rating}") else "·")
+      expect (before.char == '[') == is_chosen and (after.char == ']') == is_chosen
+      expect (star.char == '*') == (song.phrases[at].pin == source)
+
+      // The cursor is drawn in reverse, in place of the color.
+      for spot in [before, digit, after] {
+        expect spot.style.reverse == is_selected
+          and spot.is_lit() == (is_chosen and not is_selected)
+      }
+
+      if digit.is_lit() { lit += 3 }
+    }
+
+    expect row.count(spot => spot.is_lit()) == lit
+  }
+
+  for (arrow, count) in [
+    ("↑", first),
+    ("↓", song.phrases.size - end),
+    ("←", first_take),
+    ("→", song.takes.size - end_take),
+  ] {
+    expect lines[rule_row].contains(arrow) == (count > 0)
+    expect count == 0 or lines[rule_row].contains("{arrow} {count} more")
+  }
+}
+
+// The numbers of the rows down to the line below the table.
+fn phrase_numbers(lines: [Text]) -> List<Int> {
+  end = lines.find_where(line => line.starts_with("─")) else panic("a line ends the table")
+  lines[..end].filter_map(line => line.words().filter_map(word => word.to_int()).first())
+}
