@@ -1,5 +1,6 @@
 // A song's phrases and takes, and all that the producer has noted about them.
 import json { Json }
+import ./edits
 
 // A rating is one key. The other bounds are far past any real song, and keep the sums small.
 pub type Rating = Int where 1 <= it <= 9
@@ -62,11 +63,24 @@ pub table Refusal | message: Str {
 
 // A rating of none says that the take doesn't contain the phrase.
 pub fn Song.rate(edit self, at: Size, source: Size, rating: Rating?) {
+  require at < @phrases.size, source < @takes.size
+
+  claim fails == (rating is none and (old @phrases)[at].pin == source)
+  claim if fails { self == old self } else { edits.rates(old self, self, at, source, rating) }
+  claim if edits.has_sound_pins(old self) { edits.has_sound_pins(self) }
+
   if rating is none and @phrases[at].pin == source { fail Refusal.pinned }
   @phrases[at].cells[source].rating = rating
 }
 
 pub fn Song.toggle_pin(edit self, at: Size, source: Size) {
+  require at < @phrases.size, source < @takes.size
+
+  claim fails
+    == ((old @phrases)[at].pin != source and (old @phrases)[at].cells[source].rating is none)
+  claim if fails { self == old self } else { edits.toggles_pin(old self, self, at, source) }
+  claim if edits.has_sound_pins(old self) { edits.has_sound_pins(self) }
+
   if @phrases[at].pin == source {
     @phrases[at].pin = none
   } else {
@@ -77,21 +91,45 @@ pub fn Song.toggle_pin(edit self, at: Size, source: Size) {
 
 // Marks or clears the boundary after this phrase.
 pub fn Song.toggle_hold(edit self, at: Size) {
+  require at < @phrases.size
+
+  claim fails == (at + 1 == (old @phrases).size)
+  claim if fails { self == old self } else { edits.toggles_hold(old self, self, at) }
+  claim if edits.has_sound_pins(old self) { edits.has_sound_pins(self) }
+
   if at + 1 == @phrases.size { fail Refusal.last_phrase }
   @phrases[at].is_held = not @phrases[at].is_held
 }
 
 // A phrase that's put inside a held note is held on both sides, so that no mark is lost.
 pub fn Song.insert_phrase(edit self, at: Size, name: Str, beats: Beats) {
+  require at <= @phrases.size
+
+  claim edits.inserts_phrase(old self, self, at)
+  claim @phrases[at].name == name and @phrases[at].beats == beats
+  claim if edits.has_sound_pins(old self) { edits.has_sound_pins(self) }
+
   cells = List.filled(@takes.size, Cell {})
   @phrases.insert(at, Phrase { name, beats, is_held: not @can_cut_before(at), cells })
 }
 
 // The next phrase takes over its place in each recording, and any note that was held into it.
 pub fn Song.remove_phrase(edit self, at: Size) {
+  require at < @phrases.size
+
+  claim edits.removes_phrase(old self, self, at)
+  claim if edits.has_sound_pins(old self) { edits.has_sound_pins(self) }
+
   removed = @phrases.remove(at)
   if at < @phrases.size {
+    spec next = @phrases[at]
     for source, cell in removed.cells {
+      // The takes before this one have handed their start times on.
+      invariant every other, was in next.cells {
+        @phrases[at].cells[other].cue
+          == if other < source and was.cue is none { removed.cells[other].cue } else { was.cue }
+      }
+
       if @phrases[at].cells[source].cue is none { @phrases[at].cells[source].cue = cell.cue }
     }
   }
@@ -100,6 +138,9 @@ pub fn Song.remove_phrase(edit self, at: Size) {
 }
 
 pub fn Song.add_take(edit self, take added: Take) {
+  claim edits.adds_take(old self, self) and @takes.last() == added
+  claim if edits.has_sound_pins(old self) { edits.has_sound_pins(self) }
+
   phrases = @phrases.map(phrase => Phrase { ..phrase, cells: phrase.cells + [Cell {}] })
   self = Song { ..self, takes: @takes + [added], phrases }
 }
@@ -107,17 +148,8 @@ pub fn Song.add_take(edit self, take added: Take) {
 pub fn Song.remove_take(edit self, source: Size) {
   require source < @takes.size
 
-  // The other takes keep their ratings, cues and pins.
-  claim @takes == (old @takes).without(source) and @phrases.size == (old @phrases).size
-  claim every at, was in old @phrases {
-    @phrases[at].cells == was.cells.without(source)
-      and @phrases[at].is_held == was.is_held
-      and if was.pin is some(pinned) and pinned != source {
-        @phrases[at].pin is some(pin) and @takes[pin] == (old @takes)[pinned]
-      } else {
-        @phrases[at].pin is none
-      }
-  }
+  claim edits.removes_take(old self, self, source)
+  claim if edits.has_sound_pins(old self) { edits.has_sound_pins(self) }
 
   var takes = copy @takes
   takes.remove(source)
