@@ -1,5 +1,7 @@
 // The state of the interface, and what the producer can do to it.
+import ./edits
 import ./form { Form }
+import ./rules
 import ./sheet { Sheet }
 import ./song { Rating, Refusal, Song }
 
@@ -22,12 +24,31 @@ pub type App {
   past: List<Version> = [],
   future: List<Version> = [],
 }
+  // Whatever a key does to the song, one undo takes it back, and the earlier versions are kept.
+  claim every method except [undo, restore] {
+    (@sheet.song == (old @sheet).song and @past == old @past)
+      or adds_version(old @past, @past, old @sheet.song)
+  }
+
+  // The song is saved whenever the revision changes, so no change goes unsaved.
+  claim every method {
+    @sheet.song == (old @sheet).song or @revision > old @revision
+  }
+
+// Whether `now` has the versions in `was`, and then this song.
+spec fn adds_version(was: [Version], now: [Version], song: Song) -> Bool {
+  now.size == was.size + 1 and was.is_prefix_of(now) and now[was.size].sheet.song == song
+}
 
 pub fn App.new(take song: Song) -> App { App { sheet: Frozen.of(Sheet.new(song)) } }
 
 // Whether the cursor is on a cell, as it is unless the table is empty.
 pub fn App.has_cell(self) -> Bool {
   @cursor.at < @sheet.song.phrases.size and @cursor.source < @sheet.song.takes.size
+}
+
+spec fn App.is_on_pin(self) -> Bool {
+  @sheet.song.phrases.get(@cursor.at) is some(phrase) and phrase.pin == @cursor.source
 }
 
 // The cursor stops at the table's edges.
@@ -75,20 +96,46 @@ fn App.change_cell(edit self, apply: fn(edit Song, Cursor) fails Refusal) -> Boo
 
 // The cursor then moves down, so that a take can be rated while it plays.
 pub fn App.rate(edit self, rating: Rating?) {
+  claim if (old self).has_cell() and not (rating is none and (old self).is_on_pin()) {
+    edits.rates(old @sheet.song, @sheet.song, old @cursor.at, old @cursor.source, rating)
+  } else {
+    @sheet.song == old @sheet.song
+  }
+
   if @change_cell((edit song, cursor) => song.rate(cursor.at, cursor.source, rating)) {
     @move_by(1, 0)
   }
 }
 
 pub fn App.toggle_pin(edit self) {
+  claim if (old self).has_cell()
+      and ((old self).is_on_pin()
+        or rules.contains(old @sheet.song, old @cursor.at, old @cursor.source)) {
+    edits.toggles_pin(old @sheet.song, @sheet.song, old @cursor.at, old @cursor.source)
+  } else {
+    @sheet.song == old @sheet.song
+  }
+
   _ = @change_cell((edit song, cursor) => song.toggle_pin(cursor.at, cursor.source))
 }
 
 pub fn App.toggle_hold(edit self) {
+  claim if (old self).has_cell() and old @cursor.at + 1 < old @sheet.song.phrases.size {
+    edits.toggles_hold(old @sheet.song, @sheet.song, old @cursor.at)
+  } else {
+    @sheet.song == old @sheet.song
+  }
+
   _ = @change_cell((edit song, cursor) => song.toggle_hold(cursor.at))
 }
 
 pub fn App.remove_phrase(edit self) {
+  claim if old @cursor.at < old @sheet.song.phrases.size {
+    edits.removes_phrase(old @sheet.song, @sheet.song, old @cursor.at)
+  } else {
+    @sheet.song == old @sheet.song
+  }
+
   at = @cursor.at
   name = (@sheet.song.phrases.get(at) else return).name
   @change((edit song) => song.remove_phrase(at))
@@ -97,6 +144,12 @@ pub fn App.remove_phrase(edit self) {
 }
 
 pub fn App.remove_take(edit self) {
+  claim if old @cursor.source < old @sheet.song.takes.size {
+    edits.removes_take(old @sheet.song, @sheet.song, old @cursor.source)
+  } else {
+    @sheet.song == old @sheet.song
+  }
+
   source = @cursor.source
   name = (@sheet.song.takes.get(source) else return).name
   @change((edit song) => song.remove_take(source))
@@ -112,6 +165,13 @@ pub fn App.open_form(edit self, subject: form.Subject) { @form = Form.about(subj
 
 // Closes the form if it's filled in correctly. Otherwise returns the field that's wrong.
 pub fn App.submit_form(edit self) -> Size? {
+  // A form with a mistake in it changes nothing, even if its other fields are right.
+  claim if old @form is some(open) and result is none {
+    edits.enters_form(old @sheet.song, @sheet.song, open.subject)
+  } else {
+    @sheet.song == old @sheet.song
+  }
+
   var filled = try @form.take()
   @change((edit song) => filled.apply(edit song)) catch mistake {
     filled.problem = mistake.message
@@ -125,13 +185,31 @@ pub fn App.submit_form(edit self) -> Size? {
 }
 
 pub fn App.undo(edit self) {
+  claim if (old @past).is_empty() {
+    @sheet.song == old @sheet.song and @past == old @past and @future == old @future
+  } else {
+    is_one_change_before(self, old self)
+  }
+
   version = @past.pop() else return @notice.add("There's nothing to undo.")
   @future.push(@restore(version))
 }
 
 pub fn App.redo(edit self) {
+  claim if (old @future).is_empty() {
+    @sheet.song == old @sheet.song and @past == old @past and @future == old @future
+  } else {
+    is_one_change_before(old self, self)
+  }
+
   version = @future.pop() else return @notice.add("There's nothing to redo.")
   @past.push(@restore(version))
+}
+
+// Undo leads from `later` to `earlier`, and redo leads back. Neither loses a version of the song.
+spec fn is_one_change_before(earlier: App, later: App) -> Bool {
+  adds_version(earlier.past, later.past, earlier.sheet.song)
+    and adds_version(later.future, earlier.future, later.sheet.song)
 }
 
 // Goes to that version, and returns the one that it replaces.

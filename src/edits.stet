@@ -2,6 +2,7 @@
 // before the edit, and `now` the song after it.
 //
 // These are the definitions that the edits are proved against. They never run.
+import ./form { Subject }
 import ./song { Beats, Cell, Phrase, Rating, Song, Take }
 
 pub spec fn rates(was: Song, now: Song, at: Size, source: Size, rating: Rating?) -> Bool {
@@ -88,6 +89,27 @@ pub spec fn removes_take(was: Song, now: Song, source: Size) -> Bool {
     }
 }
 
+// A form changes only what it's about. So none changes a rating, a pin or a held note, and only the
+// one for a start time changes one of those.
+pub spec fn enters_form(was: Song, now: Song, subject: Subject) -> Bool {
+  match subject {
+    :new_phrase(at) => inserts_phrase(was, now, at)
+    :phrase(at) => changes_only_phrase(was, now, at)
+      and now.phrases[at]
+        == Phrase { ..was.phrases[at], name: now.phrases[at].name, beats: now.phrases[at].beats }
+    :new_take => adds_take(was, now) and has_own_name(now.takes, was.takes.size)
+    :old_take(source) => changes_only_take(was, now, source) and has_own_name(now.takes, source)
+    :cue(at, source) => changes_only_cell(was, now, at, source)
+      and now.phrases[at].cells[source].rating == was.phrases[at].cells[source].rating
+    :settings => now.takes == was.takes and now.phrases == was.phrases
+  }
+}
+
+pub spec fn has_own_name(takes: [Take], source: Int) -> Bool {
+  0 <= source < takes.size
+    and every other in 0..takes.size { other == source or takes[other].name != takes[source].name }
+}
+
 // A pin on a take that lacks the phrase would leave the song with no comp.
 pub spec fn has_sound_pins(song: Song) -> Bool {
   every phrase in song.phrases {
@@ -98,6 +120,13 @@ pub spec fn has_sound_pins(song: Song) -> Bool {
 
 pub spec fn changes_only_table(was: Song, now: Song) -> Bool {
   now == Song { ..was, takes: now.takes, phrases: now.phrases }
+}
+
+pub spec fn changes_only_take(was: Song, now: Song, source: Size) -> Bool {
+  changes_only_table(was, now)
+    and now.phrases == was.phrases
+    and source < was.takes.size == now.takes.size
+    and every other in 0..was.takes.size { other == source or now.takes[other] == was.takes[other] }
 }
 
 pub spec fn changes_only_phrases(was: Song, now: Song) -> Bool {

@@ -1,5 +1,6 @@
 // The forms for what takes more than a key: their fields, and how what's typed changes the song.
 import unicode
+import ./edits
 import ./song {
   Beats, Costs, Cue, Hundredths, Points, Rating, Song, Take, Tempo, decimal_text, usual_beats,
 }
@@ -44,6 +45,9 @@ pub fn Form.about(subject: Subject, song: Song) -> Form? {
 }
 
 pub fn Form.apply(self, edit song: Song) {
+  claim if succeeds { edits.enters_form(old song, song, @subject) }
+  claim if succeeds and edits.has_sound_pins(old song) { edits.has_sound_pins(song) }
+
   match @subject {
     :new_phrase(at) => song.insert_phrase(at, @name(), @beats(1))
     :phrase(at) => (song.phrases[at].name, song.phrases[at].beats) = (@name(), @beats(1))
