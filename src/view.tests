@@ -1,8 +1,8 @@
 // A Session runs the view with no terminal.
 import random
-import ./samples { Sketch, large_song, song_of }
+import ./samples { Few, Sketch, large_song, song_of }
 import ./table_reader
-import ./song { Song, Take }
+import ./song { Beats, Costs, Cue, Rating, Song, Take, Tempo }
 
 const up = "\x1b[A"
 const down = "\x1b[B"
@@ -212,6 +212,7 @@ test "a mistake keeps the form open at the field that's wrong, and changes nothi
     ("m{clear}2\r", "Another take has that name.", 0),
     ("m\t\t\t.005\t\r", "A tempo is", 3),
     ("c!\t\t{clear}-1\t\r", "A cost is", 2),
+    ("c\t{clear}7\t\t\t0\r", "A rating is", 4),
   )
   song = song_of(["9 5"])
   var desk = Desk(song)
@@ -256,4 +257,132 @@ test "a large cost isn't covered by the word beside it" {
   (song.costs.per_bpm, song.takes[1].tempo) = (1000, 140)
   var desk = Desk(song)
   expect desk.press("").contains("-20002 again")
+}
+
+// One thing that the producer does. Each form is filled in and entered.
+type Action =
+  | move(rows: Few, columns: Few)
+  | rate(Rating?)
+  | pin
+  | hold
+  | add_phrase(is_after: Bool, Beats)
+  | change_phrase(Beats)
+  | remove_phrase
+  | add_take(Tempo)
+  | change_take(Tempo)
+  | remove_take
+  | set_start(Cue?)
+  | set_costs(Costs, Rating)
+  | enter_unchanged(Few)
+  | cancel_form(Few)
+  | undo
+  | redo
+
+type Actions = List<Action> where it.size <= 25
+
+const change_keys: [Str; 4] = ["n", "m", "s", "c"]
+
+fn form_keys(key: Str, values: [Text]) -> Text {
+  "{key}{values.map(value => "{clear}{value}").join("\t")}\r"
+}
+
+// Returns the keys for an action, and makes its change to the song, or returns none if there's
+// nothing at the cursor to act on. `name` is one that isn't in use. What the song's own methods do
+// is proved, so this is about which one each key calls, where, and with what.
+fn act(action: Action, edit song: Song, cursor: Cursor, name: Str) -> Text? {
+  Cursor { at, source } = cursor
+  has_cell = not song.phrases.is_empty() and not song.takes.is_empty()
+  if not has_cell
+      and action is not :add_phrase(_, _) | :add_take(_) | :set_costs(_, _) | :undo | :redo {
+    return none
+  }
+
+  match action {
+    :move(rows, columns) => "{up}{left}{down.repeat(rows)}{right.repeat(columns)}"
+    :rate(rating) => {
+      song.rate(at, source, rating) catch _ {}
+      "{rating else 0}"
+    }
+    :pin => {
+      song.toggle_pin(at, source) catch _ {}
+      "p"
+    }
+    :hold => {
+      song.toggle_hold(at) catch _ {}
+      "h"
+    }
+    :add_phrase(is_after, beats) => {
+      song.insert_phrase(
+        if is_after and not song.phrases.is_empty() { at + 1 } else { at },
+        "V{name}",
+        beats,
+      )
+      form_keys(if is_after { "a" } else { "i" }, ["V{name}", "{beats}"])
+    }
+    :change_phrase(beats) => {
+      (song.phrases[at].name, song.phrases[at].beats) = ("V{name}", beats)
+      form_keys("n", ["V{name}", "{beats}"])
+    }
+    :remove_phrase => {
+      song.remove_phrase(at)
+      "x"
+    }
+    :add_take(tempo) => {
+      song.add_take(Take { name, file: "new.wav", microphone: "C12", tempo })
+      form_keys("t", [name, "new.wav", "C12", "{tempo}"])
+    }
+    :change_take(tempo) => {
+      song.takes[source] = Take { name, file: "moved.wav", microphone: "SM7", tempo }
+      form_keys("m", [name, "moved.wav", "SM7", "{tempo}"])
+    }
+    :remove_take => {
+      song.remove_take(source)
+      "X"
+    }
+    :set_start(cue) => {
+      song.phrases[at].cells[source].cue = cue
+      form_keys("s", [cue.map(seconds => "{seconds}") else ""])
+    }
+    :set_costs(costs, bar) => {
+      (song.title, song.costs, song.good_enough) = ("Song", costs, bar)
+      form_keys("c", [
+        "Song",
+        "{costs.splice}",
+        "{costs.microphone_change}",
+        "{costs.per_bpm}",
+        "{bar}",
+      ])
+    }
+    :enter_unchanged(which) => "{change_keys[which]}\r"
+    // In a form, these keys are only text.
+    :cancel_form(which) => "{change_keys[which]}5phxXu\x1b"
+    :undo => "u"
+    :redo => "r"
+  }
+}
+
+test "each key makes its own change and no other, and the screen keeps up" (
+  sketch: Sketch,
+  actions: Actions,
+) {
+  var desk = Desk(sketch.song())
+  var versions: List<Song> = [sketch.song()], current: Size = 0
+  for number, action in actions {
+    var song = copy versions[current]
+    keys = act(action, edit song, desk.app.cursor, "{10 + number}") else continue
+    if song != versions[current] {
+      current += 1
+      versions.truncate(current)
+      versions.push(song)
+    }
+
+    if action is :undo and current > 0 { current -= 1 }
+    if action is :redo and current + 1 < versions.size { current += 1 }
+
+    frame = desk.frame_after(keys)
+    expect desk.app.sheet.song == versions[current] and desk.app.form is none
+    if desk.app.has_cell() {
+      table_reader.expect_table(frame, versions[current], desk.app.cursor)
+    }
+  }
 }
