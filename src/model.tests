@@ -1,6 +1,6 @@
 // Slow, plain versions of the rules in NOTES.md, for tests to compare the program with. They call
 // none of its code.
-import ./song { Song }
+import ./song { Phrase, Song }
 
 // When a phrase starts in a take's recording, in milliseconds.
 pub fn start_of(song: Song, at: Size, source: Size) -> Int { time_after(song, at, source, at) }
@@ -32,6 +32,55 @@ pub fn splice_cost(song: Song, from: Size, to: Size) -> Int {
   }
 
   cost
+}
+
+// The positions of the phrases that are worth singing again, given the comp's path if there is one.
+pub fn to_sing_again(song: Song, path: List<Size>?) -> List<Size> {
+  var named = List<Size>()
+  for at, phrase in song.phrases {
+    is_named = if path is some(chosen) {
+      (phrase.cells[chosen[at]].rating else 0) < song.good_enough
+    } else {
+      is_missing(song, at) or phrase.cells.all(cell => (cell.rating else 0) < song.good_enough)
+    }
+
+    if is_named { named.push(at) }
+  }
+
+  named
+}
+
+// Whether every take lacks this phrase, or one that's tied to it.
+pub fn is_missing(song: Song, at: Size) -> Bool {
+  for source in 0..song.takes.size {
+    if tied_to(song, at).all(phrase => phrase.cells[source].rating is not none) { return false }
+  }
+
+  true
+}
+
+// Whether it's been sung, but each take that has it goes against a pin.
+pub fn has_clash(song: Song, at: Size) -> Bool {
+  for source in 0..song.takes.size {
+    if tied_to(song, at).all(
+      phrase => phrase.cells[source].rating is not none and (phrase.pin else source) == source
+    ) {
+      return false
+    }
+  }
+
+  not is_missing(song, at)
+}
+
+fn tied_to(song: Song, at: Size) -> List<Phrase> {
+  var tied = List<Phrase>()
+  for other, phrase in song.phrases {
+    if song.phrases[min(at, other)..max(at, other)].all(between => between.is_held) {
+      tied.push(phrase)
+    }
+  }
+
+  tied
 }
 
 // Reads 1:05.250 or 1:02:05.250 as milliseconds.

@@ -154,3 +154,17 @@ test "every column of the printed list is the model's, unless a phrase runs back
   expect printed_rows(report.text) == rows
   expect report.text.contains("\nLength {timing.text(length)}\n")
 }
+
+test "the printed phrases to sing again are the model's, with a comp or without" (sketch: Sketch) {
+  song = sketch.song()
+  named = model.to_sing_again(song, Sheet(song).comp?.path)
+  text = report_of(song).text
+  expect text.ends_with("\nNothing needs singing again.") == named.is_empty()
+
+  // Each has a line that names it, and then one that says why.
+  lines = (text.cut_text("\nWorth singing again\n").1 else "").lines()
+  expect lines.size == 2 * named.size
+  for index, at in named {
+    expect lines[2 * index].trim() == "{at + 1} {song.phrases[at].name}"
+  }
+}

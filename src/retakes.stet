@@ -1,5 +1,8 @@
 // Finds the phrases that are worth singing again, and the marks that stand in the way of a comp.
+part proofs/retakes
+
 import ./comp { Comp }
+import ./rules
 import ./song { Rating, Song }
 
 // The phrases from `first` up to `end`, which held notes tie together. They come from one take.
@@ -21,18 +24,50 @@ pub data Retake { at: Size, stretch: Stretch, reason: Reason }
 
 // Returns the phrases to sing again, in the song's order.
 pub fn find(song: Song, comp: Comp?) -> List<Retake> {
+  proved require comp is not some(best) or rules.is_allowed(song, best.path)
+
+  claim are_retakes(result, song, comp, song.phrases.size)
+
   var found = List<Retake>()
-  for stretch in stretches(song) {
+  all = stretches(song)
+  for index, stretch in all {
+    invariant are_retakes(found, song, comp, if index == 0 { 0 } else { all[index - 1].end })
+
     is_recorded = every_take(song).any(source => contains_all(song, stretch, source))
     usable = every_take(song).filter(source => can_supply(song, stretch, source))
     for at in stretch.first..stretch.end {
+      invariant are_retakes(found, song, comp, at)
+
+      proof a_stretch_is_what_is_tied(song, stretch, at)
+      prove is_recorded == not rules.is_missing(song, at)
       chosen = comp.map(best => best.path[at])
+      prove if comp is some(best) {
+        rules.contains_all(song, stretch.first, stretch.end, best.path[at])
+      } by {
+        if comp is some(best) { a_stretch_comes_from_one_take(song, best.path, stretch, at) }
+      }
+
+      prove comp is none or is_recorded
       reason = reason_to_retake(song, at, is_recorded, usable, chosen) else continue
       found.push(Retake { at, stretch, reason })
     }
   }
 
   found
+}
+
+// Of the first `count` phrases, just those that are worth singing again are named, once each and in
+// order, each with the whole of its held note.
+pub spec fn are_retakes(found: [Retake], song: Song, comp: Comp?, count: Size) -> Bool {
+  (every at in 0..count {
+    found.any(retake => retake.at == at) == rules.is_worth_singing_again(song, comp?.path, at)
+  })
+    and (every index in 1..found.size { found[index - 1].at < found[index].at })
+    and every retake in found {
+      retake.at < count
+        and retake.stretch.first == rules.first_tied(song, retake.at)
+        and retake.stretch.end == rules.last_tied(song, retake.at) + 1
+    }
 }
 
 // Returns the stretches that some take contains, but that the pins leave no take for.
@@ -52,6 +87,13 @@ fn reason_to_retake(
   usable: [Size],
   chosen: Size?,
 ) -> Reason? {
+  require at < song.phrases.size
+
+  claim (result is not none)
+    == (not is_recorded
+      or (every source in 0..song.takes.size { rules.rating(song, at, source) < song.good_enough })
+      or (chosen is some(source) and rules.rating(song, at, source) < song.good_enough))
+
   best = best_rated(song, at, every_take(song)) else return :in_no_take
   if not is_recorded { return :no_take_has_the_stretch }
   if best.rating < song.good_enough { return :no_take_is_good_enough(best.rating) }
@@ -67,6 +109,14 @@ fn reason_to_retake(
 }
 
 fn best_rated(song: Song, at: Size, sources: [Size]) -> Rival? {
+  require at < song.phrases.size
+
+  claim if result is some(best) {
+    sources.has(best.source) and best.rating == rules.rating(song, at, best.source)
+  }
+
+  claim every source in sources { rules.rating(song, at, source) <= (result?.rating else 0) }
+
   sources
     .filter_map(source => song.phrases[at].cells[source].rating.map(rating => Rival {
       source,
@@ -76,8 +126,15 @@ fn best_rated(song: Song, at: Size, sources: [Size]) -> Rival? {
 }
 
 fn stretches(song: Song) -> List<Stretch> {
+  claim are_stretches(result, song, song.phrases.size)
+
   var found = List<Stretch>(), first: Size = 0
-  for end in 1..=song.phrases.size {
+  for last in 0..song.phrases.size {
+    invariant first <= last and are_stretches(found, song, first)
+    invariant not rules.is_tied_to_next(song, first - 1)
+    invariant every at in first..last { rules.is_tied_to_next(song, at) }
+
+    end = last + 1
     if song.can_cut_before(end) {
       found.push(Stretch { first, end })
       first = end
@@ -87,9 +144,16 @@ fn stretches(song: Song) -> List<Stretch> {
   found
 }
 
-fn every_take(song: Song) -> List<Size> { List.filled_by(song.takes.size, source => source) }
+fn every_take(song: Song) -> List<Size> {
+  claim result.size == song.takes.size
+    and every source in 0..song.takes.size { result[source] == source }
+
+  List.filled_by(song.takes.size, source => source)
+}
 
 fn contains_all(song: Song, stretch: Stretch, source: Size) -> Bool {
+  claim result == rules.contains_all(song, stretch.first, stretch.end, source)
+
   song.phrases[stretch.first..stretch.end].all(phrase => phrase.cells[source].rating is not none)
 }
 

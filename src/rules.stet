@@ -1,5 +1,5 @@
-// What a path through the takes has to honor, what it scores, and where its phrases lie in the
-// recordings. A path has the position of a take for each phrase.
+// What a path through the takes has to honor, what it scores, where its phrases lie in the
+// recordings, and which are worth singing again. A path has the position of a take for each phrase.
 //
 // These are the definitions that the program is proved against. They never run.
 import ./song { Song }
@@ -92,4 +92,40 @@ pub spec fn cue(song: Song, at: Int, source: Int) -> Int? {
 
 pub spec fn beats(song: Song, at: Int) -> Int {
   if 0 <= at < song.phrases.size { song.phrases[at].beats.units } else { 0 }
+}
+
+// With a comp, that's a phrase whose chosen take is below the bar. Without one, it's a phrase
+// that's missing, or is below the bar in every take.
+pub spec fn is_worth_singing_again(song: Song, path: List<Size>?, at: Int) -> Bool {
+  if path is some(chosen) {
+    return 0 <= at < chosen.size and rating(song, at, chosen[at]) < song.good_enough
+  }
+
+  is_missing(song, at)
+    or every source in 0..song.takes.size { rating(song, at, source) < song.good_enough }
+}
+
+// Whether no one take contains this phrase and all those that held notes tie it to.
+pub spec fn is_missing(song: Song, at: Int) -> Bool {
+  every source in 0..song.takes.size {
+    not contains_all(song, first_tied(song, at), last_tied(song, at) + 1, source)
+  }
+}
+
+pub spec fn contains_all(song: Song, first: Int, end: Int, source: Int) -> Bool {
+  every at in first..end { contains(song, at, source) }
+}
+
+pub spec fn first_tied(song: Song, at: Int) -> Int {
+  if is_tied_to_next(song, at - 1) { first_tied(song, at - 1) } else { at }
+}
+
+pub spec fn last_tied(song: Song, at: Int) -> Int {
+  decreases song.phrases.size - at
+
+  if is_tied_to_next(song, at) { last_tied(song, at + 1) } else { at }
+}
+
+pub spec fn is_tied_to_next(song: Song, at: Int) -> Bool {
+  0 <= at < song.phrases.size - 1 and song.phrases[at].is_held
 }

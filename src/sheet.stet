@@ -13,6 +13,10 @@ pub type Sheet {
   // The comp is never left over from an earlier version of the song.
   claim @comp == comp.best(@song)
 
+  // Nor is the advice.
+  claim retakes.are_retakes(@retakes, @song, @comp, @song.phrases.size)
+  claim @pin_conflicts == retakes.pin_conflicts(@song)
+
 pub fn Sheet.new(take song: Song) -> Sheet {
   claim result.song == song
 

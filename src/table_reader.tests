@@ -3,9 +3,11 @@
 import extra/tui { Frame, Style }
 import ./app { Cursor }
 import ./comp
+import ./model
 import ./song { Song }
 
 const take_row = 1
+const bpm_row = 3
 const rule_row = 4
 
 // What's in one column of one row. A wide character is in two.
@@ -40,7 +42,8 @@ fn headings(row: [Spot]) -> List<(Size, Text)> {
 }
 
 // Checks that the screen shows an unbroken part of this song's table with the cursor in it, that
-// just the comp's cells are highlighted, and that it says how much is out of sight.
+// just the comp's cells are highlighted, that each row has its marks, and that it says how much is
+// out of sight.
 pub fn expect_table(frame: Frame, song: Song, cursor: Cursor) {
   (spots, lines) = (spots_of(frame), frame.text().lines().map(line => Text(line)))
   columns = headings(spots[take_row])
@@ -54,7 +57,10 @@ pub fn expect_table(frame: Frame, song: Song, cursor: Cursor) {
   expect numbers == List.filled_by(numbers.size, row => first + row + 1)
   expect first <= cursor.at < end and first_take <= cursor.source < end_take
 
+  margin_column =
+    spots[bpm_row].find_where(spot => spot.char == 'c') else panic("the margin has a heading")
   path = comp.best(song)?.path
+  weak = model.to_sing_again(song, path)
   for at in first..end {
     row = spots[rule_row + 1 + at - first]
     var lit = 0
@@ -78,6 +84,10 @@ pub fn expect_table(frame: Frame, song: Song, cursor: Cursor) {
     }
 
     expect row.count(spot => spot.is_lit()) == lit
+    expect (row[0].char is '┏' | '┃') == (song.phrases[at].is_held and at + 1 < song.phrases.size)
+
+    margin = row[margin_column..].map(spot => "{spot.char}").join("")
+    expect margin.words().map(word => Text(word)) == margin_words(song, path, at, weak.has(at))
   }
 
   for (arrow, count) in [
@@ -89,6 +99,23 @@ pub fn expect_table(frame: Frame, song: Song, cursor: Cursor) {
     expect lines[rule_row].contains(arrow) == (count > 0)
     expect count == 0 or lines[rule_row].contains("{arrow} {count} more")
   }
+}
+
+fn margin_words(song: Song, path: List<Size>?, at: Size, is_weak: Bool) -> List<Text> {
+  var words = List<Text>()
+  if path is some(chosen) and at > 0 and chosen[at - 1] != chosen[at] {
+    words.push("{-model.splice_cost(song, chosen[at - 1], chosen[at])}")
+  }
+
+  if model.has_clash(song, at) {
+    words.push("clash")
+  } else if model.is_missing(song, at) {
+    words.push("gap")
+  } else if is_weak {
+    words.push("again")
+  }
+
+  words
 }
 
 // The numbers of the rows down to the line below the table.
