@@ -67,7 +67,48 @@ pub spec fn are_retakes(found: [Retake], song: Song, comp: Comp?, count: Size) -
       retake.at < count
         and retake.stretch.first == rules.first_tied(song, retake.at)
         and retake.stretch.end == rules.last_tied(song, retake.at) + 1
+        and is_true(
+          retake.reason,
+          song,
+          retake.at,
+          if comp is some(best) { best.path.get(retake.at) } else { none },
+        )
     }
+}
+
+// Whether what the producer is told about this phrase is so. `chosen` is the take that supplies it.
+pub spec fn is_true(reason: Reason, song: Song, at: Size, chosen: Size?) -> Bool {
+  match reason {
+    :in_no_take => every source in 0..song.takes.size { not rules.contains(song, at, source) }
+    :no_take_has_the_stretch => rules.is_missing(song, at)
+    :no_take_is_good_enough(best) => best < song.good_enough
+      and (any source in 0..song.takes.size { rules.rating(song, at, source) == best })
+      and every source in 0..song.takes.size { rules.rating(song, at, source) <= best }
+    :pinned(rating) => is_chosen(rating, song, at, chosen) and song.phrases.get(at)?.pin is not none
+    :held_away_from(rating, rival) => is_chosen(rating, song, at, chosen)
+      and is_good_enough(rival, song, at)
+      and not suits(song, at, rival.source)
+    :not_worth_splicing(rating, rival) => is_chosen(rating, song, at, chosen)
+      and is_good_enough(rival, song, at)
+      and suits(song, at, rival.source)
+  }
+}
+
+pub spec fn is_chosen(rating: Rating, song: Song, at: Size, chosen: Size?) -> Bool {
+  chosen is some(source) and rules.rating(song, at, source) == rating
+}
+
+pub spec fn is_good_enough(rival: Rival, song: Song, at: Size) -> Bool {
+  rules.rating(song, at, rival.source) == rival.rating >= song.good_enough
+}
+
+// Whether a take contains this phrase and all that's tied to it, and goes against none of their
+// pins.
+pub spec fn suits(song: Song, at: Size, source: Size) -> Bool {
+  every other in rules.first_tied(song, at)..=rules.last_tied(song, at) {
+    rules.contains(song, other, source)
+      and (song.phrases[other].pin is not some(pin) or pin == source)
+  }
 }
 
 // Returns the stretches that some take contains, but that the pins leave no take for.
@@ -88,7 +129,12 @@ fn reason_to_retake(
   chosen: Size?,
 ) -> Reason? {
   require at < song.phrases.size
+  proved require is_recorded == not rules.is_missing(song, at)
+  proved require every source in 0..song.takes.size {
+    usable.has(source) == suits(song, at, source)
+  }
 
+  claim if result is some(reason) { is_true(reason, song, at, chosen) }
   claim (result is not none)
     == (not is_recorded
       or (every source in 0..song.takes.size { rules.rating(song, at, source) < song.good_enough })
@@ -158,6 +204,10 @@ fn contains_all(song: Song, stretch: Stretch, source: Size) -> Bool {
 }
 
 fn can_supply(song: Song, stretch: Stretch, source: Size) -> Bool {
+  claim result == every at in stretch.first..stretch.end {
+    rules.contains(song, at, source) and (song.phrases[at].pin is not some(pin) or pin == source)
+  }
+
   contains_all(song, stretch, source)
     and song.phrases[stretch.first..stretch.end].all(
       phrase => phrase.pin is none or phrase.pin == source
