@@ -12,6 +12,9 @@ import ./report
 import ./song_file { SongFile }
 import ./view
 
+// Nothing writes a file but the save, which won't replace what someone else has written.
+claim never uses files except [files.read, SongFile.save]
+
 // Rates the takes of the song in FILE, and finds the best path through them.
 data Options {
   file: cli.File,

@@ -127,6 +127,24 @@ test "a full disk is reported, and the song is saved once there's room" with sce
   })
 }
 
+test "a change that can't be saved is printed, however the program is told to stop" with scenarios {
+  with_song(["1"], () => {
+    program = open("song.json")
+    main_host().edit_disk(disk => disk.free_bytes = 0)
+    press(program, "7", "NOT SAVED")
+    (way, exit_code) = each(("q", 1), ("\x03", 1), ("TERM", 143), ("HUP", 129))
+    match way {
+      "TERM" => program.signal(:term)
+      "HUP" => program.signal(:hup)
+      else => program.type_text(way)
+    }
+
+    expect program.wait_for_exit(10s) == exit_code
+    expect program.terminal_output().contains(json.encode(song_of(["7"])))
+    expect saved_song() == song_of(["1"])
+  })
+}
+
 test "--print needs no terminal, and fails if there's no edit list" with scenarios {
   with_song(["9 1", "1 9"], () => {
     ran = run_command("--print song.json")

@@ -1,5 +1,6 @@
 import system { FakeDisk }
 import ./samples { Sketch, song_of }
+import ./song { Rating }
 
 with Fs, Disk, FileInfo, FileControl = FakeDisk.new()
 
@@ -32,4 +33,40 @@ test "a power cut during a save leaves the old song or the new one" {
   file.save(song_of(["2"])) catch io.Error(_) { is_saved = false }
   Disk.restart(each(0..4))
   expect reopened() == song_of(["2"]) or (not is_saved and reopened() == song_of(["1"]))
+}
+
+type Which = Int where 0 <= it <= 1
+type Move = reopen(Which) | rate(Which, Rating)
+
+// A copy of the program: its song, and what it last saw in the file.
+type Running { file: SongFile, song: Song, last_seen: Song? }
+
+test "two copies never save over what they haven't seen, and save otherwise" (moves: List<Move>) {
+  run_as_written()
+  var on_disk: Song? = none
+  var copies =
+    List.filled_by(2, _ => Running { file: open("song.json").0, song: Song {}, last_seen: none })
+  for move in moves {
+    match move {
+      :reopen(which) => {
+        (file, song) = open("song.json")
+        copies[which] = Running { file, song, last_seen: on_disk }
+      }
+      :rate(which, rating) => {
+        edit running = copies[which]
+        changed = song_of(["{rating}"])
+        if changed == running.song { continue }
+
+        running.song = changed
+        if running.last_seen == on_disk {
+          running.file.save(changed)
+          (on_disk, running.last_seen) = (changed, changed)
+        } else {
+          expect running.file.save(changed) fails ChangedElsewhere {}
+        }
+      }
+    }
+
+    expect reopened() == (on_disk else Song {})
+  }
 }
