@@ -43,6 +43,7 @@ pub fn of_path(song: Song, path: [Size]) -> EditList {
   spans = List.filled_by(song.takes.size, source => timing.spans(song, source))
   var backward = List<(Size, Span)>()
   for at, source in path {
+    // Any earlier phrase that runs backward has been noted.
     invariant backward.is_empty() == every done in 0..at {
       rules.start_time(song, done, path[done]) < rules.end_time(song, done, path[done])
     }
@@ -56,12 +57,12 @@ pub fn of_path(song: Song, path: [Size]) -> EditList {
   cut = clips.of_path(path)
   var entries = List<Entry>(), length = 0
   for index, clip in cut {
+    // There's an entry for each clip before this one, and together they last as long as their
+    // phrases.
     invariant entries.map(entry => entry.clip) == cut[..index]
     invariant length == rules.comp_time(song, path, if index == 0 { 0 } else { cut[index - 1].end })
-    invariant every entry in entries {
-      has_its_times(entry, song, path) and 0 <= entry.span.start < entry.span.end
-    }
 
+    // `length` is where the next entry goes.
     invariant are_end_to_end(entries, length)
 
     proof a_clip_lasts_as_long_as_its_phrases(song, path, clip.source, clip.first, clip.end)

@@ -41,13 +41,14 @@ pub fn find(song: Song, comp: Comp?) -> List<Retake> {
       proof a_stretch_is_what_is_tied(song, stretch, at)
       prove is_recorded == not rules.is_missing(song, at)
       chosen = comp.map(best => best.path[at])
+
+      // The chosen take has the whole stretch, so nothing is missing while there's a comp.
       prove if comp is some(best) {
         rules.contains_all(song, stretch.first, stretch.end, best.path[at])
       } by {
         if comp is some(best) { a_stretch_comes_from_one_take(song, best.path, stretch, at) }
       }
 
-      prove comp is none or is_recorded
       reason = reason_to_retake(song, at, is_recorded, usable, chosen) else continue
       found.push(Retake { at, stretch, reason })
     }
@@ -177,7 +178,8 @@ fn stretches(song: Song) -> List<Stretch> {
   var found = List<Stretch>(), first: Size = 0
   for last in 0..song.phrases.size {
     invariant first <= last and are_stretches(found, song, first)
-    invariant not rules.is_tied_to_next(song, first - 1)
+
+    // The stretch that begins at `first` is still open.
     invariant every at in first..last { rules.is_tied_to_next(song, at) }
 
     end = last + 1

@@ -32,6 +32,7 @@ pub fn spans(song: Song, source: Size) -> List<Span> {
   tempo = song.takes[source].tempo
   var found = List<Span>(), anchor = 0, hundredths = 0
   for at, phrase in song.phrases {
+    // The earlier phrases have their starts, and all but the latest have their ends.
     invariant found.size == at and hundredths >= 0 and anchor >= 0
     invariant anchor == rules.latest_cue(song, at - 1, source)
     invariant hundredths == rules.beats_since_cue(song, at - 1, source) + rules.beats(song, at - 1)

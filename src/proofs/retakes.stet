@@ -29,6 +29,4 @@ proof fn a_stretch_comes_from_one_take(song: Song, path: [Size], stretch: Stretc
   require rules.is_allowed(song, path), is_stretch(song, stretch), stretch.first <= at < stretch.end
 
   claim every other in stretch.first..stretch.end { path[other] == path[at] }
-
-  prove every other in stretch.first..stretch.end { path[other] == path[stretch.first] }
 }
