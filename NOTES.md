@@ -41,6 +41,7 @@ Times and retakes
 - A phrase ends where the next one starts in that take. If the take lacks the next one, or there's
   none, it runs for its own beats.
 - If start times make a chosen phrase end no later than it starts, that's printed in place of the list.
+  So is a chosen phrase that's so short that its start and end round to the same millisecond.
 - A weak phrase is named even if it's pinned. If it's part of a held note, the whole stretch is asked for.
 - Without a comp, the phrases named are those that are missing, or are below the bar in every take.
 

@@ -34,6 +34,17 @@ test "times that run backward are reported in place of a wrong list" {
   expect report.text.contains("In take 1, phrase 2 would start at 0:04.000 and end at 0:03.000.")
 }
 
+test "a phrase that rounds to no time at all isn't blamed on the start times" {
+  var song = song_of(["9", "9"])
+  song.takes[0].tempo = 1000
+  for edit phrase in song.phrases { phrase.beats = 0.01 }
+  report = report_of(song)
+  expect not report.is_usable
+  expect report.text.contains(
+    "phrase 2 would start at 0:00.001 and end at 0:00.001. Make it longer."
+  )
+}
+
 test "there's no list without a comp" {
   expect not report_of(each(Song {}, song_of(["9", "."]))).is_usable
 }
