@@ -47,6 +47,11 @@ pub fn App.has_cell(self) -> Bool {
   @cursor.at < @sheet.song.phrases.size and @cursor.source < @sheet.song.takes.size
 }
 
+// The claims use this in place of `has_cell`, so that a slip there doesn't change them too.
+spec fn App.is_on_cell(self) -> Bool {
+  @sheet.song.phrases.get(@cursor.at) is some(phrase) and @cursor.source < phrase.cells.size
+}
+
 spec fn App.is_on_pin(self) -> Bool {
   @sheet.song.phrases.get(@cursor.at) is some(phrase) and phrase.pin == @cursor.source
 }
@@ -96,7 +101,7 @@ fn App.change_cell(edit self, apply: fn(edit Song, Cursor) fails Refusal) -> Boo
 
 // The cursor then moves down, so that a take can be rated while it plays.
 pub fn App.rate(edit self, rating: Rating?) {
-  claim if (old self).has_cell() and not (rating is none and (old self).is_on_pin()) {
+  claim if (old self).is_on_cell() and not (rating is none and (old self).is_on_pin()) {
     edits.rates(old @sheet.song, @sheet.song, old @cursor.at, old @cursor.source, rating)
   } else {
     @sheet.song == old @sheet.song
@@ -108,7 +113,7 @@ pub fn App.rate(edit self, rating: Rating?) {
 }
 
 pub fn App.toggle_pin(edit self) {
-  claim if (old self).has_cell()
+  claim if (old self).is_on_cell()
       and ((old self).is_on_pin()
         or rules.contains(old @sheet.song, old @cursor.at, old @cursor.source)) {
     edits.toggles_pin(old @sheet.song, @sheet.song, old @cursor.at, old @cursor.source)
@@ -120,7 +125,7 @@ pub fn App.toggle_pin(edit self) {
 }
 
 pub fn App.toggle_hold(edit self) {
-  claim if (old self).has_cell() and old @cursor.at + 1 < old @sheet.song.phrases.size {
+  claim if (old self).is_on_cell() and old @cursor.at + 1 < old @sheet.song.phrases.size {
     edits.toggles_hold(old @sheet.song, @sheet.song, old @cursor.at)
   } else {
     @sheet.song == old @sheet.song
