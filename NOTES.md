@@ -32,7 +32,8 @@ Editing
 - Removing a take drops its pins. Removing asks no question, since it can be undone until quitting.
 - A phrase that's added inside a held note is held on both sides.
 - Removing a phrase says that it was never in the song: the next one takes over its start times,
-  where it has none of its own, and any note that was held into it.
+  where it has none of its own, and any note that was held into it. If it was the last phrase, that
+  held note is dropped.
 - A new take copies the last one's microphone and tempo. A form won't give two takes the same name.
 - Costs are 0 to 1,000, tempos 1 to 1,000, lengths 0.01 to 10,000 beats, and start times up to 24 hours.
 
