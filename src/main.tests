@@ -91,6 +91,16 @@ test "an undo is saved too, even if q comes straight after it" with scenarios {
   })
 }
 
+test "a slip on x or X loses no ratings, though undo ends with the program" with scenarios {
+  with_song(["7 8", "5 6"], () => {
+    program = open("song.json")
+    press(program, each("x", "X"), "Remove")
+    program.signal(:hup)
+    _ = program.wait_for_exit(10s)
+    expect saved_song() == song_of(["7 8", "5 6"])
+  })
+}
+
 test "just looking makes no file" with scenarios {
   with_song(["1"], () => {
     program = open("new.json", "Untitled")
