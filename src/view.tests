@@ -169,6 +169,39 @@ test "whatever is pressed, undo leads back to the song as it was" (
   expect desk.app.sheet.song == sketch.song()
 }
 
+// The song's ratings in order, leaving out the one in the cell `except`.
+fn ratings(song: Song, except: Cursor? = none) -> List<Rating> {
+  var found = List<Rating>()
+  for at, phrase in song.phrases {
+    for source, cell in phrase.cells {
+      if cell.rating is some(rating) and except != Cursor { at, source } { found.push(rating) }
+    }
+  }
+
+  found
+}
+
+test "no one key costs a rating but the one at the cursor, and only a digit costs that" (
+  sketch: Sketch,
+  at: Few,
+  source: Few,
+) {
+  song = sketch.song()
+  for code in 0..128 {
+    key = Char(u8(code))
+    var desk = Desk(copy song)
+    desk.app.move_by(at, source)
+    cursor = desk.app.cursor
+    if key.is_digit() {
+      _ = desk.press("{key}")
+      expect ratings(desk.app.sheet.song, except: cursor) == ratings(song, except: cursor)
+    } else {
+      _ = desk.press("{key}".repeat(3))  // A key that's held down repeats.
+      expect ratings(desk.app.sheet.song) == ratings(song)
+    }
+  }
+}
+
 test "a song can be entered from nothing" {
   var desk = Desk(Song {})
   expect desk.press("").contains("Press t to add a take.")
