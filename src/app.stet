@@ -8,6 +8,9 @@ import ./song { Rating, Refusal, Song }
 // `at` is the position of a phrase, and `source` that of a take. Each is 0 while there are none.
 pub data Cursor { at: Size = 0, source: Size = 0 }
 
+// The cursor's phrase, or its take.
+pub type Removal = of_phrase | of_take
+
 // A version of the song, and where the cursor was when it was changed.
 data Version { sheet: Frozen<Sheet>, cursor: Cursor }
 
@@ -19,6 +22,8 @@ pub type App {
   // Goes up each time that the song changes.
   pub readonly revision: Int = 0,
   pub form: Form? = none,
+  // What the producer has asked to remove, until he says whether he meant it.
+  pub removal: Removal? = none,
   // The lines of the edit list or the help, while they cover the table.
   pub page: Frozen<List<Text>>? = none,
   past: List<Version> = [],

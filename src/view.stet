@@ -1,7 +1,7 @@
 // What the screen shows, and what each key does.
 import extra/term_ui as ui
 import extra/tui { Style }
-import ./app { App, Cursor }
+import ./app { App, Cursor, Removal }
 import ./form { Form }
 import ./grid
 import ./help
@@ -71,6 +71,7 @@ fn table_screen(edit app: App) {
   if ui.is_pressed(:char('?')) { app.open_page(help.text) }
   if ui.is_pressed(:char('q')) { ui.quit() }
   form_dialog(edit app)
+  removal_dialog(edit app)
 }
 
 pub fn unsaved_banner(problem: Str) {
@@ -169,8 +170,36 @@ fn table_keys(edit app: App) {
   if ui.is_pressed(:char('m')) { app.open_form(:old_take(source)) }
   if ui.is_pressed(:char('s')) { app.open_form(:cue(at, source)) }
   if ui.is_pressed(:char('c')) { app.open_form(:settings) }
-  if ui.is_pressed(:char('x')) { app.remove_phrase() }
-  if ui.is_pressed(:char('X')) { app.remove_take() }
+  if at < app.sheet.song.phrases.size and ui.is_pressed(:char('x')) { app.removal = :of_phrase }
+  if source < app.sheet.song.takes.size and ui.is_pressed(:char('X')) { app.removal = :of_take }
+}
+
+// A removal is saved at once and undo ends with the program, so it takes a second, different key.
+fn removal_dialog(edit app: App) {
+  removal = app.removal else return
+  ui.dialog("removal", removal_question(app, removal), width: :fixed(60), () => {
+    ui.column(padding: (1, 0), () => {
+      ui.text("Its ratings go with it. You can undo that only until you quit.")
+      key_line([("y", "remove"), ("n or Esc", "keep")])
+    })
+
+    if ui.is_pressed(:char('y')) {
+      app.removal = none
+      match removal {
+        :of_phrase => app.remove_phrase()
+        :of_take => app.remove_take()
+      }
+    }
+
+    if ui.is_pressed(:char('n')) or ui.is_pressed(:escape) { app.removal = none }
+  })
+}
+
+fn removal_question(app: App, removal: Removal) -> Text {
+  match removal {
+    :of_phrase => "Remove the phrase {app.sheet.song.phrases[app.cursor.at].name}?"
+    :of_take => "Remove take {app.sheet.song.takes[app.cursor.source].name}?"
+  }
 }
 
 fn form_dialog(edit app: App) {

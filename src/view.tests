@@ -220,14 +220,29 @@ test "a song can be entered from nothing" {
 test "phrases are inserted, renamed and removed at the cursor" {
   var desk = Desk(song_of(["1", "2"]))
   _ = desk.press("iIntro\r{down}n again\r")
-  expect desk.press("{end}x").contains("Removed the phrase B.")
+  expect desk.press("{end}xy").contains("Removed the phrase B.")
   expect desk.app.sheet.song.phrases.map(phrase => phrase.name) == ["Intro", "A again"]
   expect desk.app.cursor.at == 1
 }
 
+test "a removal waits for y, and no other key acts on the table meanwhile" {
+  (key, question) = each(("x", "Remove the phrase B?"), ("X", "Remove take 2?"))
+  song = song_of(["1 2", "3 4"])
+  var desk = Desk(song)
+  expect desk.press("{down}{right}{key}7{up}{left}\r q").contains(question)
+  expect not desk.press(each("n", "\x1b")).contains(question) and not desk.session.has_quit()
+  _ = desk.press("y")
+  expect desk.app.sheet.song == song and desk.app.form is none
+}
+
+test "there's no question when there's nothing to remove" {
+  var desk = Desk(Song {})
+  expect not desk.press(each("x", "X")).contains("Remove")
+}
+
 test "a new take doesn't get the name of one that's still there" {
   var desk = Desk(song_of(["1 2"]))
-  _ = desk.press("Xt\r")
+  _ = desk.press("Xyt\r")
   expect desk.app.sheet.song.takes.map(source => source.name) == ["2", "3"]
 }
 
@@ -358,7 +373,7 @@ fn act(action: Action, edit song: Song, cursor: Cursor, name: Str) -> Text? {
     }
     :remove_phrase => {
       song.remove_phrase(at)
-      "x"
+      "xy"
     }
     :add_take(tempo) => {
       song.add_take(Take { name, file: "new.wav", microphone: "C12", tempo })
@@ -370,7 +385,7 @@ fn act(action: Action, edit song: Song, cursor: Cursor, name: Str) -> Text? {
     }
     :remove_take => {
       song.remove_take(source)
-      "X"
+      "Xy"
     }
     :set_start(cue) => {
       song.phrases[at].cells[source].cue = cue
