@@ -101,6 +101,17 @@ test "a slip on x or X loses no ratings, though undo ends with the program" with
   })
 }
 
+test "Alt-B in a form goes back a word, and what's typed next stays in the form" with scenarios {
+  with_song(["7"], () => {
+    program = open("song.json")
+    press(program, "n\x15Verse end", "Verse end")
+    program.type_text("\x1bb2 \rq")
+    expect program.wait_for_exit(5s) == 0
+    expect saved_song().phrases[0].cells[0].rating == 7
+    expect saved_song().phrases[0].name == "Verse 2 end"
+  })
+}
+
 test "just looking makes no file" with scenarios {
   with_song(["1"], () => {
     program = open("new.json", "Untitled")
