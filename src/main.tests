@@ -1,4 +1,5 @@
 // These tests run the real main on a simulated machine.
+import tasks
 import extra/tui
 import server/scenarios { HostProcess, becomes_true, read_file, run_command, start_command }
 import server/scenarios { main_host, write_file }
@@ -109,6 +110,19 @@ test "Alt-B in a form goes back a word, and what's typed next stays in the form"
     expect program.wait_for_exit(5s) == 0
     expect saved_song().phrases[0].cells[0].rating == 7
     expect saved_song().phrases[0].name == "Verse 2 end"
+  })
+}
+
+test "no key with Alt changes the song, or leaves the screen that it's pressed on" with scenarios {
+  (keys, shown) = each(("", "add phrase"), ("n", "Length in"), ("x", "Remove"), ("e", "Length 0"))
+  with_song(["7 8", "5 6"], () => {
+    program = open("song.json")
+    press(program, keys, shown)
+    for code in 32..128 {
+      program.type_text("\x1b{Char(u8(code))}")
+      _ = tasks.sleep(1s)
+      expect saved_song() == song_of(["7 8", "5 6"]) and screen(program).contains(shown)
+    }
   })
 }
 
