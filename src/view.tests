@@ -21,7 +21,7 @@ fn Desk.new(take song: Song, size: (Int, Int) = (80, 24)) -> Desk {
 fn Desk.press(edit self, keys: Str) -> Text { @frame_after(keys).text() }
 
 fn Desk.frame_after(edit self, keys: Str) -> tui.Frame {
-  @session.send_keys(keys, uses_alt: false)
+  @session.send_keys(keys)
   @session.render((edit provider) => with ui.View = edit provider { show(edit @app) })
 }
 
