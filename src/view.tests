@@ -225,6 +225,12 @@ test "phrases are inserted, renamed and removed at the cursor" {
   expect desk.app.cursor.at == 1
 }
 
+test "a file's mark on the last phrase doesn't forbid a splice to a phrase that's added there" {
+  var desk = Desk(song_of(["9 1 ~"]))
+  expect not desk.press("").contains("┏")
+  expect desk.press("aB\r1{right}9").contains("total 16, 1 splice")
+}
+
 test "a removal waits for y, and no other key acts on the table meanwhile" {
   (key, question) = each(("x", "Remove the phrase B?"), ("X", "Remove take 2?"))
   song = song_of(["1 2", "3 4"])
