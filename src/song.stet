@@ -1,6 +1,7 @@
 // A song's phrases and takes, and all that the producer has noted about them.
 import json { Json }
 import ./edits
+import ./rules
 
 // A rating is one key. The other bounds are far past any real song, and keep the sums small.
 pub type Rating = Int where 1 <= it <= 9
@@ -107,6 +108,13 @@ pub fn Song.insert_phrase(edit self, at: Size, name: Str, beats: Beats) {
 
   claim edits.inserts_phrase(old self, self, at)
   claim @phrases[at].name == name and @phrases[at].beats == beats
+
+  // No held note that the producer didn't see appears, and none that he saw is lost.
+  claim every was in 0..(old @phrases).size {
+    rules.is_tied_to_next(self, if was < at { was } else { was + 1 })
+      == rules.is_tied_to_next(old self, was)
+  }
+
   claim if edits.has_sound_pins(old self) { edits.has_sound_pins(self) }
 
   cells = List.filled(@takes.size, Cell {})
