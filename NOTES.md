@@ -32,7 +32,8 @@ Editing
 - Removing a take drops its pins.
 - A digit replaces the one rating at the cursor with no question. That can be undone until quitting.
 - A key with Alt is never a command. Esc with another key less than 50 ms behind it counts as Alt.
-- A phrase that's added inside a held note is held on both sides.
+- A phrase that's added inside a held note is held on both sides. If a file marks the last phrase as
+  held, that means nothing, and the mark is dropped when a phrase is added after it.
 - Removing a phrase says that it was never in the song: the next one takes over its start times,
   where it has none of its own, and any note that was held into it. If it was the last phrase, that
   held note is dropped.

@@ -23,11 +23,21 @@ pub spec fn toggles_hold(was: Song, now: Song, at: Size) -> Bool {
     and now.phrases[at] == Phrase { ..was.phrases[at], is_held: not was.phrases[at].is_held }
 }
 
-// The new phrase is in no take, and is held only if it's inside a held note.
+// The new phrase is in no take, and is held only if it's inside a held note. If it comes last, no
+// note is held into it.
 pub spec fn inserts_phrase(was: Song, now: Song, at: Size) -> Bool {
   changes_only_phrases(was, now)
     and at < now.phrases.size
-    and now.phrases.without(at) == was.phrases
+    and now.phrases.size == was.phrases.size + 1
+    and (every index, phrase in was.phrases {
+      if index >= at {
+        now.phrases[index + 1] == phrase
+      } else if index + 1 == was.phrases.size {
+        now.phrases[index] == Phrase { ..phrase, is_held: false }
+      } else {
+        now.phrases[index] == phrase
+      }
+    })
     and now.phrases[at].pin is none
     and now.phrases[at].is_held == (0 < at < was.phrases.size and was.phrases[at - 1].is_held)
     and every cell in now.phrases[at].cells { cell == Cell {} }

@@ -117,6 +117,9 @@ pub fn Song.insert_phrase(edit self, at: Size, name: Str, beats: Beats) {
 
   claim if edits.has_sound_pins(old self) { edits.has_sound_pins(self) }
 
+  // A file may mark the last phrase as held. That isn't shown, and mustn't start to count now.
+  if at > 0 and at == @phrases.size { @phrases[at - 1].is_held = false }
+
   cells = List.filled(@takes.size, Cell {})
   @phrases.insert(at, Phrase { name, beats, is_held: not @can_cut_before(at), cells })
 }
