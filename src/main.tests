@@ -180,6 +180,31 @@ test "a change that can't be saved is printed, however the program is told to st
   })
 }
 
+// Opens this song, makes a change that can't be saved, looks at each screen and quits. Returns all
+// that was sent to the terminal.
+fn output_of_failed_save(song: Song) -> Text {
+  write_file("song.json", json.encode(song))
+  program = open("song.json", "add phrase")
+  main_host().edit_disk(disk => disk.free_bytes = 0)
+  press(program, "7", "NOT SAVED")
+  for key in ["n", "m", "s", "c", "x", "X", "e"] {
+    press(program, key, "Esc")
+    press(program, "\x1b", "add phrase")
+    _ = tasks.sleep(1s)
+  }
+
+  program.type_text("q")
+  expect program.wait_for_exit(5s) == 1
+  program.terminal_output()
+}
+
+test "a title can't send codes to the terminal when the song is printed" with scenarios {
+  with_song(["1"], () => {
+    expect not output_of_failed_save(Song { ..song_of(["1"]), title: "\u{9b}2J" })
+      .contains("\u{9b}")
+  })
+}
+
 test "--print needs no terminal, and fails if there's no edit list" with scenarios {
   with_song(["9 1", "1 9"], () => {
     ran = run_command("--print song.json")
