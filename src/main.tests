@@ -4,7 +4,7 @@ import extra/tui
 import server/scenarios { HostProcess, becomes_true, read_file, run_command, start_command }
 import server/scenarios { main_host, write_file }
 import ./samples { song_of }
-import ./song { Song }
+import ./song { Song, Take }
 
 // Runs a scene on a machine whose song.json has these rows.
 fn with_song(rows: [Str], scene: fn()) {
@@ -202,6 +202,30 @@ test "a title can't send codes to the terminal when the song is printed" with sc
   with_song(["1"], () => {
     expect not output_of_failed_save(Song { ..song_of(["1"]), title: "\u{9b}2J" })
       .contains("\u{9b}")
+  })
+}
+
+fn unsafe_chars() -> List<Char> {
+  var found = List<Char>()
+  for code in 0..=0x10ffff {
+    if Char.of(u32(code)) is some(char) and char.is_unsafe_to_print() { found.push(char) }
+  }
+
+  found
+}
+
+test "no name sends a code to the terminal, and the printed song reads back whole" with scenarios {
+  name = "{each(unsafe_chars())}¶"
+  var song = Song { ..song_of(["1"]), title: name }
+  song.phrases[0].name = name
+  song.takes[0] = Take { name, file: name, microphone: name }
+  with_song(["1"], () => {
+    output = output_of_failed_save(song)
+    expect not output.contains(name)
+
+    printed = output[(output.find_bytes(`{"title"`) else panic("it's printed"))..].lines()[0]
+    song.phrases[0].cells[0].rating = 7
+    expect json.decode_saved<Song>(printed) == song
   })
 }
 
