@@ -83,7 +83,7 @@ fn main() -> u8 {
 
   ending = run_on_screen(edit state) catch e { return complain("can't use the terminal: {e}") }
   state.file.save(state.app.sheet.song) catch e {
-    Console.print(json.encode(state.app.sheet.song))
+    Console.print(song_file.printable(state.app.sheet.song))
     return complain("can't save the song, so it's printed above: {e}")
   }
 

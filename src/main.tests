@@ -205,23 +205,27 @@ test "a title can't send codes to the terminal when the song is printed" with sc
   })
 }
 
-fn unsafe_chars() -> List<Char> {
-  var found = List<Char>()
+// Each has a ¶ after it, to tell it from the codes that the program means to send.
+const unsafe_codes = find_unsafe_codes()
+
+fn find_unsafe_codes() -> List<Text> {
+  var found = List<Text>()
   for code in 0..=0x10ffff {
-    if Char.of(u32(code)) is some(char) and char.is_unsafe_to_print() { found.push(char) }
+    if Char.of(u32(code)) is some(char) and char.is_unsafe_to_print() { found.push("{char}¶") }
   }
 
   found
 }
 
 test "no name sends a code to the terminal, and the printed song reads back whole" with scenarios {
-  name = "{each(unsafe_chars())}¶"
+  codes = unsafe_codes[10 * each(0..unsafe_codes.size.ceil_div(10))..].first_items(10)
+  name = codes.join("")
   var song = Song { ..song_of(["1"]), title: name }
   song.phrases[0].name = name
   song.takes[0] = Take { name, file: name, microphone: name }
   with_song(["1"], () => {
     output = output_of_failed_save(song)
-    expect not output.contains(name)
+    expect codes.all(code => not output.contains(code))
 
     printed = output[(output.find_bytes(`{"title"`) else panic("it's printed"))..].lines()[0]
     song.phrases[0].cells[0].rating = 7

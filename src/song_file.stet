@@ -64,3 +64,18 @@ pub fn SongFile.save(edit self, song: Song) {
 
   (@saved, @seen) = (Frozen.of(song), bytes)
 }
+
+// The song as JSON that's safe to send to a terminal. `json.encode` escapes only some of the
+// characters that a terminal acts on.
+pub fn printable(song: Song) -> Text {
+  var printed = ""
+  for char in json.encode(song).chars {
+    if char.is_unsafe_to_print() {
+      for unit in "{char}".to_utf16() { printed.add("\\u{Int(unit).hex(4)}") }
+    } else {
+      printed.push_char(char)
+    }
+  }
+
+  printed
+}
