@@ -30,8 +30,9 @@ pub type App {
   future: List<Version> = [],
 }
   // Whatever a key does to the song, one undo takes it back, and the earlier versions are kept.
+  // A key that leaves the song alone also keeps what can be redone.
   claim every method except [undo, restore] {
-    (@sheet.song == (old @sheet).song and @past == old @past)
+    (@sheet.song == (old @sheet).song and @past == old @past and @future == old @future)
       or adds_version(old @past, @past, old @sheet.song)
   }
 
