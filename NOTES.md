@@ -8,6 +8,15 @@ A *comp* is the producer's word for the path: one take for each phrase.
   beats and each take's tempo, and the producer can type the real time of any phrase in any take.
 - **Which phrases are worth singing again?** Here, those that no take can supply, and those whose
   chosen take is rated below a bar that the producer sets.
+- **Does removing a phrase cut it from the song, or say that it was never sung?** Here, never sung,
+  so later phrases move up in each recording. That suits merging two rows, but dropping a verse that
+  was sung gives source times that are too early. The other way is to keep the later times as they were.
+- **May two phrases be cut from the same part of a recording?** Here they may, if other takes supply
+  the phrases between them, as when a chorus is used twice. So a start time of 1.05 that was meant
+  as 1:05 can be printed with no warning. The other way is to refuse clips that overlap in a take.
+- **May a song that can't be saved go to a second file?** Here it's only printed, since the program
+  writes no file but the one that it's given. So changes that are made under the NOT SAVED banner
+  are lost if the terminal is closed or the program is killed, despite rule 7.
 
 ## Rules that must always hold
 1. Every phrase comes from exactly one take, and that take contains it.
@@ -37,7 +46,8 @@ Editing
 - Removing a phrase says that it was never in the song: the next one takes over its start times,
   where it has none of its own, and any note that was held into it. If it was the last phrase, that
   held note is dropped.
-- A new take copies the last one's microphone and tempo. A form won't give two takes the same name.
+- A new take copies the last one's microphone and tempo. A form won't give two takes the same name,
+  though a file may.
 - Costs are 0 to 1,000, tempos 1 to 1,000, lengths 0.01 to 10,000 beats, and start times up to 24 hours.
 
 Times and retakes
@@ -51,7 +61,7 @@ Times and retakes
 
 The file and exit codes
 - A file that isn't a valid song is refused and left alone. A new one is made at the first change.
-- If a save fails, or another program has changed the file, a banner says so and the save is retried.
-  If it still fails on quitting, the song is printed as JSON in place of the edit list.
+- If a save fails, or finds that another program has changed the file, a banner says so and the save
+  is retried. If it still fails on quitting, the song is printed as JSON in place of the edit list.
 - It exits with 1 if it can't read or save the song or use the terminal, or if `--print` has no edit
   list to give, and with 130 after Ctrl-C, which prints no list.
