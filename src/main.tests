@@ -6,9 +6,16 @@ import server/scenarios { main_host, write_file }
 import ./samples { song_of }
 import ./song { Song, Take }
 
-// Runs a scene on a machine whose song.json has these rows.
-fn with_song(rows: [Str], scene: fn()) {
-  scenarios.run(main, autostart: false, files: [("song.json", json.encode(song_of(rows)))], scene)
+const home = "/home/producer"
+const rescues = "/home/producer/best-take-rescues"
+
+// Runs a scene on a machine whose song.json has these rows, and whose home folder is empty.
+fn with_song(rows: [Str], settings: [Str] = ["HOME=/home/producer"], scene: fn()) {
+  files: List<(Str, [u8])> = [("song.json", json.encode(song_of(rows)).bytes)]
+  scenarios.run(main, autostart: false, settings: settings, files: files, () => {
+    main_host().edit_disk(disk => disk.folders[home] = true)
+    scene()
+  })
 }
 
 fn screen(program: HostProcess) -> Text {
@@ -249,5 +256,39 @@ test "the example song gives the total that README.md shows" with scenarios {
   with_song(["1"], () => {
     write_file("song.json", example)
     expect run_command("--print song.json").stdout.contains("Total 121: 129 in ratings, less 8")
+  })
+}
+
+const right = "\x1b[C"
+
+fn song_in(path: Str) -> Song? { json.decode_saved<Song>(try read_file(path)) }
+
+fn rescue_file(number: Int) -> Text { "{rescues}/rescue-{number}.json" }
+
+// The ratings of the first three phrases, in takes 1 and 2.
+fn first_ratings(path: Str) -> List<List<Int>> {
+  song = song_in(path) else panic("it's missing")
+  song.phrases[..3].map(phrase => phrase.cells[..2].map(cell => Int(cell.rating else 0)))
+}
+
+// Opens a fresh example twice, and rates in both. Returns the copy that couldn't save.
+fn second_copy_of_example() -> HostProcess {
+  write_file("song.json", example)
+  (first, second) = (open("song.json", "Harbor"), open("song.json", "Harbor"))
+  press(first, "1", "flicker in the rain: from")
+  press(second, "{right}234", "till you came again: from")
+  expect screen(second).contains("NOT SAVED: another program has changed the file")
+  second
+}
+
+test "ratings made under NOT SAVED outlast a kill or a closed terminal" with scenarios {
+  with_song(["1"], () => {
+    program = second_copy_of_example()
+    program.signal(each(:kill, :hup))
+    _ = program.wait_for_exit(10s)
+    expect first_ratings("song.json") == [[1, 7], [5, 7], [6, 5]]
+    expect read_file(rescue_file(1)) is not none
+    expect first_ratings(rescue_file(1)) == [[6, 2], [5, 3], [6, 4]]
+    expect run_command("--print {rescue_file(1)}").stdout.contains("Total 121")
   })
 }
