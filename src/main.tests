@@ -4,7 +4,7 @@ import extra/tui
 import server/scenarios { HostProcess, becomes_true, read_file, run_command, start_command }
 import server/scenarios { main_host, write_file }
 import ./samples { song_of }
-import ./song { Song, Take }
+import ./song { Rating, Song, Take }
 
 const home = "/home/producer"
 const rescues = "/home/producer/best-take-rescues"
@@ -290,5 +290,55 @@ test "ratings made under NOT SAVED outlast a kill or a closed terminal" with sce
     expect read_file(rescue_file(1)) is not none
     expect first_ratings(rescue_file(1)) == [[6, 2], [5, 3], [6, 4]]
     expect run_command("--print {rescue_file(1)}").stdout.contains("Total 121")
+  })
+}
+
+type Which = Int where 0 <= it <= 1
+type Mishap = rate(Which, Rating) | reach_song(Bool) | reach_rescues(Bool) | wait_for_retry
+type Mishaps = List<Mishap> where it.size <= 10
+
+// The number of the rescue file that the screen names.
+fn named_rescue(shown: Str) -> Int? {
+  (try shown.cut_text("best-take-rescues/rescue-").1).cut('.').0.to_int()
+}
+
+test "a rating is on the disk, unless the screen says that nothing could be written" (
+  mishaps: Mishaps,
+) with scenarios {
+  with_song(["1"], () => {
+    programs = [open("song.json"), open("song.json")]
+    var rated: [Rating?; 2] = [none, none], numbers: [Int?; 2] = [none, none]
+    var denied: [Text; 2] = ["", ""], could_rescue = true
+    for mishap in mishaps {
+      match mishap {
+        :rate(which, rating) => {
+          press(programs[which], "{rating}", "[{rating}]")
+          if rating != (rated[which] else 1) { rated[which] = rating }
+        }
+        :reach_song(can) => denied[0] = if can { "" } else { "song.json" }
+        :reach_rescues(can) => denied[1] = if can { "" } else { rescues }
+        :wait_for_retry => {
+          _ = tasks.sleep(3s)
+          could_rescue = true
+        }
+      }
+
+      if not denied[1].is_empty() { could_rescue = false }
+
+      shown = programs.map(program => screen(program))
+      main_host().edit_disk(disk => disk.denied = denied.filter(path => not path.is_empty()))
+      for which in 0..2 {
+        song = song_of(["{rated[which] else continue}"])
+        if not shown[which].contains("NOT SAVED") {
+          expect song_in("song.json") == song
+        } else if named_rescue(shown[which]) is some(number) {
+          expect song_in(rescue_file(number)) == song
+          expect (numbers[which] else number) == number and numbers[1 - which] != number
+          numbers[which] = number
+        } else {
+          expect shown[which].contains("no rescue file") and not could_rescue
+        }
+      }
+    }
   })
 }
