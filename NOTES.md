@@ -14,9 +14,9 @@ A *comp* is the producer's word for the path: one take for each phrase.
 - **May two phrases be cut from the same part of a recording?** Here they may, if other takes supply
   the phrases between them, as when a chorus is used twice. So a start time of 1.05 that was meant
   as 1:05 can be printed with no warning. The other way is to refuse clips that overlap in a take.
-- **May a song that can't be saved go to a second file?** Here it's only printed, since the program
-  writes no file but the one that it's given. So changes that are made under the NOT SAVED banner
-  are lost if the terminal is closed or the program is killed, despite rule 7.
+- **If someone else changes a run's rescue file, may that run make a second one?** Here it may not,
+  since a run keeps to one. It leaves the file alone and says that it has no rescue file, so its
+  changes are then only printed. That happens if a rescue file is edited while its run is still open.
 
 ## Rules that must always hold
 1. Every phrase comes from exactly one take, and that take contains it.
@@ -26,6 +26,9 @@ A *comp* is the producer's word for the path: one take for each phrase.
 5. I'm told that there's no comp only when there really is none.
 6. The edit list is the highlighted comp: every phrase once, in order, at its take's own times.
 7. My ratings aren't lost: not by a crash, a slip of a key, or a second copy of the program.
+8. A rating that I've made is on the disk, in the song or in a rescue file, unless the screen says
+   that neither could be written.
+9. A run never replaces another run's rescue file, and never deletes one.
 
 ## Other rules
 The comp
@@ -61,7 +64,10 @@ Times and retakes
 
 The file and exit codes
 - A file that isn't a valid song is refused and left alone. A new one is made at the first change.
-- If a save fails, or finds that another program has changed the file, a banner says so and the save
-  is retried. If it still fails on quitting, the song is printed as JSON in place of the edit list.
+- A save also fails if another program has changed the file. It's retried at each change, every
+  2 seconds and on quitting, and so is the rescue file.
+- A rescue file that's removed while its run still needs it is made again, under the same name. A
+  run knows its file by its contents.
+- A home folder that's named but isn't there counts as none, and isn't made.
 - It exits with 1 if it can't read or save the song or use the terminal, or if `--print` has no edit
   list to give, and with 130 after Ctrl-C, which prints no list.

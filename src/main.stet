@@ -2,6 +2,7 @@
 //
 // Assembles the strongest performance of a song from its takes.
 import cli
+import file_details
 import io
 import json
 import screen_io { ScreenIo }
@@ -9,11 +10,19 @@ import terminal
 import extra/term_ui as ui
 import ./app { App }
 import ./report
+import ./rescue { Rescue }
 import ./song_file { SongFile }
 import ./view
 
-// Nothing writes a file but the save, which won't replace what someone else has written.
-claim never uses files except [files.read, SongFile.save]
+// Nothing writes a file but the save, which won't replace what someone else has written. The
+// rescue files also need their folder made, synced and locked.
+claim never uses files except [
+  files.read,
+  SongFile.save,
+  file_details.make_folder,
+  io.sync_parent,
+  io.lock,
+]
 
 // Rates the takes of the song in FILE, and finds the best path through them.
 data Options {
@@ -28,19 +37,31 @@ const time_to_stop = 5s
 
 const save_retry_interval = 2s
 
-// `save_problem` says why the latest save failed, if it did.
-type State { app: App, file: SongFile, save_problem: Text? = none }
+// Why the latest save failed, and what became of the song.
+data Unsaved { problem: Text, outcome: rescue.Outcome }
+
+type State { app: App, file: SongFile, rescue: Rescue = Rescue.new(), unsaved: Unsaved? = none }
+
+// Saves the song to its own file, or else to the rescue file.
+fn State.save(edit self) {
+  // The song counts as saved or rescued only once a save of this very version has succeeded.
+  claim match @unsaved {
+    none => SongFile.save(song: @app.sheet.song) returned _
+    some(unsaved) => Rescue.save(song: @app.sheet.song) returned unsaved.outcome
+  }
+
+  @unsaved = none
+  @file.save(@app.sheet.song) catch e {
+    @unsaved = Unsaved { problem: "{e}", outcome: @rescue.save(@app.sheet.song) }
+  }
+}
 
 // Saves each change as it's made. The work goes on after a failure, and the save is tried again.
 fn autosave(edit state: State) {
   has_changed = ui.has_changed("song", "{state.app.revision}")
-  is_retry_due = state.save_problem is not none and ui.every("retry", save_retry_interval)
-  if has_changed or is_retry_due {
-    state.save_problem = none
-    state.file.save(state.app.sheet.song) catch e { state.save_problem = "{e}" }
-  }
-
-  if state.save_problem is some(problem) { view.unsaved_banner(problem) }
+  is_retry_due = state.unsaved is not none and ui.every("retry", save_retry_interval)
+  if has_changed or is_retry_due { state.save() }
+  if state.unsaved is some(unsaved) { view.unsaved_banner(unsaved.problem, unsaved.outcome) }
 }
 
 // Takes over the terminal, runs the view until it ends, and then puts the terminal back.
@@ -63,6 +84,15 @@ fn complain(message: Str) -> u8 {
   1
 }
 
+fn complain_of_unsaved(unsaved: Unsaved, app: App) -> u8 {
+  if unsaved.outcome is :rescued(path) {
+    return complain("can't save the song, so it's in {path.display()}: {unsaved.problem}")
+  }
+
+  Console.print(song_file.printable(app.sheet.song))
+  complain("can't save the song, so it's printed above: {unsaved.problem}")
+}
+
 // Returns 1 if there's no edit list to cut from.
 fn print_report(app: App) -> u8 {
   printed = report.of_sheet(app.sheet.value)
@@ -82,10 +112,8 @@ fn main() -> u8 {
   if options.print { return print_report(state.app) }
 
   ending = run_on_screen(edit state) catch e { return complain("can't use the terminal: {e}") }
-  state.file.save(state.app.sheet.song) catch e {
-    Console.print(song_file.printable(state.app.sheet.song))
-    return complain("can't save the song, so it's printed above: {e}")
-  }
+  state.save()
+  if state.unsaved is some(unsaved) { return complain_of_unsaved(unsaved, state.app) }
 
   match ending {
     :quit => {

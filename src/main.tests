@@ -151,7 +151,7 @@ test "of two copies that change the song at once, one saves and the other says s
     loser = if saved_song() == song_of(["7"]) { 1 } else { 0 }
     for program in programs { program.type_text("q") }
     expect programs[loser].wait_for_exit(5s) == 1 and programs[1 - loser].wait_for_exit(5s) == 0
-    expect programs[loser].terminal_output().contains(json.encode(song_of(["{7 + loser}"])))
+    expect song_in(rescue_file(1)) == song_of(["{7 + loser}"])
     expect saved_song() == song_of(["{8 - loser}"])
   })
 }
@@ -284,12 +284,88 @@ fn second_copy_of_example() -> HostProcess {
 test "ratings made under NOT SAVED outlast a kill or a closed terminal" with scenarios {
   with_song(["1"], () => {
     program = second_copy_of_example()
+    expect named_rescue(screen(program)) == 1
     program.signal(each(:kill, :hup))
     _ = program.wait_for_exit(10s)
     expect first_ratings("song.json") == [[1, 7], [5, 7], [6, 5]]
-    expect read_file(rescue_file(1)) is not none
     expect first_ratings(rescue_file(1)) == [[6, 2], [5, 3], [6, 4]]
     expect run_command("--print {rescue_file(1)}").stdout.contains("Total 121")
+  })
+}
+
+test "quitting names the rescue file in place of the JSON, and leaves earlier ones" with scenarios {
+  with_song(["1"], () => {
+    second_copy_of_example().signal(:kill)
+    earlier = read_file(rescue_file(1))
+    program = second_copy_of_example()
+    program.type_text(each("q", "\x03"))
+    expect program.wait_for_exit(5s) == 1 and program.terminal_output().contains(rescue_file(2))
+    expect not program.terminal_output().contains(`"title"`)
+    expect read_file(rescue_file(1)) == earlier and read_file(rescue_file(2)) == earlier
+  })
+}
+
+fn deny(paths: [Text]) { main_host().edit_disk(disk => disk.denied = copy paths) }
+
+fn expect_no_rescue(program: HostProcess, song: Song) {
+  expect screen(program).contains("no rescue file") and named_rescue(screen(program)) is none
+  program.type_text("q")
+  expect program.wait_for_exit(5s) == 1 and program.terminal_output().contains(json.encode(song))
+}
+
+test "with no home folder, the banner says so and quitting prints the song" with scenarios {
+  settings: List<Str> = each([], ["HOME="], ["HOME=/home/nobody"])
+  with_song(["1"], settings, () => {
+    program = open("song.json")
+    deny(["song.json"])
+    press(program, "7", "NOT SAVED")
+    expect_no_rescue(program, song_of(["7"]))
+    expect not main_host().edit_disk(disk => disk.is_folder("/home/nobody"))
+  })
+}
+
+test "a rescue file isn't named once it lacks the latest change" with scenarios {
+  with_song(["1"], () => {
+    program = open("song.json")
+    deny(["song.json"])
+    press(program, "7", "rescue-1.json")
+    main_host().edit_disk(disk => disk.free_bytes = 0)
+    press(program, "8", "[8]")
+    expect_no_rescue(program, song_of(["8"]))
+    expect song_in(rescue_file(1)) == song_of(["7"])
+  })
+}
+
+test "a rescue file opens like any song, and what's changed in it isn't replaced" with scenarios {
+  with_song(["1"], () => {
+    program = open("song.json")
+    deny(["song.json"])
+    press(program, "7", "rescue-1.json")
+    press(open(rescue_file(1), "[7]"), "9", "[9]")
+    press(program, each("", "8"), "no rescue file")
+    expect song_in(rescue_file(1)) == song_of(["9"]) and read_file(rescue_file(2)) is none
+  })
+}
+
+test "once a save works again, the rescue file is left as it was" with scenarios {
+  with_song(["1"], () => {
+    program = open("song.json")
+    deny(["song.json"])
+    press(program, "7", "rescue-1.json")
+    deny([])
+    program.type_text("8q")
+    expect program.wait_for_exit(5s) == 0 and saved_song() == song_of(["8"])
+    expect song_in(rescue_file(1)) == song_of(["7"])
+  })
+}
+
+test "no folder is made while saves work" with scenarios {
+  with_song(["1"], () => {
+    write_file("song.json", example)
+    program = open("song.json", "Harbor")
+    program.type_text("1q")
+    expect program.wait_for_exit(5s) == 0
+    expect not main_host().edit_disk(disk => disk.is_folder(rescues))
   })
 }
 
@@ -326,7 +402,7 @@ test "a rating is on the disk, unless the screen says that nothing could be writ
       if not denied[1].is_empty() { could_rescue = false }
 
       shown = programs.map(program => screen(program))
-      main_host().edit_disk(disk => disk.denied = denied.filter(path => not path.is_empty()))
+      deny(denied.filter(path => not path.is_empty()))
       for which in 0..2 {
         song = song_of(["{rated[which] else continue}"])
         if not shown[which].contains("NOT SAVED") {

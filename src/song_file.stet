@@ -4,10 +4,10 @@ import json
 import ./song { Song }
 
 // How long a save waits for another copy of the program to finish its own.
-const turn_wait = 2s
+pub const turn_wait = 2s
 
 pub type SongFile {
-  path: Path,
+  pub readonly path: Path,
   // The song as it was last read or saved, or none if a failed save has left that in doubt.
   saved: Frozen<Song>?,
   // The file's bytes as they were last seen, and those that the latest save tried to write. A save
@@ -44,7 +44,18 @@ pub fn open(path: Path) -> (SongFile, Song) {
   (SongFile { path, saved: Frozen.of(song), seen: bytes }, song)
 }
 
+// A file that's still to be made, by its first save.
+pub fn SongFile.new(take path: Path) -> SongFile { SongFile { path, saved: none } }
+
 pub fn SongFile.is_new(self) -> Bool { @seen is none }
+
+// Whether this is the song that was last saved, and the file hasn't been changed or removed since.
+// If it has, the next save won't count on what it held.
+pub fn SongFile.still_holds(edit self, song: Song) -> Bool {
+  is_intact = (@seen == io.read(@path)) catch _ { false }
+  if not is_intact { @saved = none }
+  @saved is some(saved) and saved.value == song
+}
 
 // Saves the song, unless the file has it already. It won't replace what someone else has written.
 pub fn SongFile.save(edit self, song: Song) {

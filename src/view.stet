@@ -6,6 +6,7 @@ import ./form { Form }
 import ./grid
 import ./help
 import ./report
+import ./rescue
 import ./sheet { Sheet }
 import ./song { decimal_text }
 import ./timing
@@ -74,8 +75,13 @@ fn table_screen(edit app: App) {
   removal_dialog(edit app)
 }
 
-pub fn unsaved_banner(problem: Str) {
-  ui.text("NOT SAVED: {problem}. If you quit, your version is printed.", style: Style {
+pub fn unsaved_banner(problem: Str, outcome: rescue.Outcome) {
+  whereabouts: Text = match outcome {
+    :rescued(path) => "Your version is in {rescue.short_name(path)}."
+    :failed(reason) => "There's no rescue file for the latest change: {reason}. If you quit, your version is printed."
+  }
+
+  ui.text("NOT SAVED: {problem}.\n{whereabouts}", style: Style {
     color: :white,
     background: :red,
     bold: true,

@@ -5,6 +5,8 @@ import json
 import os
 import pty
 import select
+import shutil
+import signal
 import struct
 import subprocess
 import termios
@@ -12,15 +14,21 @@ import termios
 PROGRAM = os.environ["PROGRAM"]
 
 
-def type_into(file, keys):
-    """Runs the program to its end, and returns all that it wrote."""
+# No run may put a rescue file in the real home folder.
+home = os.environ["HOME"] = os.path.abspath("home")
+os.mkdir(home)
+
+
+def type_into(file, keys, once_open=lambda: None, close_at=None, exit_code=0):
+    """Runs the program to its end, and returns all that it wrote. The terminal is closed as soon as
+    it shows `close_at`."""
     keyboard, terminal = pty.openpty()
     fcntl.ioctl(terminal, termios.TIOCSWINSZ, struct.pack("4H", 24, 80, 0, 0))
-    program = subprocess.Popen([PROGRAM, file], stdin=terminal, stdout=terminal)
+    program = subprocess.Popen([PROGRAM, file], stdin=terminal, stdout=terminal, stderr=terminal)
     os.close(terminal)
     output = b""
     try:
-        while select.select([keyboard], [], [], 30)[0]:
+        while not (close_at and close_at.encode() in output) and select.select([keyboard], [], [], 30)[0]:
             try:
                 chunk = os.read(keyboard, 65536)
             except OSError:
@@ -29,12 +37,13 @@ def type_into(file, keys):
                 break
             output += chunk
             if keys and b"quit" in output:
+                once_open()
                 os.write(keyboard, keys.encode())
                 keys = ""
-        assert program.wait(10) == 0, output
+        os.close(keyboard)
+        assert program.wait(10) == exit_code, (program.returncode, output)
     finally:
         program.kill()
-        os.close(keyboard)
     return output.decode()
 
 
@@ -45,7 +54,7 @@ def printed(file):
 # A song is entered from nothing: two phrases, and two takes that are each good in one.
 output = type_into("song.json", "aVerse\raChorus\rt\r93t\r38q")
 assert "Total 15: 17 in ratings, less 2 for 1 splice" in output, output
-assert os.listdir(".") == ["song.json"]
+assert sorted(os.listdir(".")) == ["home", "song.json"]
 
 # The next run carries on from the file, and a held note takes the splice away.
 type_into("song.json", "hq")
@@ -62,3 +71,25 @@ with open("large.json", "w") as file:
     json.dump({"takes": takes, "phrases": phrases}, file)
 assert "Total 4302: 4500 in ratings, less 198 for 99 splices" in printed("large.json")
 assert "Total 4301" in type_into("large.json", "8q")
+assert os.listdir(home) == []
+
+
+def lose_folder(keys, **options):
+    """Opens the large song, removes the folder that it's in, and then types."""
+    os.mkdir("gone")
+    shutil.copy("large.json", "gone")
+    return type_into("gone/large.json", keys, once_open=lambda: shutil.rmtree("gone"), **options)
+
+
+# A rating that can't be saved is rescued, whether the producer quits or closes the terminal.
+rescues = os.path.join(home, "best-take-rescues")
+assert os.path.join(rescues, "rescue-1.json") in lose_folder("7q", exit_code=1)
+lose_folder("6", close_at="rescue-2.json", exit_code=-signal.SIGHUP)
+assert sorted(os.listdir(rescues)) == ["rescue-1.json", "rescue-2.json"]
+assert "Total 4300" in printed(os.path.join(rescues, "rescue-1.json"))
+assert "Total 4299" in printed(os.path.join(rescues, "rescue-2.json"))
+
+del os.environ["HOME"]
+output = lose_folder("7", close_at="no rescue file", exit_code=-signal.SIGHUP)
+assert "no rescue file" in output, output[-1000:]
+assert '{"title"' in lose_folder("7q", exit_code=1)
