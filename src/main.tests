@@ -418,3 +418,29 @@ test "a rating is on the disk, unless the screen says that nothing could be writ
     }
   })
 }
+
+test "a slip in a start time is warned of, and the list is still given" with scenarios {
+  (typed, times, warnings): (Str, Str, List<Text>) = each(
+    (
+      "1.04",
+      "0:01.040  0:18.912",
+      ["Check take 12: phrase 14 starts at 0:01.040, before phrase 1 is over."],
+    ),
+    ("1:04", "1:04.000  1:21.872", []),
+  )
+  with_song(["1"], () => {
+    write_file("song.json", example)
+    program = open("song.json", "Harbor")
+    press(program, "{"\x1b[B".repeat(13)}{right.repeat(11)}s{typed}\re", "Length 1:")
+    expect warnings_in(screen(program)) == warnings
+    program.type_text("qq")
+    expect program.wait_for_exit(5s) == 0 and warnings_in(screen(program)) == warnings
+
+    ran = run_command("--print song.json")
+    expect ran.exit_code == 0 and ran.stdout.contains(times) and warnings_in(ran.stdout) == warnings
+  })
+}
+
+fn warnings_in(text: Str) -> List<Text> {
+  text.lines().filter(line => line.starts_with("Check")).map(line => Text(line.trim_end()))
+}
