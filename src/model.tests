@@ -23,6 +23,18 @@ fn time_after(song: Song, at: Size, source: Size, end: Size) -> Int {
     + (hundredths.mul_div(60_000, song.takes[source].tempo.units, :half_up) else panic("it fits"))
 }
 
+// The earlier phrases of a take that start or end after this one starts.
+pub fn not_yet_over(song: Song, at: Size, source: Size) -> List<Size> {
+  var found = List<Size>()
+  for earlier in 0..at {
+    if song.phrases[earlier].cells[source].rating is none { continue }
+    times = [start_of(song, earlier, source), end_of(song, earlier, source)]
+    if times.any(time => start_of(song, at, source) < time) { found.push(earlier) }
+  }
+
+  found
+}
+
 pub fn splice_cost(song: Song, from: Size, to: Size) -> Int {
   (a, b) = (song.takes[from], song.takes[to])
   var cost: Int = song.costs.splice

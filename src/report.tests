@@ -1,5 +1,7 @@
+import random
 import ./model
 import ./samples { Sketch, song_of }
+import ./song { Cell, Cue, Rating, Seconds }
 
 fn report_of(song: Song) -> Report { of_sheet(Sheet(song)) }
 
@@ -164,6 +166,51 @@ test "every column of the printed list is the model's, unless a phrase runs back
   (rows, length) = expected_rows(song, comp.path)
   expect printed_rows(report.text) == rows
   expect report.text.contains("\nLength {timing.text(length)}\n")
+}
+
+// Three takes of phrases that last 4 s, with free splices, so that there are many clips. Some start
+// times are on a multiple of that, in any order, or a millisecond to either side. Sketches almost
+// never have both a list and a suspect clip.
+fn song_with_slips(seed: u64) -> Song {
+  var rng = random.new(seed)
+  var song = song_of(List.filled(2 + rng.below(7), "1 1 1"[..]))
+  song.costs.splice = 0
+  for at in 0..song.phrases.size {
+    for source in 0..3 {
+      ms = 4000 * rng.below(at + 3) + rng.below(3) - 1
+      song.phrases[at].cells[source] = Cell {
+        rating: if rng.below(5) == 0 { none } else { Rating.of(1 + rng.below(9)) },
+        cue: if rng.below(3) == 0 { Cue.of(Seconds.units(ms)) } else { none },
+      }
+    }
+  }
+
+  song
+}
+
+test "every suspect clip is named after Length, in order, and no other" (seed: u64) {
+  song = song_with_slips(seed)
+  report = report_of(song)
+  if not report.is_usable {
+    expect not report.text.contains("Check")
+    return
+  }
+
+  path = (Sheet(song).comp else panic("a list has a comp")).path
+  var expected = List<Text>()
+  for at, source in path {
+    if at > 0 and path[at - 1] == source { continue }
+    earlier = model.not_yet_over(song, at, source).min() else continue
+    start = timing.text(model.start_of(song, at, source))
+    expected.push(
+      "Check take {source + 1}: phrase {at + 1} starts at {start}, before phrase {earlier + 1} is over."
+    )
+  }
+
+  lines = report.text.lines().filter(line => not line.is_empty()).map(line => Text(line))
+  length = lines.find_where(line => line.starts_with("Length")) else panic("a list has a length")
+  retakes = lines.find_where(line => line.ends_with("singing again") or line.starts_with("Nothing"))
+  expect lines[length + 1..retakes else panic("the advice comes last")] == expected
 }
 
 test "the printed phrases to sing again are the model's, with a comp or without" (sketch: Sketch) {
