@@ -11,9 +11,6 @@ A *comp* is the producer's word for the path: one take for each phrase.
 - **Does removing a phrase cut it from the song, or say that it was never sung?** Here, never sung,
   so later phrases move up in each recording. That suits merging two rows, but dropping a verse that
   was sung gives source times that are too early. The other way is to keep the later times as they were.
-- **May two phrases be cut from the same part of a recording?** Here they may, if other takes supply
-  the phrases between them, as when a chorus is used twice. So a start time of 1.05 that was meant
-  as 1:05 can be printed with no warning. The other way is to refuse clips that overlap in a take.
 - **If someone else changes a run's rescue file, may that run make a second one?** Here it may not,
   since a run keeps to one. It leaves the file alone and says that it has no rescue file, so its
   changes are then only printed. That happens if a rescue file is edited while its run is still open.
@@ -29,6 +26,8 @@ A *comp* is the producer's word for the path: one take for each phrase.
 8. A rating that I've made is on the disk, in the song or in a rescue file, unless the screen says
    that neither could be written.
 9. A run never replaces another run's rescue file, and never deletes one.
+10. Every suspect clip is named, and no other. A clip is suspect if its In comes before the start or
+    the end of any earlier phrase that its take contains, chosen or not. An equal time is fine.
 
 ## Other rules
 The comp

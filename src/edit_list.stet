@@ -6,7 +6,9 @@ import ./song { Song }
 import ./timing { Span }
 
 // `span` is the clip's place in its take's recording, and `position` is its place in the comp.
-pub data Entry { clip: Clip, span: Span, position: Int }
+// If the clip is suspect, `unfinished` is the first earlier phrase of its take that isn't over when
+// it starts.
+pub data Entry { clip: Clip, span: Span, position: Int, unfinished: Size? }
 
 pub data EditList { entries: List<Entry>, length: Int }
 
@@ -40,6 +42,16 @@ pub fn of_path(song: Song, path: [Size]) -> EditList {
 
   claim if succeeds { are_end_to_end(result.entries, result.length) }
 
+  // Every suspect clip is marked, and no other.
+  claim if succeeds {
+    every entry in result.entries {
+      is_first_unfinished(entry.unfinished, song, entry.clip, entry.span.start)
+    }
+  }
+
+  // No part of a recording is used twice, or out of its order, without a warning.
+  claim if succeeds { are_marked_or_in_order(result.entries) }
+
   spans = List.filled_by(song.takes.size, source => timing.spans(song, source))
   var backward = List<(Size, Span)>()
   for at, source in path {
@@ -54,6 +66,7 @@ pub fn of_path(song: Song, path: [Size]) -> EditList {
 
   if not backward.is_empty() { fail RunsBackward { phrases: backward } }
 
+  finishes = List.filled_by(song.takes.size, source => finish_times(song, source, spans[source]))
   cut = clips.of_path(path)
   var entries = List<Entry>(), length = 0
   for index, clip in cut {
@@ -65,17 +78,89 @@ pub fn of_path(song: Song, path: [Size]) -> EditList {
     // `length` is where the next entry goes.
     invariant are_end_to_end(entries, length)
 
+    // The suspect ones among them are marked.
+    invariant every entry in entries {
+      is_first_unfinished(entry.unfinished, song, entry.clip, entry.span.start)
+    }
+
     proof a_clip_lasts_as_long_as_its_phrases(song, path, clip.source, clip.first, clip.end)
     span = Span {
       start: spans[clip.source][clip.first].start,
       end: spans[clip.source][clip.end - 1].end,
     }
 
-    entries.push(Entry { clip, span, position: length })
+    unfinished = first_unfinished(song, clip, span.start, finishes[clip.source])
+    entries.push(Entry { clip, span, position: length, unfinished })
     length += span.end - span.start
   }
 
+  proof unmarked_clips_are_in_order(song, path, entries)
   EditList { entries, length }
+}
+
+fn first_unfinished(song: Song, clip: Clip, start: Int, finishes: [Int]) -> Size? {
+  proved require start >= 0 and clip.first <= finishes.size
+  proved require are_finish_times(finishes, song, clip.source)
+
+  claim is_first_unfinished(result, song, clip, start)
+
+  finished = finishes.partition_point(time => time <= start)
+  prove every at in 0..finished { finishes[at] <= finishes[finished - 1] <= start }
+  if finished < clip.first { finished } else { none }
+}
+
+// For each phrase, the time by which a take is done with it and all the earlier ones that it
+// contains. These never go down, so they can be searched by halves.
+fn finish_times(song: Song, source: Size, spans: [Span]) -> List<Int> {
+  proved require spans.size == song.phrases.size
+  proved require every at, span in spans {
+    span.start == rules.start_time(song, at, source)
+      and span.end == rules.end_time(song, at, source)
+  }
+
+  claim result.size == spans.size and are_finish_times(result, song, source)
+
+  var times = List<Int>(), latest = 0
+  for at, span in spans {
+    invariant times.size == at and are_finish_times(times, song, source)
+    invariant latest == (times.last() else 0)
+
+    if song.phrases[at].cells[source].rating is not none {
+      latest = max(latest, max(span.start, span.end))
+    }
+
+    times.push(latest)
+  }
+
+  times
+}
+
+spec fn are_finish_times(times: [Int], song: Song, source: Size) -> Bool {
+  times.is_sorted() and every at, time in times {
+    before = if at == 0 { 0 } else { times[at - 1] }
+    time
+      == if rules.contains(song, at, source) {
+        max(before, max(rules.start_time(song, at, source), rules.end_time(song, at, source)))
+      } else {
+        before
+      }
+  }
+}
+
+// Whether `found` is the first phrase before the clip that's unfinished at `time`, if there is one.
+pub spec fn is_first_unfinished(found: Size?, song: Song, clip: Clip, time: Int) -> Bool {
+  (found is not some(at) or (at < clip.first and rules.is_unfinished(song, at, clip.source, time)))
+    and every at in 0..(found else clip.first) {
+      not rules.is_unfinished(song, at, clip.source, time)
+    }
+}
+
+pub spec fn are_marked_or_in_order(entries: [Entry]) -> Bool {
+  every later, entry in entries {
+    entry.unfinished is not none or every earlier in entries[..later] {
+      earlier.clip.source != entry.clip.source or earlier.span.end <= entry.span.start
+    }
+  }
 }
 
 pub spec fn has_its_times(entry: Entry, song: Song, path: [Size]) -> Bool {
@@ -119,4 +204,22 @@ proof fn a_clip_lasts_as_long_as_its_phrases(
   if first + 1 < end {
     a_clip_lasts_as_long_as_its_phrases(song, path, source, first, end - 1)
   }
+}
+
+// An earlier clip ends with a phrase that its take contains, so an unmarked clip starts after that.
+proof fn unmarked_clips_are_in_order(song: Song, path: [Size], entries: [Entry]) {
+  require rules.is_allowed(song, path)
+  require clips.are_clips_of(entries.map(entry => entry.clip), path, path.size)
+  require every entry in entries {
+    has_its_times(entry, song, path)
+      and is_first_unfinished(entry.unfinished, song, entry.clip, entry.span.start)
+  }
+
+  claim are_marked_or_in_order(entries)
+
+  prove every later in 0..entries.size {
+    every earlier in 0..later { entries[earlier].clip.end <= entries[later].clip.first }
+  }
+
+  prove every entry in entries { rules.contains(song, entry.clip.end - 1, entry.clip.source) }
 }

@@ -359,12 +359,12 @@ test "once a save works again, the rescue file is left as it was" with scenarios
   })
 }
 
-test "no folder is made while saves work" with scenarios {
+test "an ordinary session makes no folder, and gives no warning" with scenarios {
   with_song(["1"], () => {
     write_file("song.json", example)
     program = open("song.json", "Harbor")
     program.type_text("1q")
-    expect program.wait_for_exit(5s) == 0
+    expect program.wait_for_exit(5s) == 0 and warnings_in(screen(program)).is_empty()
     expect not main_host().edit_disk(disk => disk.is_folder(rescues))
   })
 }

@@ -35,7 +35,7 @@ fn edit_list_lines(sheet: Sheet) -> (List<Text>, Bool) {
     )
   }
 
-  ([summary(song, comp), ""] + clip_table(sheet, list), true)
+  ([summary(song, comp), ""] + clip_table(sheet, list) + warnings(song, list), true)
 }
 
 fn why_no_comp(sheet: Sheet) -> List<Text> {
@@ -78,7 +78,7 @@ fn clip_table(sheet: Sheet, list: EditList) -> List<Text> {
     ["Phrases", "Take", "File", "In", "Out", "At", "Cost", "Begins with"],
   ]
   for entry in list.entries {
-    edit_list.Entry { clip, span, position } = entry
+    edit_list.Entry { clip, span, position, .. } = entry
     source = sheet.song.takes[clip.source]
     rows.push([
       phrase_numbers(clip.first, clip.end),
@@ -94,6 +94,15 @@ fn clip_table(sheet: Sheet, list: EditList) -> List<Text> {
 
   aligned = unicode.format_table(rows, [:left, :left, :left, :right, :right, :right, :right])
   aligned.lines().map(line => Text(line)) + ["", "Length {timing.text(list.length)}"]
+}
+
+// A line for each suspect clip, set off by a blank one if there are any.
+fn warnings(song: Song, list: EditList) -> List<Text> {
+  lines = list.entries.filter_map(entry => entry.unfinished.map(earlier => {
+    "Check take {song.takes[entry.clip.source].name}: phrase {entry.clip.first + 1} starts at {timing.text(entry.span.start)}, before phrase {earlier + 1} is over."
+  }))
+
+  if lines.is_empty() { lines } else { [Text("")] + lines }
 }
 
 fn phrase_numbers(first: Size, end: Size) -> Text {

@@ -36,6 +36,24 @@ test "times that run backward are reported in place of a wrong list" {
   expect report.text.contains("In take 1, phrase 2 would start at 0:04.000 and end at 0:03.000.")
 }
 
+test "a clip that starts before an earlier phrase is over is warned of, but not at the same time" {
+  var song = song_of(["9 1", ". 9", "9 1"])
+  song.phrases[0].cells[0].cue = 0.5
+  song.phrases[2].cells[0].cue = 4.499
+  report = report_of(song)
+  expect report.is_usable and report.text.contains("Total 23")
+  expect report.text.ends_with("""
+    Length 0:12.000
+
+    Check take 1: phrase 3 starts at 0:04.499, before phrase 1 is over.
+
+    Nothing needs singing again.
+    """)
+
+  song.phrases[2].cells[0].cue = 4.5
+  expect not report_of(song).text.contains("Check")
+}
+
 test "a phrase that rounds to no time at all isn't blamed on the start times" {
   var song = song_of(["9", "9"])
   song.takes[0].tempo = 1000

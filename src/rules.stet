@@ -57,6 +57,12 @@ pub spec fn end_time(song: Song, at: Int, source: Int) -> Int {
     + duration(song, source, beats_since_cue(song, at, source) + beats(song, at))
 }
 
+// Whether a take contains this phrase, and it starts or ends after that time in the recording.
+pub spec fn is_unfinished(song: Song, at: Int, source: Int, time: Int) -> Bool {
+  contains(song, at, source)
+    and (time < start_time(song, at, source) or time < end_time(song, at, source))
+}
+
 // How long the first `count` phrases of a path last, when they're played one after another.
 pub spec fn comp_time(song: Song, path: [Size], count: Int) -> Int {
   if not (0 < count <= path.size) { return 0 }
