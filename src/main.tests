@@ -441,6 +441,19 @@ test "a slip in a start time is warned of, and the list is still given" with sce
   })
 }
 
+test "removing a phrase says that later times may move up, and they do" with scenarios {
+  with_song(["1"], () => {
+    write_file("song.json", example)
+    program = open("song.json", "Harbor")
+    press(program, "\x1b[Bx", "Remove the phrase flicker")
+    expect screen(program).contains("It counts as never sung, so later times may move up.")
+    program.type_text("yq")
+    expect program.wait_for_exit(5s) == 0
+    row = screen(program).lines().first_where(line => line.contains("Salt on every"))
+    expect (row else "").words().get(3) == "0:45.689"
+  })
+}
+
 fn warnings_in(text: Str) -> List<Text> {
   text.lines().filter(line => line.starts_with("Check")).map(line => Text(line.trim_end()))
 }
