@@ -1,5 +1,6 @@
 // A Session runs the view with no terminal.
 import random
+import ./model
 import ./samples { Few, Sketch, large_song, song_of }
 import ./table_reader
 import ./song { Beats, Costs, Cue, Rating, Song, Take, Tempo }
@@ -239,6 +240,36 @@ test "a removal waits for y, and no other key acts on the table meanwhile" {
   expect not desk.press(each("n", "\x1b")).contains(question) and not desk.session.has_quit()
   _ = desk.press("y")
   expect desk.app.sheet.song == song and desk.app.form is none
+}
+
+// When each phrase starts in each take, by their names.
+fn start_times(song: Song) -> Map<(Text, Text), Int> {
+  var times = Map<(Text, Text), Int>()
+  for at, phrase in song.phrases {
+    for source, recording in song.takes {
+      times[(phrase.name, recording.name)] = model.start_of(song, at, source)
+    }
+  }
+
+  times
+}
+
+test "no key, even with y after it, moves a time unless the screen said that it might" (
+  sketch: Sketch,
+  at: Few,
+  source: Few,
+) {
+  song = sketch.song()
+  before = start_times(song)
+  for code in 0..128 {
+    var desk = Desk(copy song)
+    desk.app.move_by(at, source)
+    is_warned = desk.press("{Char(u8(code))}").contains("later times may move up")
+    _ = desk.press("y")
+    for cell, start in start_times(desk.app.sheet.song) {
+      expect before.get(cell) is some(was) and (start == was or (is_warned and start < was))
+    }
+  }
 }
 
 test "there's no question when there's nothing to remove" {
