@@ -2,15 +2,6 @@
 A *comp* is the producer's word for the path: one take for each phrase.
 
 ## Open questions
-- **What scale are ratings and costs on?** SPEC.md gives none. Ratings are 1 to 9, so that each is
-  one key, and costs are whole points on that same scale.
-- **Where do source times come from?** SPEC.md doesn't say. They're worked out from each phrase's
-  beats and each take's tempo, and the producer can type the real time of any phrase in any take.
-- **Which phrases are worth singing again?** Here, those that no take can supply, and those whose
-  chosen take is rated below a bar that the producer sets.
-- **Does removing a phrase cut it from the song, or say that it was never sung?** Here, never sung,
-  so later phrases move up in each recording. That suits merging two rows, but dropping a verse that
-  was sung gives source times that are too early. The other way is to keep the later times as they were.
 - **If someone else changes a run's rescue file, may that run make a second one?** Here it may not,
   since a run keeps to one. It leaves the file alone and says that it has no rescue file, so its
   changes are then only printed. That happens if a rescue file is edited while its run is still open.
@@ -50,7 +41,8 @@ Editing
   held note is dropped.
 - A new take copies the last one's microphone and tempo. A form won't give two takes the same name,
   though a file may.
-- Costs are 0 to 1,000, tempos 1 to 1,000, lengths 0.01 to 10,000 beats, and start times up to 24 hours.
+- Costs are whole points from 0 to 1,000, on the ratings' scale. Tempos are 1 to 1,000, lengths 0.01
+  to 10,000 beats, and start times up to 24 hours.
 
 Times and retakes
 - With no start time set, the song starts at 0:00 of a take, even if the take lacks the first phrases.

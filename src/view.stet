@@ -186,6 +186,10 @@ fn removal_dialog(edit app: App) {
   ui.dialog("removal", removal_question(app, removal), width: :fixed(60), () => {
     ui.column(padding: (1, 0), () => {
       ui.text("Its ratings go with it. You can undo that only until you quit.")
+      if removal is :of_phrase {
+        ui.text("It counts as never sung, so later times may move up.")
+      }
+
       key_line([("y", "remove"), ("n or Esc", "keep")])
     })
 

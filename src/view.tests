@@ -272,6 +272,12 @@ test "no key, even with y after it, moves a time unless the screen said that it 
   }
 }
 
+test "removing a take moves no times, so its question doesn't speak of them" {
+  var desk = Desk(song_of(["1 2", "3 4"]))
+  screen = desk.press("X")
+  expect screen.contains("Remove take 1?") and not screen.contains("later times")
+}
+
 test "there's no question when there's nothing to remove" {
   var desk = Desk(Song {})
   expect not desk.press(each("x", "X")).contains("Remove")
