@@ -1,7 +1,9 @@
 // These tests run the real main on a simulated machine.
 import tasks
 import extra/tui
-import server/scenarios { HostProcess, becomes_true, read_file, run_command, start_command }
+import server/scenarios {
+  HostProcess, becomes_true, read_file, read_file_bytes, run_command, start_command,
+}
 import server/scenarios { main_host, write_file }
 import ./samples { song_of }
 import ./song { Rating, Song, Take }
@@ -451,6 +453,41 @@ test "removing a phrase says that later times may move up, and they do" with sce
     expect program.wait_for_exit(5s) == 0
     row = screen(program).lines().first_where(line => line.contains("Salt on every"))
     expect (row else "").words().get(3) == "0:45.689"
+  })
+}
+
+// Gives the program time to answer, as there may be nothing on the screen to wait for.
+fn settle() { _ = tasks.sleep(1s) }
+
+test "a window too short for a phrase says so, and takes no marks until it's larger"
+    with scenarios {
+  with_song(["1"], () => {
+    write_file("song.json", example)
+    program = open("song.json", "Harbor")
+    program.resize(80, 11)
+    settle()
+    program.type_text("111ph")
+    settle()
+    expect read_file_bytes("song.json") == example and screen(program).contains("Window too small")
+
+    program.resize(80, 24)
+    press(program, "", "Lamps along the")
+    program.type_text("1q")
+    expect program.wait_for_exit(5s) == 0 and first_ratings("song.json") == [[1, 7], [5, 7], [6, 5]]
+  })
+}
+
+test "keys stop rating as soon as the banner pushes the phrase out of the window" with scenarios {
+  with_song(["5", "5", "5"], () => {
+    program = open("song.json")
+    program.resize(80, 12)
+    settle()
+    deny(["song.json"])
+    press(program, "111", "rescue-1.json")
+    settle()
+    expect screen(program).contains("Window too small")
+    program.type_text("q")
+    expect program.wait_for_exit(5s) == 1 and song_in(rescue_file(1)) == song_of(["1", "5", "5"])
   })
 }
 
