@@ -12,7 +12,7 @@ const left = "\x1b[D"
 const end = "\x1b[F"
 const clear = "\x15"
 
-type Desk { app: App, session: ui.Session }
+type Desk { app: App, session: ui.Session, has_banner: Bool = false }
 
 fn Desk.new(take song: Song, size: (Int, Int) = (80, 24)) -> Desk {
   Desk { app: App.new(song), session: ui.Session.new(size) }
@@ -23,7 +23,10 @@ fn Desk.press(edit self, keys: Str) -> Text { @frame_after(keys).text() }
 
 fn Desk.frame_after(edit self, keys: Str) -> tui.Frame {
   @session.send_keys(keys)
-  @session.render((edit provider) => with ui.View = edit provider { show(edit @app) })
+  @session.render((edit provider) => with ui.View = edit provider {
+    show(edit @app)
+    if @has_banner { unsaved_banner("it's full", :failed("it's full")) }
+  })
 }
 
 // The lines of the table's body, without their trailing spaces.
@@ -104,6 +107,51 @@ test "just the comp is highlighted in a table that's scrolled" (seed: u64) {
 test "a screen of any size can be drawn" (sketch: Sketch, columns: u8, rows: u8) {
   var desk = Desk(sketch.song(), (Int(columns), Int(rows)))
   _ = desk.press("{end}{right}")
+}
+
+type Columns = Int where 1 <= it <= 90
+type Rows = Int where 1 <= it <= 18
+
+// Below the title, only the cursor's cell is drawn in reverse.
+fn shows_cursor(frame: tui.Frame) -> Bool {
+  frame.runs()[1..].any(runs => runs.any(run => run.style.reverse and run.text.char_count() == 3))
+}
+
+test "a window shows the cursor's cell, or else says that it's too small and only lets me quit" (
+  seed: u64,
+  columns: Columns,
+  rows: Rows,
+  has_banner: Bool,
+) {
+  song = large_song(seed)
+  var desk = Desk(copy song, (columns, rows))
+  desk.has_banner = has_banner
+  desk.app.move_by(Int(seed % 100), Int(seed % 31))
+  frame = desk.frame_after("")
+  if shows_cursor(frame) {
+    expect not frame.text().contains("Window")
+    return
+  }
+
+  // It's only refused for want of room, and the words need some room too.
+  expect columns < 24 or rows < (if has_banner { 18 } else { 12 })
+  expect columns < 16 or frame.text().contains("Window too small")
+
+  // A question, a form or a change to undo may be left from when the window was larger.
+  desk.session.resize((80, 24))
+  _ = desk.press(["", "x", "X", "n again", "00u"][Int(seed / 7 % 5)])
+  before = copy desk.app.sheet.song
+  desk.session.resize((columns, rows))
+  for code in 4..128 {
+    if code == 'q' or code == 0x1a { continue }
+    _ = desk.press("{Char(u8(code))}y\r")
+    expect desk.app.sheet.song == before
+    desk.app.page = none
+  }
+
+  _ = desk.press("")
+  _ = desk.press("q")
+  expect desk.session.has_quit()
 }
 
 test "a digit rates a phrase and moves down, and 0 says that the take lacks it" {
