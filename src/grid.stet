@@ -61,6 +61,12 @@ fn Layout.left_of(self, source: Size) -> Int {
   @number_width + @name_width + 4 + (source - @takes.first) * @column_width
 }
 
+// Whether a frame of this size has room for the cursor's cell.
+pub fn fits(song: Song, cursor: Cursor, columns: Size, rows: Int) -> Bool {
+  rows > header_rows
+    and Layout.new(song, cursor, columns).left_of(cursor.source) + "[9]".size <= columns
+}
+
 pub fn draw(edit frame: Frame, sheet: Sheet, cursor: Cursor) {
   layout = Layout.new(sheet.song, cursor, frame.columns)
   rows = window_around(cursor.at, sheet.song.phrases.size, frame.rows - header_rows)

@@ -13,6 +13,9 @@ import ./timing
 
 const page_rows = 10
 
+// The title above the table, and the details and the keys below it.
+const rows_around_table = 7
+
 // This runs again after every key, so it changes the state only inside a handler.
 pub fn show(edit app: App) {
   // A notice lasts until the next key.
@@ -21,12 +24,31 @@ pub fn show(edit app: App) {
     false
   })
 
-  title_bar(app.sheet.value)
-  if app.page is none { table_screen(edit app) } else { page_screen(edit app) }
+  if app.page is not none { return page_screen(edit app) }
+
+  ui.with_size((columns, rows) => {
+    if grid.fits(app.sheet.song, app.cursor, columns, rows - rows_around_table) {
+      table_screen(edit app)
+    } else {
+      too_small_screen(edit app, rows)
+    }
+  })
+}
+
+// No key here changes the song. A form or a question waits unseen until there's room again.
+fn too_small_screen(edit app: App, rows: Size) {
+  // If the banner has taken every row, this goes beside its first words.
+  ui.overlay(if rows == 0 { :top_right } else { :top_left }, () => {
+    ui.text("Window too small", style: Style { bold: true })
+  })
+
+  if app.form is none and app.removal is none { viewing_keys(edit app) }
+  if ui.is_pressed(:char('q')) { ui.quit() }
 }
 
 fn page_screen(edit app: App) {
   lines = app.page else return
+  title_bar(app.sheet.value)
   ui.scroll_list("page", lines.value.size, at => ui.text(lines.value[at]))
   key_line([("↑↓", "scroll"), ("Esc", "back")])
 
@@ -37,6 +59,7 @@ fn page_screen(edit app: App) {
 }
 
 fn table_screen(edit app: App) {
+  title_bar(app.sheet.value)
   ui.canvas((edit frame) => grid.draw(edit frame, app.sheet.value, app.cursor))
   ui.separator()
   ui.label(cell_details(app))
@@ -65,11 +88,9 @@ fn table_screen(edit app: App) {
     ("s", "start time"),
     ("c", "costs"),
   ])
-  movement_keys(edit app)
+  viewing_keys(edit app)
   table_keys(edit app)
   marking_keys(edit app)
-  if ui.is_pressed(:char('e')) { app.open_page(report.of_sheet(app.sheet.value).text) }
-  if ui.is_pressed(:char('?')) { app.open_page(help.text) }
   if ui.is_pressed(:char('q')) { ui.quit() }
   form_dialog(edit app)
   removal_dialog(edit app)
@@ -245,7 +266,9 @@ fn form_fields(edit open: Form) -> Bool {
   is_submitted
 }
 
-fn movement_keys(edit app: App) {
+fn viewing_keys(edit app: App) {
+  if ui.is_pressed(:char('e')) { app.open_page(report.of_sheet(app.sheet.value).text) }
+  if ui.is_pressed(:char('?')) { app.open_page(help.text) }
   if ui.is_pressed(:up) { app.move_by(-1, 0) }
   if ui.is_pressed(:down) { app.move_by(1, 0) }
   if ui.is_pressed(:left) { app.move_by(0, -1) }

@@ -154,6 +154,17 @@ test "a window shows the cursor's cell, or else says that it's too small and onl
   expect desk.session.has_quit()
 }
 
+test "at each height that's too short, it says so at once, and only q acts" {
+  has_banner = each(false, true)
+  song = song_of(["5", "5"])
+  var desk = Desk(song)
+  desk.has_banner = has_banner
+  if each(false, true) { _ = desk.press("") }  // Keys may also come before the first frame.
+  desk.session.resize((80, each(1..=11)))
+  expect desk.press("11q").contains("Window too small")
+  expect desk.app.sheet.song == song and desk.session.has_quit()
+}
+
 test "a digit rates a phrase and moves down, and 0 says that the take lacks it" {
   var desk = Desk(song_of(["5 .", "5 5", "5 ."]))
   screen = desk.press("{right}908")
