@@ -2,9 +2,9 @@
 A *comp* is the producer's word for the path: one take for each phrase.
 
 ## Open questions
-- **If someone else changes a run's rescue file, may that run make a second one?** Here it may not,
-  since a run keeps to one. It leaves the file alone and says that it has no rescue file, so its
-  changes are then only printed. That happens if a rescue file is edited while its run is still open.
+- **If someone else changes a run's rescue file, may that run make a second one?** Here it does,
+  though a run otherwise keeps to one. That happens if the file is edited while its run is open, or is
+  removed and its number goes to another run. The other way is to rescue nothing more, despite rule 7.
 
 ## Rules that must always hold
 1. Every phrase comes from exactly one take, and that take contains it.

@@ -44,7 +44,7 @@ type State { app: App, file: SongFile, rescue: Rescue = Rescue.new(), unsaved: U
 
 // Saves the song to its own file, or else to the rescue file.
 fn State.save(edit self) {
-  // The song counts as saved or rescued only once a save of this very version has succeeded.
+  // Either this very version was saved, or it went to the rescue, whose answer is what's shown.
   claim match @unsaved {
     none => SongFile.save(song: @app.sheet.song) returned _
     some(unsaved) => Rescue.save(song: @app.sheet.song) returned unsaved.outcome

@@ -344,8 +344,10 @@ test "a rescue file opens like any song, and what's changed in it isn't replaced
     deny(["song.json"])
     press(program, "7", "rescue-1.json")
     press(open(rescue_file(1), "[7]"), "9", "[9]")
-    press(program, each("", "8"), "no rescue file")
-    expect song_in(rescue_file(1)) == song_of(["9"]) and read_file(rescue_file(2)) is none
+    (keys, rating) = each(("", "7"), ("8", "8"))
+    press(program, keys, "rescue-2.json")
+    expect song_in(rescue_file(1)) == song_of(["9"])
+      and song_in(rescue_file(2)) == song_of([rating])
   })
 }
 

@@ -23,7 +23,7 @@ pub fn Rescue.save(edit self, song: Song) -> Outcome {
   :rescued(@write(song)) catch e {
     :failed(match e {
       io.Error(error) => "{error.reason}"
-      song_file.ChangedElsewhere(_) => "another program has changed it"
+      song_file.ChangedElsewhere(_) => "another program took its name"
       NoHome(_) | settings.Invalid(_) => "there's no home folder"
     })
   }
@@ -39,7 +39,11 @@ fn Rescue.write(edit self, song: Song) -> Path {
   }
 
   edit file = @file else return @create(folder, song)
-  file.save(song)
+  file.save(song) catch song_file.ChangedElsewhere(_) {
+    // That file is no longer this run's, but the song still needs one.
+    return @create(folder, song)
+  }
+
   file.path
 }
 

@@ -43,6 +43,16 @@ test "a rescue file that's been removed is made again, even if the song is the s
   expect run.keep(each("7", "8")) == name(1)
 }
 
+test "a run whose file was removed leaves it to the run that has since taken its number" {
+  run_as_written()
+  var first = Rescue(), second = Rescue()
+  _ = first.keep("7")
+  io.remove("/home/best-take-rescues/rescue-1.json")
+  expect second.keep("8") == name(1)
+  expect first.keep("9") == name(2) and first.keep("6") == name(2)
+  expect second.keep("8") == name(1)
+}
+
 test "a rescue that fails at any point doesn't lead to a second file" {
   var run = Rescue()
   Fs.failing_changes = [each(0..16)]

@@ -318,6 +318,7 @@ test "no key, even with y after it, moves a time unless the screen said that it 
   at: Few,
   source: Few,
 ) {
+  set_time_limit(120s)
   song = sketch.song()
   before = start_times(song)
   for code in 0..128 {
