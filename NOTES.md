@@ -2,9 +2,9 @@
 A *comp* is the producer's word for the path: one take for each phrase.
 
 ## Open questions
-- **If someone else changes a run's rescue file, may that run make a second one?** Here it does,
-  though a run otherwise keeps to one. That happens if the file is edited while its run is open, or is
-  removed and its number goes to another run. The other way is to rescue nothing more, despite rule 7.
+- **Is an item's LENGTH worked out from In and Out as they're printed?** Here it is, so that it can be
+  checked against the list. The other way is to use them before they're rounded. At a speed near 100%,
+  the two differ by a millisecond at most.
 
 ## Rules that must always hold
 1. Every phrase comes from exactly one take, and that take contains it.
@@ -19,11 +19,17 @@ A *comp* is the producer's word for the path: one take for each phrase.
 9. A run never replaces another run's rescue file, and never deletes one.
 10. Every suspect clip is named, and no other. A clip is suspect if its In comes before the start or
     the end of any earlier phrase that its take contains, chosen or not. An equal time is fine.
+11. With a backing tempo, a clip's At falls on its first phrase's beat in the song, whatever the
+    ratings, takes and start times.
+12. The Reaper project has just the list's clips, at the list's places, from their own takes' files.
+13. No song has a rest without a backing tempo.
 
 ## Other rules
 The comp
 - A take contains a phrase only once it's rated there.
 - Of equal totals, the comp with fewer splices wins, and then the one that uses earlier takes sooner.
+- A splice in a rest pays for microphone and tempo, but not the cost of any splice. It still counts as
+  a splice, in ties too. A note may be held through a rest, and then nothing is cut there.
 - Part of a bpm between two takes is charged as a whole one.
 - Microphones are the same if their names are, and a blank one is a name too. A name that's typed in
   a form takes another take's spelling if it differs only in case.
@@ -40,17 +46,23 @@ Editing
 - A phrase that's added inside a held note is held on both sides. If a file marks the last phrase as
   held, that means nothing, and the mark is dropped when a phrase is added after it.
 - Removing a phrase says that it was never in the song: the next one takes over its start times,
-  where it has none of its own, and any note that was held into it. If it was the last phrase, that
-  held note is dropped.
+  where it has none of its own, its rest, if it has none, and any note that was held into it. If it
+  was the last phrase, that rest and that held note are dropped.
+- A new phrase's form starts with no rest. The phrase after it keeps its own, even if that was the intro.
 - A new take copies the last one's microphone and tempo. A form won't give two takes the same name,
   though a file may.
 - Costs are whole points from 0 to 1,000, on the ratings' scale. Tempos are 1 to 1,000, lengths 0.01
-  to 10,000 beats, and start times up to 24 hours.
+  to 10,000 beats, rests 0 to 10,000 beats, and start times up to 24 hours.
 
 Times and retakes
 - With no start time set, the song starts at 0:00 of a take, even if the take lacks the first phrases.
 - A phrase ends where the next one starts in that take. If the take lacks the next one, or there's
-  none, it runs for its own beats.
+  none, it runs for its own beats. With a backing tempo, it never runs past its own beats unless it's
+  held.
+- Every take waits out a rest at its own tempo. A start time marks the singing, after the rest.
+- With a backing tempo, a clip also begins after each rest, and at each start time that's set in the
+  chosen take, unless a note is held into it. That's no splice, and has no Cost.
+- Each figure is rounded once, to the nearest, and a half upward.
 - If start times make a chosen phrase end no later than it starts, that's printed in place of the list.
   So is a chosen phrase that's so short that its start and end round to the same millisecond.
 - A weak phrase is named even if it's pinned. If it's part of a held note, the whole stretch is asked for.
@@ -60,8 +72,12 @@ The file and exit codes
 - A file that isn't a valid song is refused and left alone. A new one is made at the first change.
 - A save also fails if another program has changed the file. It's retried at each change, every
   2 seconds and on quitting, and so is the rescue file.
+- A run takes a second rescue file if its first is edited, or is removed and its number is reused.
 - A rescue file that's removed while its run still needs it is made again, under the same name. A
   run knows its file by its contents.
 - A home folder that's named but isn't there counts as none, and isn't made.
-- It exits with 1 if it can't read or save the song or use the terminal, or if `--print` has no edit
-  list to give, and with 130 after Ctrl-C, which prints no list.
+- For `--reaper`, an audio file that's only spaces is blank. A line separator or a mark that changes
+  the direction of text counts as a control character, as it does in the printed list.
+- It exits with 1 if it can't read or save the song or use the terminal, if `--print` has no edit list
+  to give, or if `--reaper` has no project. It exits with 2 for a usage error, and with 130 after
+  Ctrl-C, which prints no list.
