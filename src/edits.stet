@@ -43,8 +43,8 @@ pub spec fn inserts_phrase(was: Song, now: Song, at: Size) -> Bool {
     and every cell in now.phrases[at].cells { cell == Cell {} }
 }
 
-// The next phrase takes over its start times, where it has none of its own. If there's no next one,
-// the boundary before it is gone too, and so is any mark on that.
+// The next phrase takes over its start times and its rest, where it has none of its own. If there's
+// no next one, the boundary before it is gone too, and so is any mark on that.
 pub spec fn removes_phrase(was: Song, now: Song, at: Size) -> Bool {
   changes_only_phrases(was, now)
     and at < was.phrases.size
@@ -53,7 +53,7 @@ pub spec fn removes_phrase(was: Song, now: Song, at: Size) -> Bool {
       if index > at {
         phrase == was.phrases[index + 1]
       } else if index == at {
-        inherits_cues(was.phrases[at + 1], phrase, was.phrases[at])
+        inherits(was.phrases[at + 1], phrase, was.phrases[at])
       } else if index + 1 == now.phrases.size {
         phrase == Phrase { ..was.phrases[index], is_held: false }
       } else {
@@ -62,8 +62,9 @@ pub spec fn removes_phrase(was: Song, now: Song, at: Size) -> Bool {
     }
 }
 
-pub spec fn inherits_cues(was: Phrase, now: Phrase, removed: Phrase) -> Bool {
-  now == Phrase { ..was, cells: now.cells }
+pub spec fn inherits(was: Phrase, now: Phrase, removed: Phrase) -> Bool {
+  now == Phrase { ..was, cells: now.cells, rest: now.rest }
+    and now.rest == (if (was.rest?.units else 0) == 0 { removed.rest } else { was.rest })
     and now.cells.size == was.cells.size == removed.cells.size
     and every source, cell in was.cells {
       now.cells[source] == Cell { ..cell, cue: cell.cue else removed.cells[source].cue }
@@ -105,8 +106,12 @@ pub spec fn enters_form(was: Song, now: Song, subject: Subject) -> Bool {
   match subject {
     :new_phrase(at) => inserts_phrase(was, now, at)
     :phrase(at) => changes_only_phrase(was, now, at)
-      and now.phrases[at]
-        == Phrase { ..was.phrases[at], name: now.phrases[at].name, beats: now.phrases[at].beats }
+      and now.phrases[at] == Phrase {
+        ..was.phrases[at],
+        name: now.phrases[at].name,
+        beats: now.phrases[at].beats,
+        rest: now.phrases[at].rest,
+      }
     :new_take => adds_take(was, now) and has_own_name(now.takes, was.takes.size)
     :old_take(source) => changes_only_take(was, now, source) and has_own_name(now.takes, source)
     :cue(at, source) => changes_only_cell(was, now, at, source)

@@ -2,7 +2,7 @@
 import unicode
 import ./edits
 import ./song {
-  Beats, Costs, Cue, Hundredths, Points, Rating, Song, Take, Tempo, decimal_text, usual_beats,
+  Beats, Costs, Cue, Hundredths, Points, Rating, Rest, Song, Take, Tempo, decimal_text, usual_beats,
 }
 import ./timing
 
@@ -22,11 +22,13 @@ pub data Mistake { field: Size, message: Text }
 // Returns the form, filled in from the song, or none if its subject isn't there.
 pub fn Form.about(subject: Subject, song: Song) -> Form? {
   (title, fields): (Text, List<Field>) = match subject {
-    :new_phrase(at) =>
-      ("New phrase", phrase_fields("", song.phrases.get(max(at - 1, 0))?.beats else usual_beats))
+    :new_phrase(at) => (
+      "New phrase",
+      phrase_fields("", song.phrases.get(max(at - 1, 0))?.beats else usual_beats, none),
+    )
     :phrase(at) => {
       phrase = try song.phrases.get(at)
-      ("Phrase {at + 1}", phrase_fields(phrase.name, phrase.beats))
+      ("Phrase {at + 1}", phrase_fields(phrase.name, phrase.beats, phrase.rest))
     }
     :new_take => ("New take", take_fields(next_take(song)))
     :old_take(source) => ("Take", take_fields(try song.takes.get(source)))
@@ -49,8 +51,11 @@ pub fn Form.apply(self, edit song: Song) {
   claim if succeeds and edits.has_sound_pins(old song) { edits.has_sound_pins(song) }
 
   match @subject {
-    :new_phrase(at) => song.insert_phrase(at, @name(), @beats(1))
-    :phrase(at) => (song.phrases[at].name, song.phrases[at].beats) = (@name(), @beats(1))
+    :new_phrase(at) => song.insert_phrase(at, @name(), @beats(1), @rest(2, song))
+    :phrase(at) => {
+      (song.phrases[at].name, song.phrases[at].beats) = (@name(), @beats(1))
+      song.phrases[at].rest = @rest(2, song)
+    }
     :new_take => song.add_take(@read_take(song.takes))
     :old_take(source) =>
       song.takes[source] = @read_take(song.takes[..source] + song.takes[source + 1..])
@@ -59,14 +64,16 @@ pub fn Form.apply(self, edit song: Song) {
       song.title = @name()
       song.costs = Costs { splice: @points(1), microphone_change: @points(2), per_bpm: @points(3) }
       song.good_enough = @rating(4)
+      song.backing_tempo = @backing_tempo(5, song)
     }
   }
 }
 
-fn phrase_fields(name: Str, beats: Beats) -> List<Field> {
+fn phrase_fields(name: Str, beats: Beats, rest: Rest?) -> List<Field> {
   [
     Field { label: "Name or words", value: name },
     Field { label: "Length in beats", value: decimal_text(beats) },
+    Field { label: "Rest before, in beats", value: text_or_blank(rest) },
   ]
 }
 
@@ -86,8 +93,11 @@ fn settings_fields(song: Song) -> List<Field> {
     Field { label: "  more if the mic changes", value: "{song.costs.microphone_change}" },
     Field { label: "  more for each bpm apart", value: "{song.costs.per_bpm}" },
     Field { label: "Sing again if rated below", value: "{song.good_enough}" },
+    Field { label: "Backing tempo", value: text_or_blank(song.backing_tempo) },
   ]
 }
+
+fn text_or_blank(number: Hundredths?) -> Text { number.map(value => decimal_text(value)) else "" }
 
 // A new take gets a free number, and the microphone and tempo of the one before.
 fn next_take(song: Song) -> Take {
@@ -142,6 +152,31 @@ fn Form.beats(self, field: Size) -> Beats {
   }
 
   fail Mistake { field, message: "A length is from 0.01 to 10000 beats." }
+}
+
+// An empty field or a 0 removes the rest.
+fn Form.rest(self, field: Size, song: Song) -> Rest? {
+  if @text(field).is_empty() { return none }
+  rest = read_rest(@text(field))
+    else fail Mistake { field, message: "A rest is from 0 to 10000 beats, to two decimal places." }
+  if rest == 0 { return none }
+  if song.backing_tempo is none {
+    fail Mistake { field, message: "A rest needs a backing tempo. Set one first, with c." }
+  }
+
+  rest
+}
+
+fn read_rest(typed: Str) -> Rest? { Rest.of(try Hundredths.read(typed)) }
+
+// An empty field removes the backing tempo.
+fn Form.backing_tempo(self, field: Size, song: Song) -> Tempo? {
+  if not @text(field).is_empty() { return @tempo(field) }
+  if song.phrases.find_where(phrase => phrase.has_rest()) is some(at) {
+    fail Mistake { field, message: "The rest before phrase {at + 1} needs a backing tempo." }
+  }
+
+  none
 }
 
 // An empty field removes the cue.

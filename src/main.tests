@@ -63,6 +63,8 @@ test "a file that isn't a song is refused, and left alone" with scenarios {
     (`{"phrases":[{"name":"A","pin":0,"cells":[]}]}`, "a pin has to name a take"),
     (`{"takes":[{"name":"1"}],"phrases":[{"name":"A","cells":[{"rating":10}]}]}`, "1 to 9"),
     (`{"takes":[{"name":"1","tempo":0}]}`, "tempo"),
+    (`{"backing_tempo":0}`, "backing_tempo"),
+    (`{"phrases":[{"name":"A","rest":4,"cells":[]}]}`, "a rest needs a backing tempo"),
   )
   with_song(["7"], () => {
     write_file("song.json", contents)

@@ -1,6 +1,8 @@
 // Songs for the tests of every module.
 import random
-import ./song { Beats, Cell, Costs, Cue, Hundredths, Phrase, Rating, Seconds, Song, Take }
+import ./song {
+  Beats, Cell, Costs, Cue, Hundredths, Phrase, Rating, Rest, Seconds, Song, Take, Tempo,
+}
 
 // Makes a song from a row of text for each phrase, with a word for each take. A word is a rating,
 // or "." if the take doesn't contain the phrase, and a "*" after it is a pin. A "~" at the end of
@@ -23,6 +25,15 @@ pub fn song_of(rows: [Str]) -> Song {
 
 fn rating_of(word: Str) -> Rating? { Rating.of(try word.trim_suffix("*").to_int()) }
 
+// The song that most tests of the backing track start from.
+pub fn two_lines() -> Song {
+  var song = Song { ..song_of(["9 5", "7 8"]), title: "Two lines", backing_tempo: 120 }
+  (song.phrases[0].name, song.phrases[0].rest) = ("Verse", 16)
+  (song.phrases[1].name, song.phrases[1].rest) = ("Chorus", 32)
+  (song.takes[0].file, song.takes[1].file) = ("a.wav", "b.wav")
+  song
+}
+
 pub type Few = Int where 0 <= it <= 3
 pub type TakeCount = Int where 1 <= it <= 3
 
@@ -33,12 +44,13 @@ pub data Sketch {
   takes: [TakeSketch; 3],
   costs: [Few; 3],
   good_enough: Rating,
+  backing_tempo: Tempo?,
   phrases: PhraseSketches,
 }
 
 pub type PhraseSketches = List<PhraseSketch> where it.size <= 6
 pub data TakeSketch { has_other_microphone: Bool, tempo_step: Few }
-pub data PhraseSketch { ratings: [u8; 3], cues: [u8; 3], length: u8, hold: u8, pin: u8 }
+pub data PhraseSketch { ratings: [u8; 3], cues: [u8; 3], length: u8, rest: u8, hold: u8, pin: u8 }
 
 pub fn Sketch.song(self) -> Song {
   takes = List.filled_by(@take_count, source => Take {
@@ -51,6 +63,7 @@ pub fn Sketch.song(self) -> Song {
   phrases = List.filled_by(@phrases.size, at => Phrase {
     name: "P{at}",
     beats: lengths[@phrases[at].length % lengths.size],
+    rest: if @backing_tempo is none { none } else { rests[@phrases[at].rest % rests.size] },
     is_held: @phrases[at].hold % 4 == 1,
     pin: if @phrases[at].pin % 7 == 1 { Size(@phrases[at].pin) % @take_count } else { none },
     cells: List.filled_by(@take_count, source => Cell {
@@ -60,10 +73,11 @@ pub fn Sketch.song(self) -> Song {
   })
 
   costs = Costs { splice: @costs[0], microphone_change: @costs[1], per_bpm: @costs[2] }
-  Song { costs, good_enough: @good_enough, takes, phrases }
+  Song { costs, good_enough: @good_enough, backing_tempo: @backing_tempo, takes, phrases }
 }
 
 const lengths: [Beats] = [8, 6.5, 0.01, 3.33, 16]
+const rests: [Rest?] = [none, 2, none, 0.01, none, 3.75]
 
 // A third of the cells have a start time. Nearly all of those are in order, as no phrase lasts
 // 10 s, and the rest are at the very start of the recording.

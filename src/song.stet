@@ -9,6 +9,7 @@ pub type Points = Int where 0 <= it <= 1000
 pub type Hundredths = Decimal(2)
 pub type Tempo = Hundredths where 1 <= it <= 1000  // in beats a minute
 pub type Beats = Hundredths where 0.01 <= it <= 10_000
+pub type Rest = Hundredths where 0 <= it <= 10_000  // in beats
 pub type Seconds = Decimal(3)
 pub type Cue = Seconds where 0 <= it <= 86_400
 
@@ -23,6 +24,8 @@ pub data Cell { rating: Rating? = none, cue: Cue? = none }
 pub data Phrase {
   name: Text,
   beats: Beats = usual_beats,
+  // The silence before this phrase. None means the same as 0, and is left out of the file.
+  rest: Rest? = none,
   // A note is held from this phrase into the next, so no splice can fall between them.
   is_held: Bool = false,
   // The position of the take that has to supply this phrase.
@@ -39,15 +42,21 @@ pub data Song {
   costs: Costs = Costs {},
   // A phrase whose chosen take is rated below this is worth singing again.
   good_enough: Rating = 6,
+  // The tempo of the track that the comp is laid on. Without one, the clips go end to end.
+  backing_tempo: Tempo? = none,
   takes: List<Take> = [],
   phrases: List<Phrase> = [],
 }
   where phrases.all(phrase => phrase.cells.size == takes.size),
     "a phrase needs a cell for each take",
     phrases.all(phrase => phrase.pin is not some(pin) or pin < takes.size),
-    "a pin has to name a take"
+    "a pin has to name a take",
+    backing_tempo is not none or phrases.all(phrase => not phrase.has_rest()),
+    "a rest needs a backing tempo"
 
 pub Song is Json { is_saved = true }
+
+pub fn Phrase.has_rest(self) -> Bool { @rest is some(beats) and beats > 0 }
 
 // Whether no note is held into this phrase. That's so at both ends of the song.
 pub fn Song.can_cut_before(self, at: Size) -> Bool {
@@ -103,11 +112,11 @@ pub fn Song.toggle_hold(edit self, at: Size) {
 }
 
 // A phrase that's put inside a held note is held on both sides, so that no mark is lost.
-pub fn Song.insert_phrase(edit self, at: Size, name: Str, beats: Beats) {
-  require at <= @phrases.size
+pub fn Song.insert_phrase(edit self, at: Size, name: Str, beats: Beats, rest: Rest? = none) {
+  require at <= @phrases.size, rest is none or @backing_tempo is not none
 
   claim edits.inserts_phrase(old self, self, at)
-  claim @phrases[at].name == name and @phrases[at].beats == beats
+  claim @phrases[at].name == name and @phrases[at].beats == beats and @phrases[at].rest == rest
 
   // No held note that the producer didn't see appears, and none that he saw is lost.
   claim every was in 0..(old @phrases).size {
@@ -121,10 +130,11 @@ pub fn Song.insert_phrase(edit self, at: Size, name: Str, beats: Beats) {
   if at > 0 and at == @phrases.size { @phrases[at - 1].is_held = false }
 
   cells = List.filled(@takes.size, Cell {})
-  @phrases.insert(at, Phrase { name, beats, is_held: not @can_cut_before(at), cells })
+  @phrases.insert(at, Phrase { name, beats, rest, is_held: not @can_cut_before(at), cells })
 }
 
-// The next phrase takes over its place in each recording, and any note that was held into it.
+// The next phrase takes over its place in each recording, its rest, and any note that was held into
+// it.
 pub fn Song.remove_phrase(edit self, at: Size) {
   require at < @phrases.size
 
@@ -133,6 +143,8 @@ pub fn Song.remove_phrase(edit self, at: Size) {
 
   removed = @phrases.remove(at)
   if at < @phrases.size {
+    if not @phrases[at].has_rest() { @phrases[at].rest = removed.rest }
+
     spec next = @phrases[at]
     for source, cell in removed.cells {
       // The takes before this one have handed their start times on.

@@ -1,4 +1,4 @@
-import ./samples { song_of }
+import ./samples { song_of, two_lines }
 
 fn holds(song: Song) -> List<Bool> { song.phrases.map(phrase => phrase.is_held) }
 
@@ -23,4 +23,19 @@ test "removing a phrase keeps the note that was held into it, unless the song no
   expect holds(song) == [true, false]
   song.remove_phrase(1)
   expect holds(song) == [false]
+}
+
+test "a removed phrase hands its rest to the next, if that has none" {
+  (own, kept): (Rest?, Rest) = each((32, 32), (0, 16), (none, 16))
+  var song = two_lines()
+  song.phrases[1].rest = own
+  song.remove_phrase(0)
+  expect song.phrases.map(phrase => phrase.rest) == [kept]
+}
+
+test "the last phrase's rest goes with it, and a new first phrase doesn't take the intro" {
+  var song = two_lines()
+  song.remove_phrase(1)
+  song.insert_phrase(0, "Hum", 4)
+  expect song.phrases.map(phrase => phrase.rest) == [none, 16]
 }

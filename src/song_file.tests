@@ -1,5 +1,5 @@
 import system { FakeDisk }
-import ./samples { Sketch, song_of }
+import ./samples { Sketch, song_of, two_lines }
 import ./song { Rating }
 
 with Fs, Disk, FileInfo, FileControl = FakeDisk.new()
@@ -11,6 +11,14 @@ test "a song reads back as it was saved" (sketch: Sketch) {
   var file = open("song.json").0
   file.save(sketch.song())
   expect reopened() == sketch.song()
+}
+
+test "a backing tempo and rests are saved, and a song with neither doesn't mention them" {
+  var file = open("song.json").0
+  file.save(two_lines())
+  expect reopened() == two_lines()
+  file.save(song_of(["1"]))
+  expect not io.read_text("song.json").contains(each("rest", "backing"))
 }
 
 test "a save that fails at any point isn't taken for someone else's change" {

@@ -1,9 +1,9 @@
 // A Session runs the view with no terminal.
 import random
 import ./model
-import ./samples { Few, Sketch, large_song, song_of }
+import ./samples { Few, Sketch, large_song, song_of, two_lines }
 import ./table_reader
-import ./song { Beats, Costs, Cue, Rating, Song, Take, Tempo }
+import ./song { Beats, Costs, Cue, Hundredths, Rating, Rest, Song, Take, Tempo }
 
 const up = "\x1b[A"
 const down = "\x1b[B"
@@ -364,11 +364,35 @@ test "a mistake keeps the form open at the field that's wrong, and changes nothi
     ("m\t\t\t.005\t\r", "A tempo is", 3),
     ("c!\t\t{clear}-1\t\r", "A cost is", 2),
     ("c\t{clear}7\t\t\t0\r", "A rating is", 4),
+    ("c!\t\t\t\t\t0\r", "A tempo is", 5),
+    ("n!\t\t{each("-1", "10000.01", "0.005", "long")}\r", "A rest is", 2),
+    ("{each("n", "a", "i")}!\t\t4\r", "A rest needs a backing tempo.", 2),
   )
   song = song_of(["9 5"])
   var desk = Desk(song)
   expect desk.press(keys).contains(message) and desk.session.focused_name() == "field {field}"
   expect not desk.press("\x1b").contains(message) and desk.app.sheet.song == song
+}
+
+test "the last fields of the forms set the backing tempo and the rests" {
+  var desk = Desk(song_of(["5"]))
+  expect desk.press("c").contains("Backing tempo")
+  expect desk.press("\t\t\t\t\t92.5\rn").contains("Rest before, in beats")
+  _ = desk.press("\t\t10000\raB\t\t0.01\raC\r")
+  expect desk.app.sheet.song.backing_tempo == 92.5
+  expect desk.app.sheet.song.phrases.map(phrase => phrase.rest) == [10_000, 0.01, none]
+}
+
+test "the backing tempo can't be blanked until each rest is blank or 0" {
+  blank_tempo = "c\t\t\t\t\t{clear}\r"
+  var desk = Desk(two_lines())
+  expect desk.press(blank_tempo).contains("The rest before phrase 1 needs a backing tempo.")
+  expect desk.app.sheet.song == two_lines() and desk.session.focused_name() == "field 5"
+  _ = desk.press("\x1b")
+  expect desk.press("n\t\t{clear}\r{blank_tempo}").contains("The rest before phrase 2 needs")
+  _ = desk.press("\x1b")
+  _ = desk.press("{down}n\t\t{clear}0\r{blank_tempo}")
+  expect desk.app.form is none and desk.app.sheet.song.backing_tempo is none
 }
 
 test "s sets when a phrase starts in a take, and an empty time goes back to the tempo" {
@@ -416,14 +440,14 @@ type Action =
   | rate(Rating?)
   | pin
   | hold
-  | add_phrase(is_after: Bool, Beats)
-  | change_phrase(Beats)
+  | add_phrase(is_after: Bool, Beats, Rest?)
+  | change_phrase(Beats, Rest?)
   | remove_phrase
   | add_take(Tempo)
   | change_take(Tempo)
   | remove_take
   | set_start(Cue?)
-  | set_costs(Costs, Rating)
+  | set_costs(Costs, Rating, Tempo?)
   | enter_unchanged(Few)
   | cancel_form(Few)
   | undo
@@ -437,6 +461,12 @@ fn form_keys(key: Str, values: [Text]) -> Text {
   "{key}{values.map(value => "{clear}{value}").join("\t")}\r"
 }
 
+fn typed(number: Hundredths?) -> Text { number.map(value => "{value}") else "" }
+
+fn allowed_rest(song: Song, wanted: Rest?) -> Rest? {
+  if song.backing_tempo is none and wanted != 0 { none } else { wanted }
+}
+
 // Returns the keys for an action, and makes its change to the song, or returns none if there's
 // nothing at the cursor to act on. `name` is one that isn't in use. What the song's own methods do
 // is proved, so this is about which one each key calls, where, and with what.
@@ -444,7 +474,7 @@ fn act(action: Action, edit song: Song, cursor: Cursor, name: Str) -> Text? {
   Cursor { at, source } = cursor
   has_cell = not song.phrases.is_empty() and not song.takes.is_empty()
   if not has_cell
-      and action is not :add_phrase(_, _) | :add_take(_) | :set_costs(_, _) | :undo | :redo {
+      and action is not :add_phrase(_, _, _) | :add_take(_) | :set_costs(_, _, _) | :undo | :redo {
     return none
   }
 
@@ -462,17 +492,21 @@ fn act(action: Action, edit song: Song, cursor: Cursor, name: Str) -> Text? {
       song.toggle_hold(at) catch _ {}
       "h"
     }
-    :add_phrase(is_after, beats) => {
+    :add_phrase(is_after, beats, wanted) => {
+      rest = allowed_rest(song, wanted)
       song.insert_phrase(
         if is_after and not song.phrases.is_empty() { at + 1 } else { at },
         "V{name}",
         beats,
+        if rest == 0 { none } else { rest },
       )
-      form_keys(if is_after { "a" } else { "i" }, ["V{name}", "{beats}"])
+      form_keys(if is_after { "a" } else { "i" }, ["V{name}", "{beats}", typed(rest)])
     }
-    :change_phrase(beats) => {
+    :change_phrase(beats, wanted) => {
+      rest = allowed_rest(song, wanted)
       (song.phrases[at].name, song.phrases[at].beats) = ("V{name}", beats)
-      form_keys("n", ["V{name}", "{beats}"])
+      song.phrases[at].rest = if rest == 0 { none } else { rest }
+      form_keys("n", ["V{name}", "{beats}", typed(rest)])
     }
     :remove_phrase => {
       song.remove_phrase(at)
@@ -494,7 +528,11 @@ fn act(action: Action, edit song: Song, cursor: Cursor, name: Str) -> Text? {
       song.phrases[at].cells[source].cue = cue
       form_keys("s", [cue.map(seconds => "{seconds}") else ""])
     }
-    :set_costs(costs, bar) => {
+    :set_costs(costs, bar, tempo) => {
+      if tempo is not none or song.phrases.all(phrase => phrase.rest is none) {
+        song.backing_tempo = tempo
+      }
+
       (song.title, song.costs, song.good_enough) = ("Song", costs, bar)
       form_keys("c", [
         "Song",
@@ -502,6 +540,7 @@ fn act(action: Action, edit song: Song, cursor: Cursor, name: Str) -> Text? {
         "{costs.microphone_change}",
         "{costs.per_bpm}",
         "{bar}",
+        typed(song.backing_tempo),
       ])
     }
     :enter_unchanged(which) => "{change_keys[which]}\r"
