@@ -2,7 +2,7 @@
 import extra/tui { Frame, Style }
 import ./app { Cursor }
 import ./sheet { Sheet }
-import ./song { Song, decimal_text }
+import ./song { Phrase, Song, decimal_text }
 
 const header_rows = 4
 const notes_width = 10
@@ -15,6 +15,7 @@ const path_style = Style { color: :green, bold: true }
 const chosen_style = Style { color: :black, background: :green }
 const pinned_style = Style { color: :black, background: :cyan }
 const held_style = Style { color: :magenta, bold: true }
+const rest_style = Style { color: :cyan }
 const microphone_colors: [tui.Color] = [:cyan, :yellow, :magenta, :blue]
 
 // The positions from `first` up to `end`.
@@ -41,7 +42,8 @@ fn Layout.new(song: Song, cursor: Cursor, columns: Size) -> Layout {
   takes = window_around(cursor.source, song.takes.size, (room - min_name_width) / min_column_width)
   shown = max(takes.end - takes.first, 1)
 
-  longest_name = song.phrases.map(phrase => tui.display_width(phrase.name)).max() else 0
+  longest_name =
+    song.phrases.map(phrase => rest_mark(phrase).size + tui.display_width(phrase.name)).max() else 0
   name_width = max(min_name_width, min(longest_name, room - shown * min_column_width))
   longest_heading = song.takes
       .map(source => max(tui.display_width(source.name), decimal_text(source.tempo).size))
@@ -141,8 +143,15 @@ fn draw_name(edit frame: Frame, row: Int, song: Song, at: Size, layout: Layout, 
     held_style,
   )
   frame.put(1, row, "{at + 1}".pad_start(layout.number_width + 1), muted)
-  name = tui.truncate(song.phrases[at].name, layout.name_width)
-  frame.put(layout.number_width + 3, row, name, Style { bold: is_selected, underline: is_selected })
+  (left, rest) = (layout.number_width + 3, rest_mark(song.phrases[at]))
+  frame.put(left, row, rest, rest_style)
+  name = tui.truncate(song.phrases[at].name, layout.name_width - rest.size)
+  frame.put(left + rest.size, row, name, Style { bold: is_selected, underline: is_selected })
+}
+
+// The beats of a rest go before the phrase's name. The longest still fits in the narrowest column.
+fn rest_mark(phrase: Phrase) -> Text {
+  if phrase.rest is some(beats) and beats > 0 { "({decimal_text(beats)}) " } else { "" }
 }
 
 // A bracket down the margin ties together the phrases that can't be cut apart.

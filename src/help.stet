@@ -6,11 +6,11 @@ pub const text = """
 
   Marking                                 The table
     1-9  rate, and move down                a i  add a phrase after, or before
-    0    the take lacks this phrase         n    the phrase's name and length
+    0    the take lacks this phrase         n    the phrase's name, length, rest
     p    pin to this take, or unpin         t    add a take
     h    a note is held into the next       m    the take's file, mic and tempo
          phrase, so never cut there         x X  remove the phrase, or the take
-    s    when it starts in this take        c    the title and the splice costs
+    s    when it starts in this take        c    the title, costs, backing tempo
     u r  undo, redo
                                           Results
   Moving                                    e    show the edit list
@@ -19,7 +19,7 @@ pub const text = """
   On the screen
     [8]  chosen     8 *  pinned     ·  not in this take     ┏ ┗  a held note
     again  worth singing again      gap  no take can supply it
-    clash  the pins can't all be kept
+    clash  the pins can't all be kept     (16)  a rest before it, in beats
 
   Every change is saved at once.
   """

@@ -86,6 +86,8 @@ fn cue_of(at: Size, choice: u8) -> Cue? {
   Cue.of(Seconds.units(if choice % 8 == 7 { 0 } else { 10_000 * at + 7 * Int(choice) }))
 }
 
+const wide_rests: [Rest?] = [none, none, 0, 16, 9999.99]
+
 // A song that may be too large for the screen. Its marks all suit one path, so that it has a comp,
 // except that one in eight has a phrase in no take.
 pub fn large_song(seed: u64) -> Song {
@@ -112,6 +114,13 @@ pub fn large_song(seed: u64) -> Song {
   }
 
   var song = Song { takes, phrases }
+  if rng.below(2) == 0 {
+    song.backing_tempo = 120
+    for at in 0..phrases.size {
+      song.phrases[at].rest = wide_rests[rng.below(wide_rests.size)]
+    }
+  }
+
   if rng.below(8) == 0 { song.insert_phrase(rng.below(phrases.size), "unsung", 8) }
   song
 }

@@ -4,7 +4,7 @@ import extra/tui { Frame, Style }
 import ./app { Cursor }
 import ./comp
 import ./model
-import ./song { Song }
+import ./song { Hundredths, Song }
 
 const take_row = 1
 const bpm_row = 3
@@ -86,6 +86,9 @@ pub fn expect_table(frame: Frame, song: Song, cursor: Cursor) {
     expect row.count(spot => spot.is_lit()) == lit
     expect (row[0].char is '┏' | '┃') == (song.phrases[at].is_held and at + 1 < song.phrases.size)
 
+    first_word = lines[rule_row + 1 + at - first].cut_text("{at + 1} ").1?.words().first()
+    expect rest_in(first_word else "") == (song.phrases[at].rest else 0)
+
     margin = row[margin_column..].map(spot => "{spot.char}").join("")
     expect margin.words().map(word => Text(word)) == margin_words(song, path, at, weak.has(at))
   }
@@ -99,6 +102,12 @@ pub fn expect_table(frame: Frame, song: Song, cursor: Cursor) {
     expect lines[rule_row].contains(arrow) == (count > 0)
     expect count == 0 or lines[rule_row].contains("{arrow} {count} more")
   }
+}
+
+// Reads a rest such as (16). Any other word is the start of a name.
+fn rest_in(word: Str) -> Hundredths? {
+  beats = word.strip_prefix("(") else return 0
+  Hundredths.read(try beats.strip_suffix(")"))
 }
 
 fn margin_words(song: Song, path: List<Size>?, at: Size, is_weak: Bool) -> List<Text> {

@@ -47,6 +47,16 @@ test "the comp is drawn through the table, with its splices, pins and held notes
     and screen.contains("B: from take 3, spliced in for 2")
 }
 
+test "a rest is shown before its phrase's name, however narrow the column is" {
+  var song = two_lines()
+  song.phrases[1].rest = 9999.99
+  var desk = Desk(song)
+  expect body(desk.press(""), 2).map(line => Text(line[..20]))
+    == ["  1 (16) Verse      ", "  2 (9999.99) Chorus"]
+  desk.session.resize((30, 24))
+  expect desk.press("").contains("  2 (9999.99) C… ")
+}
+
 test "the header and the details show changes of microphone and tempo" {
   var song = song_of(["9 .", ". 9"])
   song.takes[1] = Take { name: "2", file: "vox2.wav", microphone: "SM7", tempo: 118.5 }
