@@ -22,10 +22,10 @@ data Step { source: Size, score: Score }
 // For one phrase, the best step after each take. It's none where the song can't be finished.
 type Steps = List<Step?>
 
-pub fn splice_cost(costs: Costs, from: Take, to: Take) -> SpliceCost {
+pub fn splice_cost(costs: Costs, from: Take, to: Take, is_in_rest: Bool) -> SpliceCost {
   bpm_apart = (from.tempo.units - to.tempo.units).abs().ceil_div(100)
   SpliceCost {
-    base: costs.splice,
+    base: if is_in_rest { 0 } else { costs.splice },
     microphone: if from.microphone == to.microphone { 0 } else { costs.microphone_change },
     tempo: costs.per_bpm * bpm_apart,
   }
@@ -53,7 +53,7 @@ fn score_through(song: Song, at: Size, previous: Size, source: Size, later: [Ste
   if at == 0 or previous == source { return Score { ..rest, total: rest.total + rating } }
   if song.phrases[at - 1].is_held { return none }
 
-  cost = splice_cost(song.costs, song.takes[previous], song.takes[source])
+  cost = splice_cost(song.costs, song.takes[previous], song.takes[source], phrase.has_rest())
   Score { total: rest.total + rating - cost.total(), splices: rest.splices + 1 }
 }
 

@@ -1,5 +1,5 @@
 import ./model
-import ./samples { Sketch, song_of }
+import ./samples { Sketch, song_of, two_lines }
 
 fn path_of(song: Song) -> List<Size>? { best(song)?.path }
 
@@ -28,8 +28,28 @@ test "a change of microphone or tempo makes a splice dearer" {
 
 test "part of a beat a minute is charged as a whole one" {
   (a, b) = (Take { name: "1", tempo: 92 }, Take { name: "2", tempo: 93.01, microphone: "U87" })
-  expect splice_cost(Costs {}, a, b) == SpliceCost { base: 2, microphone: 3, tempo: 2 }
-  expect splice_cost(Costs {}, b, a).total() == 7
+  expect splice_cost(Costs {}, a, b, is_in_rest: false)
+    == SpliceCost { base: 2, microphone: 3, tempo: 2 }
+  expect splice_cost(Costs {}, b, a, is_in_rest: false).total() == 7
+}
+
+test "a splice in a rest pays only for microphone and tempo" {
+  var song = two_lines()
+  expect best(song) == Comp { path: [0, 1], score: Score { total: 17, splices: 1 } }
+  (song.takes[1].microphone, song.takes[1].tempo) = ("SM7", 125)
+  (song.phrases[0].pin, song.phrases[1].pin) = (0, 1)
+  expect best(song)?.score.total == 17 - 3 - 5
+}
+
+test "a free splice loses a tie, a rest of 0 isn't one, and a note may be held through a rest" {
+  var song = two_lines()
+  match each("tie", "no rest", "held") {
+    "tie" => (song.phrases[0].cells[1].rating, song.phrases[1].cells[1].rating) = (9, 8)
+    "no rest" => song.phrases[1].rest = 0
+    else => song.phrases[0].is_held = true
+  }
+
+  expect best(song)?.score.splices == 0
 }
 
 test "pins, held notes and missing phrases come before the ratings" {
@@ -76,7 +96,7 @@ fn judge(song: Song, path: [Size]) -> (Int, Int)? {
     if phrase.is_held { return none }
 
     splices += 1
-    total -= model.splice_cost(song, path[at], path[at + 1])
+    total -= model.splice_cost(song, at + 1, path[at], path[at + 1])
   }
 
   (total, splices)

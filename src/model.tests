@@ -23,6 +23,9 @@ fn time_after(song: Song, at: Size, source: Size, end: Size) -> Int {
     + (hundredths.mul_div(60_000, song.takes[source].tempo.units, :half_up) else panic("it fits"))
 }
 
+// In hundredths of a beat.
+pub fn rest_before(phrase: Phrase) -> Int { phrase.rest?.units else 0 }
+
 // The earlier phrases of a take that start or end after this one starts.
 pub fn not_yet_over(song: Song, at: Size, source: Size) -> List<Size> {
   var found = List<Size>()
@@ -35,9 +38,11 @@ pub fn not_yet_over(song: Song, at: Size, source: Size) -> List<Size> {
   found
 }
 
-pub fn splice_cost(song: Song, from: Size, to: Size) -> Int {
+// The cost of a splice just before phrase `at`.
+pub fn splice_cost(song: Song, at: Size, from: Size, to: Size) -> Int {
   (a, b) = (song.takes[from], song.takes[to])
-  var cost: Int = song.costs.splice
+  var cost = 0
+  if rest_before(song.phrases[at]) == 0 { cost += song.costs.splice }
   if a.microphone != b.microphone { cost += song.costs.microphone_change }
   for _ in min(a.tempo.units, b.tempo.units)..max(a.tempo.units, b.tempo.units) by 100 {
     cost += song.costs.per_bpm

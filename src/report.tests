@@ -141,7 +141,7 @@ fn expected_rows(song: Song, path: [Size]) -> (List<Row>, Int) {
 
     var rest: List<Text> = [song.phrases[first].name]
     if first > 0 {
-      rest.insert(0, "{model.splice_cost(song, path[first - 1], source)}")
+      rest.insert(0, "{model.splice_cost(song, first, path[first - 1], source)}")
     }
 
     rows.push(Row {

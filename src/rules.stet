@@ -21,7 +21,7 @@ pub spec fn contains(song: Song, at: Int, source: Int) -> Bool {
 pub spec fn total(song: Song, path: [Size]) -> Int {
   if path.is_empty() { return 0 }
   at = path.size - 1
-  join = if at == 0 { 0 } else { join_cost(song, path[at - 1], path[at]) }
+  join = if at == 0 { 0 } else { join_cost(song, at, path[at - 1], path[at]) }
   total(song, path[..at]) + rating(song, at, path[at]) - join
 }
 
@@ -35,12 +35,13 @@ pub spec fn rating(song: Song, at: Int, source: Int) -> Int {
   if contains(song, at, source) { song.phrases[at].cells[source].rating else 0 } else { 0 }
 }
 
-// Staying in a take is free. Each beat a minute of difference is charged, and so is part of one.
-pub spec fn join_cost(song: Song, from: Size, to: Size) -> Int {
+// The cost of going into phrase `at`. Staying in a take is free, and a cut in a rest only pays for
+// microphone and tempo. Each beat a minute of difference is charged, and so is part of one.
+pub spec fn join_cost(song: Song, at: Int, from: Size, to: Size) -> Int {
   if from == to or from >= song.takes.size or to >= song.takes.size { return 0 }
   (a, b) = (song.takes[from], song.takes[to])
   hundredths = max(a.tempo.units, b.tempo.units) - min(a.tempo.units, b.tempo.units)
-  song.costs.splice
+  (if rest(song, at) > 0 { 0 } else { song.costs.splice })
     + (if a.microphone == b.microphone { 0 } else { song.costs.microphone_change })
     + song.costs.per_bpm * ((hundredths + 99) / 100)
 }
@@ -98,6 +99,11 @@ pub spec fn cue(song: Song, at: Int, source: Int) -> Int? {
 
 pub spec fn beats(song: Song, at: Int) -> Int {
   if 0 <= at < song.phrases.size { song.phrases[at].beats.units } else { 0 }
+}
+
+// The hundredths of a beat of silence before a phrase.
+pub spec fn rest(song: Song, at: Int) -> Int {
+  if 0 <= at < song.phrases.size { song.phrases[at].rest?.units else 0 } else { 0 }
 }
 
 // With a comp, that's a phrase whose chosen take is below the bar. Without one, it's a phrase

@@ -48,11 +48,11 @@ pub fn Sheet.splice_before(self, at: Size) -> comp.SpliceCost? {
     == (@comp is some(best) and at > 0 and best.path[at - 1] != best.path[at])
   claim if result is some(cost) and @comp is some(best) {
     cost.base + cost.microphone + cost.tempo
-      == rules.join_cost(@song, best.path[at - 1], best.path[at])
+      == rules.join_cost(@song, at, best.path[at - 1], best.path[at])
   }
 
   if at == 0 { return none }
   (from, to) = (try @chosen(at - 1), try @chosen(at))
   if from == to { return none }
-  comp.splice_cost(@song.costs, @song.takes[from], @song.takes[to])
+  comp.splice_cost(@song.costs, @song.takes[from], @song.takes[to], @song.phrases[at].has_rest())
 }

@@ -113,7 +113,7 @@ fn rest_in(word: Str) -> Hundredths? {
 fn margin_words(song: Song, path: List<Size>?, at: Size, is_weak: Bool) -> List<Text> {
   var words = List<Text>()
   if path is some(chosen) and at > 0 and chosen[at - 1] != chosen[at] {
-    words.push("{-model.splice_cost(song, chosen[at - 1], chosen[at])}")
+    words.push("{-model.splice_cost(song, at, chosen[at - 1], chosen[at])}")
   }
 
   if model.has_clash(song, at) {

@@ -18,7 +18,7 @@ spec fn score_after(song: Song, at: Size, source: Size, later: [Step?]) -> Score
 }
 
 spec fn total_through(song: Song, at: Size, previous: Size, source: Size, later: [Step?]) -> Int {
-  join = if at == 0 { 0 } else { rules.join_cost(song, previous, source) }
+  join = if at == 0 { 0 } else { rules.join_cost(song, at, previous, source) }
   rules.rating(song, at, source) - join + score_after(song, at, source, later).total
 }
 
