@@ -26,7 +26,7 @@ pub fn of_path(song: Song, path: [Size]) -> EditList {
 
   // It has every phrase once and in order, from the take that the path names, at that take's times.
   claim if succeeds {
-    clips.are_clips_of(result.entries.map(entry => entry.clip), path, path.size)
+    clips.are_clips_of(result.entries.map(entry => entry.clip), song, path, path.size)
   }
 
   claim if succeeds {
@@ -67,7 +67,7 @@ pub fn of_path(song: Song, path: [Size]) -> EditList {
   if not backward.is_empty() { fail RunsBackward { phrases: backward } }
 
   finishes = List.filled_by(song.takes.size, source => finish_times(song, source, spans[source]))
-  cut = clips.of_path(path)
+  cut = clips.of_path(song, path)
   var entries = List<Entry>(), length = 0
   for index, clip in cut {
     // There's an entry for each clip before this one, and together they last as long as their
@@ -189,6 +189,7 @@ proof fn a_clip_lasts_as_long_as_its_phrases(
   end: Size,
 ) {
   require first < end <= path.size
+  require every at in first + 1..end { not rules.is_placed_afresh(song, at, source) }
   require every at in first..end {
     path[at] == source
       and rules.contains(song, at, source)
@@ -209,7 +210,7 @@ proof fn a_clip_lasts_as_long_as_its_phrases(
 // An earlier clip ends with a phrase that its take contains, so an unmarked clip starts after that.
 proof fn unmarked_clips_are_in_order(song: Song, path: [Size], entries: [Entry]) {
   require rules.is_allowed(song, path)
-  require clips.are_clips_of(entries.map(entry => entry.clip), path, path.size)
+  require clips.are_clips_of(entries.map(entry => entry.clip), song, path, path.size)
   require every entry in entries {
     has_its_times(entry, song, path)
       and is_first_unfinished(entry.unfinished, song, entry.clip, entry.span.start)

@@ -3,22 +3,31 @@
 import ./song { Phrase, Song }
 
 // When a phrase starts in a take's recording, in milliseconds.
-pub fn start_of(song: Song, at: Size, source: Size) -> Int { time_after(song, at, source, at) }
+pub fn start_of(song: Song, at: Size, source: Size) -> Int { time_after(song, at, source, 0) }
 
 pub fn end_of(song: Song, at: Size, source: Size) -> Int {
+  own = time_after(song, at, source, song.phrases[at].beats.units)
   if song.phrases.get(at + 1) is some(next) and next.cells[source].rating is not none {
+    if song.backing_tempo is not none and not song.phrases[at].is_held {
+      return min(own, start_of(song, at + 1, source))
+    }
+
     return start_of(song, at + 1, source)
   }
 
-  time_after(song, at, source, at + 1)
+  own
 }
 
-// Looks back from phrase `at` for a start time, and counts the beats from there to phrase `end`.
-fn time_after(song: Song, at: Size, source: Size, end: Size) -> Int {
+// Looks back from phrase `at` for a start time, and counts the beats and rests from there until
+// `sung` hundredths of a beat into the phrase.
+fn time_after(song: Song, at: Size, source: Size, sung: Int) -> Int {
   first =
     song.phrases[..at + 1].find_last_where(phrase => phrase.cells[source].cue is not none) else 0
   origin = song.phrases[first].cells[source].cue?.units else 0
-  hundredths = song.phrases[first..end].sum(phrase => phrase.beats.units)
+  waits = song.phrases[first..at + 1].filter(phrase => phrase.cells[source].cue is none)
+  hundredths = song.phrases[first..at].sum(phrase => phrase.beats.units)
+    + waits.sum(phrase => rest_before(phrase))
+    + sung
   origin
     + (hundredths.mul_div(60_000, song.takes[source].tempo.units, :half_up) else panic("it fits"))
 }
@@ -36,6 +45,12 @@ pub fn not_yet_over(song: Song, at: Size, source: Size) -> List<Size> {
   }
 
   found
+}
+
+pub fn begins_clip(song: Song, path: [Size], at: Size) -> Bool {
+  if at == 0 or path[at - 1] != path[at] { return true }
+  if song.backing_tempo is none or song.phrases[at - 1].is_held { return false }
+  rest_before(song.phrases[at]) > 0 or song.phrases[at].cells[path[at]].cue is not none
 }
 
 // The cost of a splice just before phrase `at`.

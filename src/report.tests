@@ -65,6 +65,14 @@ test "a phrase that rounds to no time at all isn't blamed on the start times" {
   )
 }
 
+test "nor is one that a later start time doesn't reach, with a backing tempo" {
+  var song = Song { ..song_of(["9", "9", "9"]), backing_tempo: 120 }
+  song.takes[0].tempo = 1000
+  for edit phrase in song.phrases { phrase.beats = 0.01 }
+  song.phrases[2].cells[0].cue = 5
+  expect report_of(song).text.contains("and end at 0:00.001. Make it longer.")
+}
+
 test "there's no list without a comp" {
   expect not report_of(each(Song {}, song_of(["9", "."]))).is_usable
 }
@@ -137,10 +145,10 @@ fn printed_rows(text: Str) -> List<Row> {
 fn expected_rows(song: Song, path: [Size]) -> (List<Row>, Int) {
   var rows = List<Row>(), first: Size = 0, length = 0
   for last, source in path {
-    if path.get(last + 1) == source { continue }
+    if last + 1 < path.size and not model.begins_clip(song, path, last + 1) { continue }
 
     var rest: List<Text> = [song.phrases[first].name]
-    if first > 0 {
+    if first > 0 and path[first - 1] != source {
       rest.insert(0, "{model.splice_cost(song, first, path[first - 1], source)}")
     }
 
@@ -206,8 +214,17 @@ fn song_with_slips(seed: u64) -> Song {
   song
 }
 
-test "every suspect clip is named after Length, in order, and no other" (seed: u64) {
-  song = song_with_slips(seed)
+test "every suspect clip is named after Length, in order, and no other" (
+  seed: u64,
+  is_backed: Bool,
+) {
+  var song = song_with_slips(seed)
+  if is_backed {
+    song.backing_tempo = 100
+    song.phrases[Int(seed % 8) % song.phrases.size].rest = 8
+    song.phrases[Int(seed / 8 % 8) % song.phrases.size].is_held = true
+  }
+
   report = report_of(song)
   if not report.is_usable {
     expect not report.text.contains("Check")
@@ -217,7 +234,7 @@ test "every suspect clip is named after Length, in order, and no other" (seed: u
   path = (Sheet(song).comp else panic("a list has a comp")).path
   var expected = List<Text>()
   for at, source in path {
-    if at > 0 and path[at - 1] == source { continue }
+    if not model.begins_clip(song, path, at) { continue }
     earlier = model.not_yet_over(song, at, source).min() else continue
     start = timing.text(model.start_of(song, at, source))
     expected.push(

@@ -52,10 +52,21 @@ pub spec fn start_time(song: Song, at: Int, source: Int) -> Int {
 }
 
 // A phrase ends where the next one starts, or after its own beats if the take lacks the next one.
+// With a backing tempo, one that isn't held ends at whichever is sooner.
 pub spec fn end_time(song: Song, at: Int, source: Int) -> Int {
-  if contains(song, at + 1, source) { return start_time(song, at + 1, source) }
-  latest_cue(song, at, source)
+  own_end = latest_cue(song, at, source)
     + duration(song, source, beats_since_cue(song, at, source) + beats(song, at))
+  if not contains(song, at + 1, source) { return own_end }
+  next = start_time(song, at + 1, source)
+  if song.backing_tempo is none or is_tied_to_next(song, at) { next } else { min(own_end, next) }
+}
+
+// Whether a phrase from this take is put on the backing track by itself, even if the one before is
+// from the same take.
+pub spec fn is_placed_afresh(song: Song, at: Int, source: Int) -> Bool {
+  song.backing_tempo is not none
+    and not is_tied_to_next(song, at - 1)
+    and (rest(song, at) > 0 or cue(song, at, source) is not none)
 }
 
 // Whether a take contains this phrase, and it starts or ends after that time in the recording.
@@ -77,12 +88,12 @@ pub spec fn latest_cue(song: Song, at: Int, source: Int) -> Int {
   if at <= 0 { 0 } else { latest_cue(song, at - 1, source) }
 }
 
-// The hundredths of a beat from that time to the start of this phrase.
+// The hundredths of a beat from that time to the start of this phrase, with the rests.
 pub spec fn beats_since_cue(song: Song, at: Int, source: Int) -> Int {
   claim result >= 0
 
-  if at <= 0 or cue(song, at, source) is not none { return 0 }
-  beats_since_cue(song, at - 1, source) + beats(song, at - 1)
+  if at < 0 or cue(song, at, source) is not none { return 0 }
+  beats_since_cue(song, at - 1, source) + beats(song, at - 1) + rest(song, at)
 }
 
 // How long so many hundredths of a beat last in a take, to the nearest millisecond.

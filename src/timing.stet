@@ -7,8 +7,9 @@ pub data Span { start: Int, end: Int }
 // Returns a span for each phrase.
 //
 // A phrase starts at its cue, if it has one. The others are counted on from the latest cue, or from
-// the start of the recording, at the take's tempo. A phrase ends where the next starts, but if the
-// take lacks the next one, it just runs for its own beats.
+// the start of the recording, at the take's tempo, through any rests. A phrase ends where the next
+// starts, but if the take lacks the next one, it just runs for its own beats. With a backing tempo,
+// it only runs longer than those if it's held.
 pub fn spans(song: Song, source: Size) -> List<Span> {
   require source < song.takes.size
 
@@ -24,9 +25,13 @@ pub fn spans(song: Song, source: Size) -> List<Span> {
       and (song.phrases[at].cells[source].cue is not some(cue) or span.start == cue.units)
   }
 
-  // Nothing that was sung between two phrases is dropped or heard twice.
+  // Nothing that was sung between two phrases is heard twice. Nor is it dropped, except at a rest
+  // or a start time, where there's a backing tempo and no held note.
   claim every at in 1..result.size {
-    if rules.contains(song, at, source) { result[at - 1].end == result[at].start }
+    if rules.contains(song, at, source) {
+      result[at - 1].end == result[at].start
+        or (result[at - 1].end < result[at].start and rules.is_placed_afresh(song, at, source))
+    }
   }
 
   tempo = song.takes[source].tempo
@@ -42,17 +47,20 @@ pub fn spans(song: Song, source: Size) -> List<Span> {
 
     invariant every done in 0..at - 1 { found[done].end == rules.end_time(song, done, source) }
 
-    // The latest phrase runs for its own beats, until a cue on this one says otherwise.
+    // The latest phrase runs for its own beats, until this one's start says otherwise.
     invariant at == 0 or found[at - 1].end == anchor + rules.duration(song, source, hundredths)
 
     cell = phrase.cells[source]
-    if cell.cue is some(cue) {
-      (anchor, hundredths) = (cue.units, 0)
-      if at > 0 and cell.rating is not none { found[at - 1].end = anchor }
-    }
+    hundredths += phrase.rest?.units else 0
+    if cell.cue is some(cue) { (anchor, hundredths) = (cue.units, 0) }
 
     // Measuring both ends from the anchor keeps rounding from adding up.
     start = anchor + duration(hundredths, tempo)
+    if at > 0 and cell.rating is not none {
+      runs_on = song.backing_tempo is none or song.phrases[at - 1].is_held
+      if runs_on or start < found[at - 1].end { found[at - 1].end = start }
+    }
+
     hundredths += phrase.beats.units
     found.push(Span { start, end: anchor + duration(hundredths, tempo) })
   }

@@ -1,6 +1,6 @@
 import ./model
-import ./samples { Sketch, song_of }
-import ./song { Beats, Cell, Phrase, Take }
+import ./samples { Sketch, song_of, two_lines }
+import ./song { Beats, Cell, Phrase, Rating, Rest, Take }
 
 fn times(song: Song) -> List<(Int, Int)> { spans(song, 0).map(span => (span.start, span.end)) }
 
@@ -23,6 +23,30 @@ test "a cue on a phrase that the take lacks doesn't stretch the one before" {
   var song = song_of(["5", ".", "5"])
   song.phrases[1].cells[0].cue = 60
   expect times(song) == [(0, 4000), (60_000, 64_000), (64_000, 68_000)]
+}
+
+test "each take waits out a rest at its own tempo, and a start time marks the singing after it" {
+  var song = two_lines()
+  song.takes[1].tempo = 125
+  expect times(song) == [(8000, 12_000), (28_000, 32_000)]
+  expect spans(song, 1)[1] == Span { start: 26_880, end: 30_720 }
+  song.phrases[0].cells[0].cue = 1
+  expect times(song) == [(1000, 5000), (21_000, 25_000)]
+}
+
+test "with a backing tempo, a phrase is cut short by the next, but only runs on if it's held" {
+  (cue, rating, is_held, end): (Cue?, Int, Bool, Int) = each(
+    (12.3, 7, false, 12_000),
+    (11.8, 7, false, 11_800),
+    (11.8, 0, false, 12_000),
+    (12.3, 7, true, 12_300),
+    (none, 7, true, 28_000),
+    (none, 0, true, 12_000),
+  )
+  var song = two_lines()
+  song.phrases[0].is_held = is_held
+  song.phrases[1].cells[0] = Cell { rating: Rating.of(rating), cue }
+  expect times(song)[0] == (8000, end)
 }
 
 test "rounding doesn't add up over a long song" {
@@ -59,6 +83,19 @@ test "any tempo, lengths and start times agree with the model" (
 ) {
   phrases = rows.map(((beats, cell)) => Phrase { name: "la", beats, cells: [cell] })
   song = Song { takes: [Take { name: "1", tempo }], phrases }
+  expect spans(song, 0) == modeled_spans(song, 0)
+}
+
+test "so do any rests and held notes, with a backing tempo" (
+  tempo: Tempo,
+  backing_tempo: Tempo,
+  rows: List<(Beats, Rest?, Bool, Cell)>,
+) {
+  phrases = rows.map(((beats, rest, is_held, cell)) => {
+    Phrase { name: "la", beats, rest, is_held, cells: [cell] }
+  })
+
+  song = Song { backing_tempo, takes: [Take { name: "1", tempo }], phrases }
   expect spans(song, 0) == modeled_spans(song, 0)
 }
 
