@@ -33,14 +33,15 @@ pub fn of_path(song: Song, path: [Size]) -> EditList {
     every entry in result.entries { has_its_times(entry, song, path) }
   }
 
-  claim if succeeds { result.length == rules.comp_time(song, path, path.size) }
+  claim if succeeds { result.length == rules.length(song, path) }
 
-  // No clip is empty or runs backward, and they're laid end to end with no gap or overlap.
+  // No clip is empty or runs backward.
   claim if succeeds {
     every entry in result.entries { 0 <= entry.span.start < entry.span.end }
   }
 
-  claim if succeeds { are_end_to_end(result.entries, result.length) }
+  // With no backing tempo, they're laid end to end with no gap or overlap.
+  claim if succeeds and song.backing_tempo is none { are_end_to_end(result.entries, result.length) }
 
   // Every suspect clip is marked, and no other.
   claim if succeeds {
@@ -67,6 +68,7 @@ pub fn of_path(song: Song, path: [Size]) -> EditList {
   if not backward.is_empty() { fail RunsBackward { phrases: backward } }
 
   finishes = List.filled_by(song.takes.size, source => finish_times(song, source, spans[source]))
+  backing = song.backing_tempo.map(tempo => timing.backing_spans(song, tempo))
   cut = clips.of_path(song, path)
   var entries = List<Entry>(), length = 0
   for index, clip in cut {
@@ -75,8 +77,8 @@ pub fn of_path(song: Song, path: [Size]) -> EditList {
     invariant entries.map(entry => entry.clip) == cut[..index]
     invariant length == rules.comp_time(song, path, if index == 0 { 0 } else { cut[index - 1].end })
 
-    // `length` is where the next entry goes.
-    invariant are_end_to_end(entries, length)
+    // With no backing tempo, `length` is where the next entry goes.
+    invariant song.backing_tempo is not none or are_end_to_end(entries, length)
 
     // The suspect ones among them are marked.
     invariant every entry in entries {
@@ -90,11 +92,13 @@ pub fn of_path(song: Song, path: [Size]) -> EditList {
     }
 
     unfinished = first_unfinished(song, clip, span.start, finishes[clip.source])
-    entries.push(Entry { clip, span, position: length, unfinished })
+    position = if backing is some(places) { places[clip.first].start } else { length }
+    entries.push(Entry { clip, span, position, unfinished })
     length += span.end - span.start
   }
 
   proof unmarked_clips_are_in_order(song, path, entries)
+  if backing is some(places) and places.last() is some(last) { length = last.end }
   EditList { entries, length }
 }
 
@@ -166,7 +170,7 @@ pub spec fn are_marked_or_in_order(entries: [Entry]) -> Bool {
 pub spec fn has_its_times(entry: Entry, song: Song, path: [Size]) -> Bool {
   entry.span.start == rules.start_time(song, entry.clip.first, entry.clip.source)
     and entry.span.end == rules.end_time(song, entry.clip.end - 1, entry.clip.source)
-    and entry.position == rules.comp_time(song, path, entry.clip.first)
+    and entry.position == rules.position(song, path, entry.clip.first)
 }
 
 pub spec fn are_end_to_end(entries: [Entry], length: Int) -> Bool {

@@ -1,6 +1,6 @@
 // Slow, plain versions of the rules in NOTES.md, for tests to compare the program with. They call
 // none of its code.
-import ./song { Phrase, Song }
+import ./song { Phrase, Song, Tempo }
 
 // When a phrase starts in a take's recording, in milliseconds.
 pub fn start_of(song: Song, at: Size, source: Size) -> Int { time_after(song, at, source, 0) }
@@ -28,8 +28,7 @@ fn time_after(song: Song, at: Size, source: Size, sung: Int) -> Int {
   hundredths = song.phrases[first..at].sum(phrase => phrase.beats.units)
     + waits.sum(phrase => rest_before(phrase))
     + sung
-  origin
-    + (hundredths.mul_div(60_000, song.takes[source].tempo.units, :half_up) else panic("it fits"))
+  origin + lasting(hundredths, song.takes[source].tempo)
 }
 
 // In hundredths of a beat.
@@ -45,6 +44,27 @@ pub fn not_yet_over(song: Song, at: Size, source: Size) -> List<Size> {
   }
 
   found
+}
+
+// Where the singing of a phrase starts on the backing track.
+pub fn place_of(song: Song, at: Size, tempo: Tempo) -> Int {
+  rests = song.phrases[..at + 1].sum(phrase => rest_before(phrase))
+  lasting(rests + song.phrases[..at].sum(phrase => phrase.beats.units), tempo)
+}
+
+pub fn backing_length(song: Song, tempo: Tempo) -> Int {
+  lasting(song.phrases.sum(phrase => rest_before(phrase) + phrase.beats.units), tempo)
+}
+
+// The backing tempo over the take's, in parts of `whole`.
+pub fn speed_of(song: Song, source: Size, tempo: Tempo, whole: Int) -> Int {
+  nearest(whole * tempo.units, song.takes[source].tempo.units)
+}
+
+fn lasting(hundredths: Int, tempo: Tempo) -> Int { nearest(hundredths * 60_000, tempo.units) }
+
+pub fn nearest(numerator: Int, denominator: Int) -> Int {
+  numerator / denominator + if 2 * (numerator % denominator) >= denominator { 1 } else { 0 }
 }
 
 pub fn begins_clip(song: Song, path: [Size], at: Size) -> Bool {

@@ -5,11 +5,14 @@ import extra/tui
 import ./comp { Comp }
 import ./edit_list { EditList }
 import ./sheet { Sheet }
-import ./song { Song }
+import ./song { Hundredths, Song, Take, Tempo }
 import ./timing { Span }
 
-// This keeps a usual edit list within 80 columns.
+// This keeps a usual edit list within 80 columns, if it has no column for the speed.
 const opening_words_width = 16
+
+// It comes after At, and only if there's a backing tempo.
+const speed_column = 6
 
 // `is_usable` says whether it has an edit list that can be cut from.
 pub data Report { text: Text, is_usable: Bool }
@@ -74,13 +77,19 @@ fn summary(song: Song, comp: Comp) -> Text {
 }
 
 fn clip_table(sheet: Sheet, list: EditList) -> List<Text> {
-  var rows: List<List<Text>> = [
-    ["Phrases", "Take", "File", "In", "Out", "At", "Cost", "Begins with"],
-  ]
+  backing_tempo = sheet.song.backing_tempo
+  var headings: List<Text> = ["Phrases", "Take", "File", "In", "Out", "At", "Cost", "Begins with"]
+  var alignments: List<unicode.Align> = [:left, :left, :left, :right, :right, :right, :right]
+  if backing_tempo is not none {
+    headings.insert(speed_column, "Speed")
+    alignments.insert(speed_column, :right)
+  }
+
+  var rows: List<List<Text>> = [headings]
   for entry in list.entries {
     edit_list.Entry { clip, span, position, .. } = entry
     source = sheet.song.takes[clip.source]
-    rows.push([
+    var row: List<Text> = [
       phrase_numbers(clip.first, clip.end),
       source.name,
       source.file,
@@ -89,11 +98,19 @@ fn clip_table(sheet: Sheet, list: EditList) -> List<Text> {
       timing.text(position),
       if sheet.splice_before(clip.first) is some(cost) { "{cost.total()}" } else { "" },
       tui.truncate(sheet.song.phrases[clip.first].name, opening_words_width),
-    ])
+    ]
+    if backing_tempo is some(tempo) { row.insert(speed_column, speed(source, tempo)) }
+    rows.push(row)
   }
 
-  aligned = unicode.format_table(rows, [:left, :left, :left, :right, :right, :right, :right])
+  aligned = unicode.format_table(rows, alignments)
   aligned.lines().map(line => Text(line)) + ["", "Length {timing.text(list.length)}"]
+}
+
+fn speed(source: Take, backing_tempo: Tempo) -> Text {
+  percent = Hundredths.from_ratio(100 * backing_tempo.units, source.tempo.units, :half_up)
+    else panic("a tempo isn't 0")
+  "{percent}%"
 }
 
 // A line for each suspect clip, set off by a blank one if there are any.

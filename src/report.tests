@@ -1,6 +1,6 @@
 import random
 import ./model
-import ./samples { Sketch, song_of }
+import ./samples { Sketch, song_of, two_lines }
 import ./song { Cell, Cue, Rating, Seconds }
 
 fn report_of(song: Song) -> Report { of_sheet(Sheet(song)) }
@@ -26,6 +26,34 @@ test "each clip has its own take's times, and its place in the comp" {
 
     Nothing needs singing again.
     """
+}
+
+test "with a backing tempo, each clip has its place on the backing track, and a speed" {
+  expect report_of(two_lines()).text == """
+    Two lines: edit list
+    Total 17: 17 in ratings, less 0 for 1 splice
+
+    Phrases  Take  File         In       Out        At    Speed  Cost  Begins with
+    1        1     a.wav  0:08.000  0:12.000  0:08.000  100.00%        Verse
+    2        2     b.wav  0:28.000  0:32.000  0:28.000  100.00%     0  Chorus
+
+    Length 0:32.000
+
+    Nothing needs singing again.
+    """
+}
+
+test "a half is rounded upward in At, Speed and Length, and only once" {
+  var song = Song { ..song_of(["9", "9"]), backing_tempo: 240 }
+  song.takes[0].tempo = 204.8
+  for edit phrase in song.phrases { (phrase.rest, phrase.beats) = (0.01, 0.01) }
+  song.phrases[1].beats = 0.02
+  text = report_of(song).text
+  expect text.contains("0:00.003  117.19%") and text.contains("0:00.008  117.19%")
+  expect text.contains("Length 0:00.013")
+
+  (song.backing_tempo, song.takes[0].tempo) = (200.01, 200)
+  expect report_of(song).text.contains("100.01%")
 }
 
 test "times that run backward are reported in place of a wrong list" {
@@ -152,11 +180,18 @@ fn expected_rows(song: Song, path: [Size]) -> (List<Row>, Int) {
       rest.insert(0, "{model.splice_cost(song, first, path[first - 1], source)}")
     }
 
+    var position = length
+    if song.backing_tempo is some(tempo) {
+      position = model.place_of(song, first, tempo)
+      speed = model.speed_of(song, source, tempo, 10_000)
+      rest.insert(0, "{speed / 100}.{(speed % 100).zero_pad(2)}%")
+    }
+
     rows.push(Row {
       phrases: if first == last { "{last + 1}" } else { "{first + 1}-{last + 1}" },
       take_name: song.takes[source].name,
       file: song.takes[source].file,
-      times: [model.start_of(song, first, source), model.end_of(song, last, source), length],
+      times: [model.start_of(song, first, source), model.end_of(song, last, source), position],
       rest,
     })
 
@@ -167,7 +202,7 @@ fn expected_rows(song: Song, path: [Size]) -> (List<Row>, Int) {
     first = last + 1
   }
 
-  (rows, length)
+  (rows, song.backing_tempo.map(tempo => model.backing_length(song, tempo)) else length)
 }
 
 test "every column of the printed list is the model's, unless a phrase runs backward" (

@@ -2,7 +2,7 @@
 // recordings, and which are worth singing again. A path has the position of a take for each phrase.
 //
 // These are the definitions that the program is proved against. They never run.
-import ./song { Song }
+import ./song { Song, Tempo }
 
 pub spec fn is_allowed(song: Song, path: [Size]) -> Bool {
   path.size == song.phrases.size
@@ -82,6 +82,24 @@ pub spec fn comp_time(song: Song, path: [Size], count: Int) -> Int {
   comp_time(song, path, at) + end_time(song, at, path[at]) - start_time(song, at, path[at])
 }
 
+// Where a phrase begins in the comp. With a backing tempo, that's its own beat in the song.
+pub spec fn position(song: Song, path: [Size], at: Int) -> Int {
+  tempo = song.backing_tempo else return comp_time(song, path, at)
+  duration_at(tempo, song_beats(song, at) + rest(song, at))
+}
+
+// Where the last phrase ends in the comp.
+pub spec fn length(song: Song, path: [Size]) -> Int {
+  tempo = song.backing_tempo else return comp_time(song, path, path.size)
+  duration_at(tempo, song_beats(song, song.phrases.size))
+}
+
+// The hundredths of a beat in the first `count` phrases and their rests.
+pub spec fn song_beats(song: Song, count: Int) -> Int {
+  if count <= 0 { return 0 }
+  song_beats(song, count - 1) + rest(song, count - 1) + beats(song, count - 1)
+}
+
 // The last start time that was set in this take, up to this phrase, or else 0:00.
 pub spec fn latest_cue(song: Song, at: Int, source: Int) -> Int {
   if cue(song, at, source) is some(ms) { return ms }
@@ -99,8 +117,11 @@ pub spec fn beats_since_cue(song: Song, at: Int, source: Int) -> Int {
 // How long so many hundredths of a beat last in a take, to the nearest millisecond.
 pub spec fn duration(song: Song, source: Int, hundredths: Int) -> Int {
   if not (0 <= source < song.takes.size) { return 0 }
-  tempo = song.takes[source].tempo.units
-  (2 * hundredths * 60_000 + tempo) / (2 * tempo)
+  duration_at(song.takes[source].tempo, hundredths)
+}
+
+pub spec fn duration_at(tempo: Tempo, hundredths: Int) -> Int {
+  (2 * hundredths * 60_000 + tempo.units) / (2 * tempo.units)
 }
 
 pub spec fn cue(song: Song, at: Int, source: Int) -> Int? {

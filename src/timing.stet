@@ -1,4 +1,5 @@
-// Where each phrase lies in a take's recording. Times here are in milliseconds.
+// Where each phrase lies in a take's recording, and on the backing track. Times here are in
+// milliseconds.
 import ./rules
 import ./song { Cue, Seconds, Song, Tempo }
 
@@ -66,6 +67,31 @@ pub fn spans(song: Song, source: Size) -> List<Span> {
   }
 
   found
+}
+
+// Returns each phrase's span on a backing track with this tempo.
+pub fn backing_spans(song: Song, tempo: Tempo) -> List<Span> {
+  claim result.size == song.phrases.size and are_on_their_beats(result, song, tempo)
+
+  var found = List<Span>(), hundredths = 0
+  for at, phrase in song.phrases {
+    invariant found.size == at and are_on_their_beats(found, song, tempo)
+    invariant hundredths == rules.song_beats(song, at) and hundredths >= 0
+
+    hundredths += phrase.rest?.units else 0
+    start = duration(hundredths, tempo)
+    hundredths += phrase.beats.units
+    found.push(Span { start, end: duration(hundredths, tempo) })
+  }
+
+  found
+}
+
+pub spec fn are_on_their_beats(found: [Span], song: Song, tempo: Tempo) -> Bool {
+  every at, span in found {
+    span.start == rules.duration_at(tempo, rules.song_beats(song, at) + rules.rest(song, at))
+      and span.end == rules.duration_at(tempo, rules.song_beats(song, at + 1))
+  }
 }
 
 // How long so many hundredths of a beat last, to the nearest millisecond.
