@@ -5,7 +5,7 @@ import server/scenarios {
   HostProcess, becomes_true, read_file, read_file_bytes, run_command, start_command,
 }
 import server/scenarios { main_host, write_file }
-import ./samples { song_of }
+import ./samples { song_of, two_lines }
 import ./song { Rating, Song, Take }
 
 const home = "/home/producer"
@@ -264,6 +264,73 @@ test "the example song gives the total that README.md shows" with scenarios {
 }
 
 const right = "\x1b[C"
+const down = "\x1b[B"
+
+test "with no backing tempo, the example prints as it always has, and takes no rest"
+    with scenarios {
+  with_song(["1"], () => {
+    write_file("song.json", example)
+    expect run_command("--print song.json").stdout == """
+      Harbor Lights: edit list
+      Total 121: 129 in ratings, less 8 for 4 splices
+
+      Phrases  Take  File              In       Out        At  Cost  Begins with
+      1-3      3     vox_03.wav  0:04.880  0:20.532  0:00.000        Lamps along the…
+      4-6      4     vox_04.wav  0:18.362  0:28.797  0:15.652     1  till you came a…
+      7-10     9     vox_09.wav  0:05.500  0:26.370  0:26.087     2  Harbor lights
+      11-13    5     vox_05.wav  0:50.907  1:06.559  0:46.957     2  Salt on every w…
+      14-16    12    vox_12.wav  1:03.677  1:21.549  1:02.609     3  and never said
+
+      Length 1:20.481
+
+      Worth singing again
+        9 call me home
+            No take is rated above 5.
+
+      """
+
+    press(open("song.json", "Harbor"), "n\t\t4\r", "A rest needs a backing tempo.")
+    expect read_file_bytes("song.json") == example
+  })
+}
+
+test "the file doesn't change if the backing tempo is blanked under a rest" with scenarios {
+  with_song(["1"], () => {
+    write_file("song.json", json.encode(two_lines()))
+    program = open("song.json", "Two lines")
+    press(program, "c!\t\t\t\t\t\x15\r", "needs a backing tempo")
+    program.type_text("\x03")
+    expect program.wait_for_exit(5s) == 130 and read_file("song.json") == json.encode(two_lines())
+  })
+}
+
+// Gives a fresh example a backing tempo, an intro and a gap, and then types these keys and quits.
+fn lay_example_on_backing(keys: Str = "") {
+  write_file("song.json", example)
+  program = open("song.json", "Harbor")
+  program.type_text("c\t\t\t\t\t92\rn\t\t16\r{down.repeat(10)}n\t\t32\r{keys}q")
+  expect program.wait_for_exit(5s) == 0
+}
+
+test "the example is laid on a backing track" with scenarios {
+  with_song(["1"], () => {
+    lay_example_on_backing()
+    expect run_command("--print song.json").stdout.contains("""
+      Total 122: 129 in ratings, less 7 for 4 splices
+
+      Phrases  Take  File              In       Out        At    Speed  Cost  Begins with
+      1-3      3     vox_03.wav  0:04.880  0:20.532  0:10.435  100.00%        Lamps along the…
+      4-6      4     vox_04.wav  0:18.362  0:28.797  0:26.087  100.00%     1  till you came a…
+      7-10     9     vox_09.wav  0:05.500  0:26.370  0:36.522  100.00%     2  Harbor lights
+      11-13    5     vox_05.wav  1:11.776  1:27.428  1:18.261  100.00%     1  Salt on every w…
+      14-16    12    vox_12.wav  1:24.102  1:41.974  1:33.913   97.87%     3  and never said
+
+      Length 1:52.174
+
+      Worth singing again
+      """)
+  })
+}
 
 fn song_in(path: Str) -> Song? { json.decode_saved<Song>(try read_file(path)) }
 
