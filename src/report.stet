@@ -17,6 +17,8 @@ const speed_column = 6
 // `is_usable` says whether it has an edit list that can be cut from.
 pub data Report { text: Text, is_usable: Bool }
 
+pub data NoList { reasons: List<Text> }
+
 pub fn of_sheet(sheet: Sheet) -> Report {
   (lines, is_usable) = edit_list_lines(sheet)
   all: List<Text> = ["{sheet.song.title}: edit list"] + lines + [""] + retake_list(sheet)
@@ -27,18 +29,24 @@ pub fn of_sheet(sheet: Sheet) -> Report {
 
 // Returns the edit list's lines and true, or else why there's no list and false.
 fn edit_list_lines(sheet: Sheet) -> (List<Text>, Bool) {
+  (comp, list) = edit_list_of(sheet) catch e { return (e.reasons, false) }
+  checks = warnings(sheet.song, list)
+  gap: List<Text> = if checks.is_empty() { [] } else { [""] }
+  ([summary(sheet.song, comp), ""] + clip_table(sheet, list) + gap + checks, true)
+}
+
+pub fn edit_list_of(sheet: Sheet) -> (Comp, EditList) {
   song = sheet.song
-  if song.phrases.is_empty() { return (["There are no phrases yet."], false) }
-  comp = sheet.comp else return (why_no_comp(sheet), false)
+  if song.phrases.is_empty() { fail NoList { reasons: ["There are no phrases yet."] } }
+  comp = sheet.comp else fail NoList { reasons: why_no_comp(sheet) }
 
   list = edit_list.of_path(song, comp.path) catch backward {
-    return (
-      backward.phrases.map(((at, span)) => timing_problem(song, at, comp.path[at], span)),
-      false,
-    )
+    fail NoList {
+      reasons: backward.phrases.map(((at, span)) => timing_problem(song, at, comp.path[at], span)),
+    }
   }
 
-  ([summary(song, comp), ""] + clip_table(sheet, list) + warnings(song, list), true)
+  (comp, list)
 }
 
 fn why_no_comp(sheet: Sheet) -> List<Text> {
@@ -113,15 +121,13 @@ fn speed(source: Take, backing_tempo: Tempo) -> Text {
   "{percent}%"
 }
 
-// A line for each suspect clip, set off by a blank one if there are any.
-fn warnings(song: Song, list: EditList) -> List<Text> {
-  lines = list.entries.filter_map(entry => entry.unfinished.map(earlier => {
+// A line for each suspect clip.
+pub fn warnings(song: Song, list: EditList) -> List<Text> {
+  list.entries.filter_map(entry => entry.unfinished.map(earlier => {
     "Check take {song.takes[entry.clip.source].name}: phrase {entry.clip.first + 1} starts at {timing.text(entry.span.start)}, before phrase {earlier + 1} is over."
   }))
-
-  if lines.is_empty() { lines } else { [Text("")] + lines }
 }
 
-fn phrase_numbers(first: Size, end: Size) -> Text {
+pub fn phrase_numbers(first: Size, end: Size) -> Text {
   if end == first + 1 { "{end}" } else { "{first + 1}-{end}" }
 }

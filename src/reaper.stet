@@ -1,0 +1,117 @@
+// The edit list as a project for the Reaper editor.
+import unicode
+import ./clips { Clip }
+import ./edit_list { Entry }
+import ./report
+import ./rules
+import ./sheet { Sheet }
+import ./song { Seconds, Song, Tempo, decimal_text }
+
+pub type Rate = Decimal(6)
+
+// Times are in milliseconds. `position` and `length` are on the backing track, and `offset` is in
+// the audio file.
+pub data Item { clip: Clip, position: Int, length: Int, offset: Int, rate: Rate, file: Text }
+
+// `warnings` has the list's Check lines.
+pub data Project { tempo: Tempo, items: List<Item>, warnings: List<Text> }
+
+pub data NoProject { reasons: List<Text> }
+
+pub fn of_sheet(sheet: Sheet) -> Project {
+  // The project has just the list's clips, at the list's places, from their own takes' files.
+  claim if succeeds {
+    sheet.song.backing_tempo == result.tempo
+      and sheet.comp is some(comp)
+      and clips.are_clips_of(
+        result.items.map(item => item.clip),
+        sheet.song,
+        comp.path,
+        comp.path.size,
+      )
+      and every item in result.items { is_in_place(item, sheet.song, comp.path, result.tempo) }
+  }
+
+  song = sheet.song
+  tempo = song.backing_tempo else fail NoProject {
+    reasons: ["The song needs a backing tempo. Open it, and set one with c."],
+  }
+
+  (_, list) = report.edit_list_of(sheet) catch e { fail NoProject { reasons: e.reasons } }
+
+  chosen = Set.of(list.entries.map(entry => entry.clip.source)).keys()
+  reasons = chosen.filter_map(source => file_problem(song, source))
+  if not reasons.is_empty() { fail NoProject { reasons } }
+
+  items = list.entries.map(entry => item_of(entry, song, tempo))
+  Project { tempo, items, warnings: report.warnings(song, list) }
+}
+
+// Reaper has no way to escape a character in a quoted name.
+fn file_problem(song: Song, source: Size) -> Text? {
+  (name, file) = (song.takes[source].name, song.takes[source].file)
+  if unicode.trim(file).is_empty() { return "There's no audio file for take {name}." }
+  if file.has('"') or file.chars.any(char => char.is_unsafe_to_print()) {
+    return "The audio file of take {name} has a double quote or a control character in its name."
+  }
+
+  none
+}
+
+fn item_of(entry: Entry, song: Song, tempo: Tempo) -> Item {
+  source = song.takes[entry.clip.source]
+  Item {
+    clip: entry.clip,
+    position: entry.position,
+    length: (entry.span.end - entry.span.start).mul_div(source.tempo.units, tempo.units, :half_up)
+      else panic("no song lasts for millions of years"),
+    offset: entry.span.start,
+    rate: Rate.from_ratio(tempo.units, source.tempo.units, :half_up) else panic("a tempo isn't 0"),
+    file: source.file,
+  }
+}
+
+pub spec fn is_in_place(item: Item, song: Song, path: [Size], tempo: Tempo) -> Bool {
+  Clip { source, first, end } = item.clip
+  recorded = rules.end_time(song, end - 1, source) - rules.start_time(song, first, source)
+  source < song.takes.size
+    and item.file == song.takes[source].file
+    and item.position == rules.position(song, path, first)
+    and item.offset == rules.start_time(song, first, source)
+    and is_nearest(item.length, recorded * song.takes[source].tempo.units, tempo.units)
+    and is_nearest(item.rate.units, 1_000_000 * tempo.units, song.takes[source].tempo.units)
+}
+
+// A half goes upward.
+pub spec fn is_nearest(rounded: Int, numerator: Int, denominator: Int) -> Bool {
+  -denominator < 2 * (rounded * denominator - numerator) <= denominator
+}
+
+pub fn Project.text(self) -> Text {
+  var text = """
+    <REAPER_PROJECT 0.1
+      TEMPO {decimal_text(@tempo)} 4 4
+      <TRACK
+        NAME "Comp"
+
+    """
+  for item in @items {
+    text += """
+          <ITEM
+            NAME "{report.phrase_numbers(item.clip.first, item.clip.end)}"
+            POSITION {Seconds.units(item.position)}
+            LENGTH {Seconds.units(item.length)}
+            SOFFS {Seconds.units(item.offset)}
+            PLAYRATE {item.rate} 1
+            FADEIN 1 0.005 0
+            FADEOUT 1 0.005 0
+            <SOURCE WAVE
+              FILE "{item.file}"
+            >
+          >
+
+      """
+  }
+
+  text + "  >\n>"
+}

@@ -1,0 +1,110 @@
+import ./model
+import ./samples { Sketch, two_lines }
+
+fn text_of(song: Song) -> Text { of_sheet(Sheet(song)).text() }
+
+fn reasons_of(song: Song) -> List<Text> {
+  _ = of_sheet(Sheet(song)) catch e { return e.reasons }
+  []
+}
+
+test "the tempo has no trailing zeros after a point" {
+  (tempo, text): (Tempo, Str) = each((100, "100"), (92.5, "92.5"), (92.05, "92.05"))
+  expect text_of(Song { ..two_lines(), backing_tempo: tempo }).contains("\n  TEMPO {text} 4 4\n")
+}
+
+test "a length is divided by the unrounded speed, and a half is rounded upward" {
+  var song = Song { ..two_lines(), backing_tempo: 1 }
+  (song.takes[0].tempo, song.phrases[0].beats) = (128, 10_000)
+  expect text_of(song).contains("LENGTH 600000.000\n      SOFFS 7.500\n      PLAYRATE 0.007813 1")
+
+  song = Song { ..two_lines(), backing_tempo: 240 }
+  song.phrases[0].beats = 0.01
+  expect text_of(song).contains("LENGTH 0.003")
+}
+
+test "there's no project without an edit list, and the list's own reason is given" {
+  expect reasons_of(Song { backing_tempo: 120 }) == ["There are no phrases yet."]
+
+  var song = two_lines()
+  song.phrases[1].cells[0].cue = 7
+  expect reasons_of(song)
+    == ["In take 1, phrase 1 would start at 0:08.000 and end at 0:07.000. Correct the start times."]
+  song.insert_phrase(2, "Unsung", 8)
+  expect reasons_of(song) == ["There's no comp yet."]
+}
+
+test "each chosen take whose file can't be named is refused, once, and no other take is" {
+  file =
+    each("", " ", "\u{a0}", `a"b.wav`, "a\n>", "a\t", "\x7f", "a\u{9b}", "\u{202e}a", "a\u{2028}")
+  var song = two_lines()
+  song.takes[1].file = file
+  expect reasons_of(song).map(reason => reason.contains("take 2")) == [true]
+  song.phrases[1].pin = 0
+  expect reasons_of(song).is_empty()
+  song.takes[0].file = file
+  expect reasons_of(song).map(reason => reason.contains("take 1")) == [true]
+  song.phrases[1].pin = none
+  expect reasons_of(song).size == 2
+}
+
+test "any other file is named just as it is" {
+  var song = two_lines()
+  song.takes[0].file = each(`C:\it's <1> {a}.flac`, " 港の灯.wav ")
+  expect text_of(song).contains("\n        FILE \"{song.takes[0].file}\"\n")
+}
+
+// What follows this word on each line that starts with it.
+fn values(project: Str, word: Str) -> List<Text> {
+  project.lines().filter_map(line => line.trim().strip_prefix("{word} ").map(rest => Text(rest)))
+}
+
+fn with_places(number: Int, places: Size) -> Text {
+  digits = number.zero_pad(places + 1)
+  "{digits[..digits.size - places]}.{digits[digits.size - places..]}"
+}
+
+test "the printed project has just the printed list's clips, at its places" (
+  sketch: Sketch,
+  tempo: Tempo,
+) {
+  song = Song { ..sketch.song(), backing_tempo: tempo }
+  list = report.of_sheet(Sheet(song))
+  expect reasons_of(song).is_empty() == list.is_usable
+  if not list.is_usable { return }
+
+  project = text_of(song)
+  rows = list.text.lines().filter(line => line.contains("%")).map(line => line.words().list())
+  expect project.count("<ITEM") == rows.size
+  for index, row in rows {
+    [phrases, name, file, start, end, place, ..] = row else panic("a row has those columns")
+    source = song.takes.find_where(other => other.name == name) else panic("it names a take")
+    recorded = model.read_time(end) - model.read_time(start)
+    length = model.nearest(recorded * song.takes[source].tempo.units, tempo.units)
+    rate = model.speed_of(song, source, tempo, 1_000_000)
+    expect values(project, "NAME")[index + 1] == "\"{phrases}\""
+    expect values(project, "POSITION")[index] == with_places(model.read_time(place), 3)
+    expect values(project, "LENGTH")[index] == with_places(length, 3)
+    expect values(project, "SOFFS")[index] == with_places(model.read_time(start), 3)
+    expect values(project, "PLAYRATE")[index] == "{with_places(rate, 6)} 1"
+    expect values(project, "FILE")[index] == "\"{file}\""
+  }
+}
+
+test "no item runs into the next, but for a start time inside a held note" (
+  sketch: Sketch,
+  tempo: Tempo,
+) {
+  song = Song { ..sketch.song(), backing_tempo: tempo }
+  project = of_sheet(Sheet(song)) catch _ { return }
+  for index, next in project.items[1..] {
+    item = project.items[index]
+    inside = song.phrases[item.clip.first + 1..item.clip.end]
+    if inside.any(phrase => phrase.cells[item.clip.source].cue is not none) { continue }
+
+    // In and Out may each be half a millisecond out, which the speed then stretches. So may the
+    // length and the two positions.
+    rounding = song.takes[item.clip.source].tempo.units.ceil_div(tempo.units) + 1
+    expect item.position + item.length <= next.position + rounding
+  }
+}
