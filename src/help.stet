@@ -21,5 +21,6 @@ pub const text = """
     again  worth singing again      gap  no take can supply it
     clash  the pins can't all be kept     (16)  a rest before it, in beats
 
-  Every change is saved at once.
+  With a backing tempo, the edit list puts each clip on its beat. Run with
+  --reaper FILE to print it as a Reaper project. Every change is saved at once.
   """

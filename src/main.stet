@@ -1,14 +1,16 @@
-// best-take [--print] FILE
+// best-take [--print | --reaper] FILE
 //
 // Assembles the strongest performance of a song from its takes.
 import cli
 import file_details
 import io
 import json
+import printf
 import screen_io { ScreenIo }
 import terminal
 import extra/term_ui as ui
 import ./app { App }
+import ./reaper
 import ./report
 import ./rescue { Rescue }
 import ./song_file { SongFile }
@@ -27,8 +29,9 @@ claim never uses files except [
 // Rates the takes of the song in FILE, and finds the best path through them.
 data Options {
   file: cli.File,
-  print: Bool,  // just print the edit list
-}
+  print: Bool,   // just print the edit list
+  reaper: Bool,  // just print it as a Reaper project, which needs a backing tempo
+} where not (print and reaper), "--print and --reaper can't be used together"
 
 Options is cli.Cli { file as "FILE" }
 
@@ -100,16 +103,36 @@ fn print_report(app: App) -> u8 {
   if printed.is_usable { 0 } else { 1 }
 }
 
+// Only the project goes to standard output, so that it can be sent straight to a file.
+fn print_project(app: App) -> u8 {
+  claim never uses files
+
+  project = reaper.of_sheet(app.sheet.value) catch e {
+    for reason in e.reasons {
+      _ = complain("can't make a Reaper project. {printf.replace_control_chars(reason)}")
+    }
+
+    return 1
+  }
+
+  Console.print(project.text())
+  for warning in project.warnings { io.print_error(printf.replace_control_chars(warning)) }
+  0
+}
+
 fn main() -> u8 {
   options = cli.read<Options>("best-take") catch e { return cli.report(e) }
   (file, song) = song_file.open(options.file.path()) catch e {
     return complain("can't read the song: {e}")
   }
 
-  if options.print and file.is_new() { return complain("can't read the song: no such file") }
+  if (options.print or options.reaper) and file.is_new() {
+    return complain("can't read the song: no such file")
+  }
 
   var state = State { app: App.new(song), file }
   if options.print { return print_report(state.app) }
+  if options.reaper { return print_project(state.app) }
 
   ending = run_on_screen(edit state) catch e { return complain("can't use the terminal: {e}") }
   state.save()

@@ -332,6 +332,123 @@ test "the example is laid on a backing track" with scenarios {
   })
 }
 
+fn run_on(song: Song, option: Str) -> scenarios.CommandResult {
+  write_file("song.json", json.encode(song))
+  ran = run_command("{option} song.json")
+  expect read_file("song.json") == json.encode(song)
+  ran
+}
+
+test "--reaper prints a project, and changes no file" with scenarios {
+  var song = two_lines()
+  (song.takes[1].tempo, song.phrases[0].pin, song.phrases[1].pin) = (125, 0, 1)
+  with_song(["1"], () => {
+    ran = run_on(song, "--reaper")
+    expect ran.exit_code == 0 and ran.stderr.is_empty()
+    expect ran.stdout == """
+      <REAPER_PROJECT 0.1
+        TEMPO 120 4 4
+        <TRACK
+          NAME "Comp"
+          <ITEM
+            NAME "1"
+            POSITION 8.000
+            LENGTH 4.000
+            SOFFS 8.000
+            PLAYRATE 1.000000 1
+            FADEIN 1 0.005 0
+            FADEOUT 1 0.005 0
+            <SOURCE WAVE
+              FILE "a.wav"
+            >
+          >
+          <ITEM
+            NAME "2"
+            POSITION 28.000
+            LENGTH 4.000
+            SOFFS 26.880
+            PLAYRATE 0.960000 1
+            FADEIN 1 0.005 0
+            FADEOUT 1 0.005 0
+            <SOURCE WAVE
+              FILE "b.wav"
+            >
+          >
+        >
+      >
+
+      """
+  })
+}
+
+test "--reaper puts Check lines on standard error, and still succeeds" with scenarios {
+  (keys, offset, warnings): (Text, Str, Str) = each(
+    ("", "84.102", ""),
+    (
+      "{down.repeat(3)}{right.repeat(11)}s1.04\r",
+      "1.040",
+      "Check take 12: phrase 14 starts at 0:01.040, before phrase 1 is over.\n",
+    ),
+  )
+  with_song(["1"], () => {
+    lay_example_on_backing(keys)
+    ran = run_command("--reaper song.json")
+    expect ran.exit_code == 0 and ran.stderr == warnings and not ran.stdout.contains("Check")
+    expect ran.stdout.split_text("<ITEM").list()[5].lines()[1..6].map(line => line.trim()) == [
+      `NAME "14-16"`,
+      "POSITION 93.913",
+      "LENGTH 18.261",
+      "SOFFS {offset}",
+      "PLAYRATE 0.978723 1",
+    ]
+  })
+}
+
+fn expect_no_project(ran: scenarios.CommandResult, reason: Str) {
+  expect ran.exit_code == 1 and ran.stdout.is_empty() and ran.stderr.contains(reason)
+}
+
+test "--reaper needs an audio file for each chosen take, and --print doesn't" with scenarios {
+  with_song(["1"], () => {
+    var song = two_lines()
+    song.takes[1].file = ""
+    expect_no_project(run_on(song, "--reaper"), "take 2")
+    expect run_on(song, "--print").exit_code == 0
+    song.phrases[1].pin = 0
+    expect run_on(song, "--reaper").exit_code == 0
+  })
+}
+
+test "--reaper needs a song, a backing tempo and an edit list" with scenarios {
+  with_song(["1"], () => {
+    write_file("song.json", example)
+    expect_no_project(run_command("--reaper song.json"), "needs a backing tempo")
+    gap = Song { ..song_of(["9", "."]), backing_tempo: 120 }
+    expect_no_project(run_on(gap, "--reaper"), "no comp")
+    expect_no_project(run_command("--reaper missing.json"), "no such file")
+    expect read_file("missing.json") is none
+  })
+}
+
+test "--reaper with --print is a usage error" with scenarios {
+  with_song(["1"], () => {
+    ran = run_on(two_lines(), "--print --reaper")
+    expect ran.exit_code == 2 and ran.stdout.is_empty() and ran.stderr.contains("together")
+  })
+}
+
+test "a take's name sends no code to the terminal, in --reaper's warnings or reasons"
+    with scenarios {
+  var song = two_lines()
+  (song.takes[1].name, song.takes[1].file) = ("\x1b[8m\n{unsafe_codes.join("")}", each("b.wav", ""))
+  song.phrases[1].cells[1].cue = 7
+  with_song(["1"], () => {
+    errors = run_on(song, "--reaper").stderr
+    expect errors.lines().size == 1 and errors.contains("take")
+    expect not errors.trim_end().chars.any(char => char.is_unsafe_to_print())
+  })
+}
+
 fn song_in(path: Str) -> Song? { json.decode_saved<Song>(try read_file(path)) }
 
 fn rescue_file(number: Int) -> Text { "{rescues}/rescue-{number}.json" }
