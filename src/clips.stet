@@ -10,6 +10,9 @@ pub fn of_path(song: Song, path: [Size]) -> List<Clip> {
 
   claim are_clips_of(result, song, path, path.size)
 
+  // No held note is cut, not even by a clip that's no splice.
+  claim every clip in result { not rules.is_tied_to_next(song, clip.first - 1) }
+
   var clips = List<Clip>()
   for at, source in path {
     // The clips cover the phrases before this one.

@@ -43,6 +43,15 @@ pub fn of_path(song: Song, path: [Size]) -> EditList {
   // With no backing tempo, they're laid end to end with no gap or overlap.
   claim if succeeds and song.backing_tempo is none { are_end_to_end(result.entries, result.length) }
 
+  // With one, no rating, take or start time moves a clip off its first phrase's beat by more than
+  // half a millisecond.
+  claim if succeeds and song.backing_tempo is some(tempo) {
+    every entry in result.entries {
+      beat = rules.song_beats(song, entry.clip.first) + rules.rest(song, entry.clip.first)
+      2 * (entry.position * tempo.units - beat * 60_000).abs() <= tempo.units
+    }
+  }
+
   // Every suspect clip is marked, and no other.
   claim if succeeds {
     every entry in result.entries {

@@ -59,6 +59,10 @@ fn file_problem(song: Song, source: Size) -> Text? {
 }
 
 fn item_of(entry: Entry, song: Song, tempo: Tempo) -> Item {
+  require entry.clip.source < song.takes.size, 0 <= entry.span.start < entry.span.end
+
+  claim is_stretched(result, entry.span.end - entry.span.start, song, tempo)
+
   source = song.takes[entry.clip.source]
   Item {
     clip: entry.clip,
@@ -74,12 +78,17 @@ fn item_of(entry: Entry, song: Song, tempo: Tempo) -> Item {
 pub spec fn is_in_place(item: Item, song: Song, path: [Size], tempo: Tempo) -> Bool {
   Clip { source, first, end } = item.clip
   recorded = rules.end_time(song, end - 1, source) - rules.start_time(song, first, source)
-  source < song.takes.size
+  is_stretched(item, recorded, song, tempo)
     and item.file == song.takes[source].file
     and item.position == rules.position(song, path, first)
     and item.offset == rules.start_time(song, first, source)
-    and is_nearest(item.length, recorded * song.takes[source].tempo.units, tempo.units)
-    and is_nearest(item.rate.units, 1_000_000 * tempo.units, song.takes[source].tempo.units)
+}
+
+// Whether it plays `recorded` milliseconds of its take at the backing tempo.
+pub spec fn is_stretched(item: Item, recorded: Int, song: Song, tempo: Tempo) -> Bool {
+  song.takes.get(item.clip.source) is some(source)
+    and is_nearest(item.length, recorded * source.tempo.units, tempo.units)
+    and is_nearest(item.rate.units, 1_000_000 * tempo.units, source.tempo.units)
 }
 
 // A half goes upward.
