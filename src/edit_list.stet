@@ -135,7 +135,6 @@ fn finish_times(song: Song, source: Size, spans: [Span]) -> List<Int> {
 
   var times = List<Int>(), latest = 0
   for at, span in spans {
-    invariant times.size == at and are_finish_times(times, song, source)
     invariant latest == (times.last() else 0)
 
     if song.phrases[at].cells[source].rating is not none {

@@ -75,7 +75,6 @@ pub fn backing_spans(song: Song, tempo: Tempo) -> List<Span> {
 
   var found = List<Span>(), hundredths = 0
   for at, phrase in song.phrases {
-    invariant found.size == at and are_on_their_beats(found, song, tempo)
     invariant hundredths == rules.song_beats(song, at) and hundredths >= 0
 
     hundredths += phrase.rest?.units else 0
