@@ -10,6 +10,7 @@ import ./timing { Span }
 
 // This keeps a usual edit list within 80 columns, if it has no column for the speed.
 const opening_words_width = 16
+const opening_words_heading = "Begins with"
 
 // It comes after At, and only if there's a backing tempo.
 const speed_column = 6
@@ -19,8 +20,9 @@ pub data Report { text: Text, is_usable: Bool }
 
 pub data NoList { reasons: List<Text> }
 
-pub fn of_sheet(sheet: Sheet) -> Report {
-  (lines, is_usable) = edit_list_lines(sheet)
+// `room` is the width of the window, if it's for one.
+pub fn of_sheet(sheet: Sheet, room: Int? = none) -> Report {
+  (lines, is_usable) = edit_list_lines(sheet, room)
   all: List<Text> = ["{sheet.song.title}: edit list"] + lines + [""] + retake_list(sheet)
 
   // Names come from a file that anyone may have written.
@@ -28,11 +30,11 @@ pub fn of_sheet(sheet: Sheet) -> Report {
 }
 
 // Returns the edit list's lines and true, or else why there's no list and false.
-fn edit_list_lines(sheet: Sheet) -> (List<Text>, Bool) {
+fn edit_list_lines(sheet: Sheet, room: Int?) -> (List<Text>, Bool) {
   (comp, list) = edit_list_of(sheet) catch e { return (e.reasons, false) }
   checks = warnings(sheet.song, list)
   gap: List<Text> = if checks.is_empty() { [] } else { [""] }
-  ([summary(sheet.song, comp), ""] + clip_table(sheet, list) + gap + checks, true)
+  ([summary(sheet.song, comp), ""] + clip_table(sheet, list, room) + gap + checks, true)
 }
 
 pub fn edit_list_of(sheet: Sheet) -> (Comp, EditList) {
@@ -84,9 +86,18 @@ fn summary(song: Song, comp: Comp) -> Text {
   "Total {comp.score.total}: {ratings} in ratings, less {ratings - comp.score.total} for {comp.score.splices.with_noun("splice", "splices")}"
 }
 
-fn clip_table(sheet: Sheet, list: EditList) -> List<Text> {
+fn clip_table(sheet: Sheet, list: EditList, room: Int?) -> List<Text> {
   backing_tempo = sheet.song.backing_tempo
-  var headings: List<Text> = ["Phrases", "Take", "File", "In", "Out", "At", "Cost", "Begins with"]
+  var headings: List<Text> = [
+    "Phrases",
+    "Take",
+    "File",
+    "In",
+    "Out",
+    "At",
+    "Cost",
+    opening_words_heading,
+  ]
   var alignments: List<unicode.Align> = [:left, :left, :left, :right, :right, :right, :right]
   if backing_tempo is not none {
     headings.insert(speed_column, "Speed")
@@ -112,7 +123,18 @@ fn clip_table(sheet: Sheet, list: EditList) -> List<Text> {
   }
 
   aligned = unicode.format_table(rows, alignments)
-  aligned.lines().map(line => Text(line)) + ["", "Length {timing.text(list.length)}"]
+  lines = fitted(aligned.lines(), if backing_tempo is none { none } else { room })
+  lines + ["", "Length {timing.text(list.length)}"]
+}
+
+// The speed would make each row wrap in a usual window, so the opening words give way to it. No
+// other column is ever cut short.
+fn fitted(lines: [Str], room: Int?) -> List<Text> {
+  if room is some(width) and lines[0].size - opening_words_heading.size < width {
+    return lines.map(line => tui.truncate(line, width))
+  }
+
+  lines.map(line => Text(line))
 }
 
 fn speed(source: Take, backing_tempo: Tempo) -> Text {

@@ -28,21 +28,21 @@ pub fn show(edit app: App) {
 
   ui.with_size((columns, rows) => {
     if grid.fits(app.sheet.song, app.cursor, columns, rows - rows_around_table) {
-      table_screen(edit app)
+      table_screen(edit app, columns)
     } else {
-      too_small_screen(edit app, rows)
+      too_small_screen(edit app, columns, rows)
     }
   })
 }
 
 // No key here changes the song. A form or a question waits unseen until there's room again.
-fn too_small_screen(edit app: App, rows: Size) {
+fn too_small_screen(edit app: App, columns: Size, rows: Size) {
   // If the banner has taken every row, this goes beside its first words.
   ui.overlay(if rows == 0 { :top_right } else { :top_left }, () => {
     ui.text("Window too small", style: Style { bold: true })
   })
 
-  if app.form is none and app.removal is none { viewing_keys(edit app) }
+  if app.form is none and app.removal is none { viewing_keys(edit app, columns) }
   if ui.is_pressed(:char('q')) { ui.quit() }
 }
 
@@ -58,7 +58,7 @@ fn page_screen(edit app: App) {
   }
 }
 
-fn table_screen(edit app: App) {
+fn table_screen(edit app: App, columns: Size) {
   title_bar(app.sheet.value)
   ui.canvas((edit frame) => grid.draw(edit frame, app.sheet.value, app.cursor))
   ui.separator()
@@ -88,7 +88,7 @@ fn table_screen(edit app: App) {
     ("s", "start time"),
     ("c", "costs"),
   ])
-  viewing_keys(edit app)
+  viewing_keys(edit app, columns)
   table_keys(edit app)
   marking_keys(edit app)
   if ui.is_pressed(:char('q')) { ui.quit() }
@@ -266,8 +266,9 @@ fn form_fields(edit open: Form) -> Bool {
   is_submitted
 }
 
-fn viewing_keys(edit app: App) {
-  if ui.is_pressed(:char('e')) { app.open_page(report.of_sheet(app.sheet.value).text) }
+fn viewing_keys(edit app: App, columns: Size) {
+  room = columns - 1  // A long page has a scroll bar.
+  if ui.is_pressed(:char('e')) { app.open_page(report.of_sheet(app.sheet.value, room).text) }
   if ui.is_pressed(:char('?')) { app.open_page(help.text) }
   if ui.is_pressed(:up) { app.move_by(-1, 0) }
   if ui.is_pressed(:down) { app.move_by(1, 0) }

@@ -431,6 +431,18 @@ test "e shows the edit list and ? the keys, and nothing can be marked behind the
   expect desk.press("5xq").contains("[9]") and not desk.session.has_quit()
 }
 
+test "the opening words give way to the speed, so that a row fits, but no figure does" {
+  var song = two_lines()
+  (song.takes[0].file, song.phrases[0].name) = ("vox_01.wav", "Lamps along the quay")
+  var desk = Desk(song)
+  expect desk.press("e").contains("0:08.000  100.00%        Lamps …\n2 ")
+  desk.session.resize((100, 24))
+  expect desk.press("qe").contains("100.00%        Lamps along the…")
+  desk.session.resize((each(40..=72), 24))
+  screen = desk.press("qe")
+  expect screen.count("100.00%") == 2 and screen.contains("Cost")
+}
+
 test "a long edit list scrolls" {
   var desk = Desk(song_of(List.filled(30, "1"[..])))
   expect not desk.press("e").contains(" 30 D")
