@@ -74,6 +74,29 @@ assert "Total 4301" in type_into("large.json", "8q")
 assert os.listdir(home) == []
 
 
+def project_of(song):
+    with open("backed.json", "w") as file:
+        json.dump(song, file)
+    return subprocess.run([PROGRAM, "--reaper", "backed.json"], capture_output=True, text=True, check=True).stdout
+
+
+# With a rest before each phrase, each is a clip, and the splices are free.
+project = project_of({
+    "backing_tempo": 120,
+    "takes": [dict(take, file="vox.wav") for take in takes],
+    "phrases": [dict(phrase, rest=4) for phrase in phrases],
+})
+assert project.count("<ITEM") == 500 and "POSITION 2996.000" in project
+assert "Total 4500" in printed("backed.json") and "Length 50:00.000" in printed("backed.json")
+
+# One note is held through the longest phrases and rests, with the tempos as far apart as can be.
+longest = {"name": "la", "beats": 10000, "rest": 10000, "is_held": True, "cells": [{"rating": 9}]}
+for backing, own, length in [(1, 1000, "59999400000.000"), (1000, 1, "59999400.000")]:
+    take = {"name": "1", "file": "vox.wav", "tempo": own}
+    project = project_of({"backing_tempo": backing, "takes": [take], "phrases": [longest] * 50000})
+    assert f"LENGTH {length}\n" in project, project
+
+
 def lose_folder(keys, **options):
     """Opens the large song, removes the folder that it's in, and then types."""
     os.mkdir("gone")
