@@ -63,6 +63,7 @@ Times and retakes
 - With a backing tempo, a clip also begins after each rest, and at each start time that's set in the
   chosen take, unless a note is held into it. That's no splice, and has no Cost.
 - Each figure is rounded once, to the nearest, and a half upward.
+- With a backing tempo, `e` cuts "Begins with" short if that lets a row fit the window. Printing doesn't.
 - If start times make a chosen phrase end no later than it starts, that's printed in place of the list.
   So is a chosen phrase that's so short that its start and end round to the same millisecond.
 - A weak phrase is named even if it's pinned. If it's part of a held note, the whole stretch is asked for.
