@@ -2,9 +2,10 @@
 A *comp* is the producer's word for the path: one take for each phrase.
 
 ## Open questions
-- **Is an item's LENGTH worked out from In and Out as they're printed?** Here it is, so that it can be
-  checked against the list. The other way is to use them before they're rounded. At a speed near 100%,
-  the two differ by a millisecond at most.
+- **Should a pin give way while its take is muted?** Here it doesn't. Muting is to give the comp that
+  removing the take would, and removing drops its pins. But then a pinned phrase would come from another
+  take, against rule 3. So the take is muted, the pin is kept, and there's no comp until the phrase is
+  unpinned or the take is unmuted. The other way is to add "unless that take is muted" to rule 3.
 
 ## Rules that must always hold
 1. Every phrase comes from exactly one take, and that take contains it.
@@ -23,6 +24,8 @@ A *comp* is the producer's word for the path: one take for each phrase.
     ratings, takes and start times.
 12. The Reaper project has just the list's clips, at the list's places, from their own takes' files.
 13. No song has a rest without a backing tempo.
+14. Nothing from a muted take is ever in the edit list or the Reaper project.
+15. Muting loses nothing: if I mute a take and unmute it, the song and its comp are just as they were.
 
 ## Other rules
 The comp
@@ -34,6 +37,14 @@ The comp
 - Microphones are the same if their names are, and a blank one is a name too. A name that's typed in
   a form takes another take's spelling if it differs only in case.
 - If any phrase can't be supplied, nothing is highlighted, and the phrases at fault are marked.
+
+Muting
+- The comp, its total, the edit list, the project and the phrases to sing again are those that removing
+  the muted takes would give, unless a phrase is pinned to one of them.
+- A phrase that's pinned to a muted take is marked "clash", or "gap" if no unmuted take could supply it
+  anyway. `p` pins and unpins in a muted take as in any other.
+- A take can be muted before there are any phrases. It keeps its name and its microphone's letter, and a
+  new take still copies its microphone and tempo if it's the last.
 
 Editing
 - A phrase can't be pinned to a take that lacks it, and a pinned rating can't be cleared.
@@ -63,11 +74,13 @@ Times and retakes
 - With a backing tempo, a clip also begins after each rest, and at each start time that's set in the
   chosen take, unless a note is held into it. That's no splice, and has no Cost.
 - Each figure is rounded once, to the nearest, and a half upward.
+- An item's LENGTH is worked out from In and Out as they're printed.
 - With a backing tempo, `e` cuts "Begins with" short if that lets a row fit the window. Printing doesn't.
 - If start times make a chosen phrase end no later than it starts, that's printed in place of the list.
   So is a chosen phrase that's so short that its start and end round to the same millisecond.
 - A weak phrase is named even if it's pinned. If it's part of a held note, the whole stretch is asked for.
-- Without a comp, the phrases named are those that are missing, or are below the bar in every take.
+- Without a comp, the phrases named are those that are missing, or are below the bar in every
+  unmuted take.
 
 The file and exit codes
 - A file that isn't a valid song is refused and left alone. A new one is made at the first change.
