@@ -23,6 +23,12 @@ pub spec fn toggles_hold(was: Song, now: Song, at: Size) -> Bool {
     and now.phrases[at] == Phrase { ..was.phrases[at], is_held: not was.phrases[at].is_held }
 }
 
+pub spec fn toggles_mute(was: Song, now: Song, source: Size) -> Bool {
+  changes_only_take(was, now, source)
+    and now.takes[source] == Take { ..was.takes[source], status: now.takes[source].status }
+    and now.takes[source].status != was.takes[source].status
+}
+
 // The new phrase is in no take, and is held only if it's inside a held note. If it comes last, no
 // note is held into it.
 pub spec fn inserts_phrase(was: Song, now: Song, at: Size) -> Bool {
@@ -100,8 +106,8 @@ pub spec fn removes_take(was: Song, now: Song, source: Size) -> Bool {
     }
 }
 
-// A form changes only what it's about. So none changes a rating, a pin or a held note, and only the
-// one for a start time changes one of those.
+// A form changes only what it's about. So none changes a rating, a pin or a held note, or mutes or
+// unmutes a take, and only the one for a start time changes one of those.
 pub spec fn enters_form(was: Song, now: Song, subject: Subject) -> Bool {
   match subject {
     :new_phrase(at) => inserts_phrase(was, now, at)
@@ -112,8 +118,12 @@ pub spec fn enters_form(was: Song, now: Song, subject: Subject) -> Bool {
         beats: now.phrases[at].beats,
         rest: now.phrases[at].rest,
       }
-    :new_take => adds_take(was, now) and has_own_name(now.takes, was.takes.size)
-    :old_take(source) => changes_only_take(was, now, source) and has_own_name(now.takes, source)
+    :new_take => adds_take(was, now)
+      and has_own_name(now.takes, was.takes.size)
+      and now.takes[was.takes.size].status is none
+    :old_take(source) => changes_only_take(was, now, source)
+      and has_own_name(now.takes, source)
+      and now.takes[source].status == was.takes[source].status
     :cue(at, source) => changes_only_cell(was, now, at, source)
       and now.phrases[at].cells[source].rating == was.phrases[at].cells[source].rating
     :settings => now.takes == was.takes and now.phrases == was.phrases

@@ -57,8 +57,10 @@ pub fn Form.apply(self, edit song: Song) {
       song.phrases[at].rest = @rest(2, song)
     }
     :new_take => song.add_take(@read_take(song.takes))
-    :old_take(source) =>
-      song.takes[source] = @read_take(song.takes[..source] + song.takes[source + 1..])
+    :old_take(source) => {
+      entered = @read_take(song.takes[..source] + song.takes[source + 1..])
+      song.takes[source] = Take { ..entered, status: song.takes[source].status }
+    }
     :cue(at, source) => song.phrases[at].cells[source].cue = @cue(0)
     :settings => {
       song.title = @name()

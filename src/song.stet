@@ -15,7 +15,17 @@ pub type Cue = Seconds where 0 <= it <= 86_400
 
 pub const usual_beats: Beats = 8
 
-pub data Take { name: Text, file: Text = "", microphone: Text = "", tempo: Tempo = 120 }
+// A muted take is set aside. It keeps all that's noted about it, but supplies no phrase.
+pub type Status = | muted
+
+pub data Take {
+  name: Text,
+  file: Text = "",
+  microphone: Text = "",
+  tempo: Tempo = 120,
+  // Unlike a Bool, this is left out of the file unless the take is muted.
+  status: Status? = none,
+}
 
 // One phrase in one take. Without a rating, the take doesn't contain the phrase. A cue says
 // when the phrase starts in the take's recording.
@@ -55,6 +65,8 @@ pub data Song {
     "a rest needs a backing tempo"
 
 pub Song is Json { is_saved = true }
+
+pub fn Take.is_muted(self) -> Bool { @status is some(:muted) }
 
 pub fn Phrase.has_rest(self) -> Bool { @rest is some(beats) and beats > 0 }
 
@@ -109,6 +121,15 @@ pub fn Song.toggle_hold(edit self, at: Size) {
 
   if at + 1 == @phrases.size { fail Refusal.last_phrase }
   @phrases[at].is_held = not @phrases[at].is_held
+}
+
+pub fn Song.toggle_mute(edit self, source: Size) {
+  require source < @takes.size
+
+  claim edits.toggles_mute(old self, self, source)
+  claim if edits.has_sound_pins(old self) { edits.has_sound_pins(self) }
+
+  @takes[source].status = if @takes[source].is_muted() { none } else { :muted }
 }
 
 // A phrase that's put inside a held note is held on both sides, so that no mark is lost.

@@ -39,3 +39,11 @@ test "the last phrase's rest goes with it, and a new first phrase doesn't take t
   song.insert_phrase(0, "Hum", 4)
   expect song.phrases.map(phrase => phrase.rest) == [none, 16]
 }
+
+test "muting keeps a take's ratings and pins, and stays with it when another is removed" {
+  var song = song_of(["1 2* 3"])
+  song.toggle_mute(1)
+  song.remove_take(0)
+  expect song.phrases == song_of(["2* 3"]).phrases
+  expect song.takes.map(source => source.is_muted()) == [true, false]
+}

@@ -21,6 +21,21 @@ test "a backing tempo and rests are saved, and a song with neither doesn't menti
   expect not io.read_text("song.json").contains(each("rest", "backing"))
 }
 
+test "muting is saved, and once it's taken back, the file is as it was before takes could be muted" {
+  var file = open("song.json").0, song = song_of(["1"])
+  song.toggle_mute(0)
+  file.save(song)
+  expect reopened().takes[0].is_muted()
+
+  song.toggle_mute(0)
+  file.save(song)
+  expect io.read_text("song.json")
+    .words()
+    .list()
+    .join("")
+    .contains(`"takes":[{"name":"1","file":"","microphone":"","tempo":120.00}]`)
+}
+
 test "a save that fails at any point isn't taken for someone else's change" {
   var file = open("song.json").0
   file.save(song_of(["1"]))

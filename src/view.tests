@@ -359,6 +359,14 @@ test "a new take doesn't get the name of one that's still there" {
   expect desk.app.sheet.song.takes.map(source => source.name) == ["2", "3"]
 }
 
+test "a muted take stays muted through its form, and a new take after it isn't muted" {
+  var song = song_of(["5"])
+  song.toggle_mute(0)
+  var desk = Desk(song)
+  _ = desk.press("m{clear}late\rt\r")
+  expect desk.app.sheet.song.takes == [Take { name: "late", status: :muted }, Take { name: "2" }]
+}
+
 test "changing a cost or a microphone changes the comp" {
   var desk = Desk(song_of(["9 5", "5 9"]))
   expect desk.press("c\t{clear}0\r").contains("total 18, 1 splice")
