@@ -48,6 +48,7 @@ fn score_through(song: Song, at: Size, previous: Size, source: Size, later: [Ste
 
   phrase = song.phrases[at]
   rating = try phrase.cells[source].rating
+  if song.takes[source].is_muted() { return none }
   if phrase.pin is some(pin) and pin != source { return none }
   rest = if at + 1 == song.phrases.size { Score {} } else { (try later[source]).score }
   if at == 0 or previous == source { return Score { ..rest, total: rest.total + rating } }
@@ -100,7 +101,8 @@ fn plan(song: Song) -> List<Steps> {
 
 // Returns the best comp, or none if no path is allowed.
 pub fn best(song: Song) -> Comp? {
-  // Each phrase comes from one take that contains it, pins are honored, and no held note is cut.
+  // Each phrase comes from one unmuted take that contains it, pins are honored, and no held note is
+  // cut.
   claim if result is some(comp) { rules.is_allowed(song, comp.path) }
 
   // The score that's reported is the path's own.

@@ -1,5 +1,5 @@
 import ./model
-import ./samples { Sketch, song_of, two_lines }
+import ./samples { Sketch, muting, song_of, two_lines }
 
 fn path_of(song: Song) -> List<Size>? { best(song)?.path }
 
@@ -66,6 +66,18 @@ test "there's no comp if the marks can't all be honored" {
   expect best(song_of([""])) is none
 }
 
+test "a muted take supplies nothing, even if it's the only one that could" {
+  expect path_of(muting(song_of(["9 1 2", "9 1 2"]), [0])) == [2, 2]
+  expect best(muting(song_of(["9 9", "9 ."]), [0])) is none
+  expect best(muting(song_of(["9 9"]), [0, 1])) is none
+}
+
+test "a phrase that's pinned to a muted take comes from neither that take nor another" {
+  song = song_of(["9* 9", "9 9"])
+  expect best(muting(song, [0])) is none
+  expect path_of(muting(song, [1])) == [0, 0]
+}
+
 test "a comp is found even if its total is below zero" {
   song = Song { ..song_of(["1 .", ". 1"]), costs: Costs { splice: 1000 } }
   expect best(song)?.score == Score { total: -998, splices: 1 }
@@ -77,7 +89,7 @@ fn every_path(song: Song) -> List<List<Size>> {
   for _ in song.phrases {
     var longer = List<List<Size>>()
     for path in paths {
-      for source in 0..song.takes.size { longer.push(path + [source]) }
+      for source in model.unmuted(song) { longer.push(path + [source]) }
     }
 
     paths = longer

@@ -93,7 +93,8 @@ pub fn to_sing_again(song: Song, path: List<Size>?) -> List<Size> {
     is_named = if path is some(chosen) {
       (phrase.cells[chosen[at]].rating else 0) < song.good_enough
     } else {
-      is_missing(song, at) or phrase.cells.all(cell => (cell.rating else 0) < song.good_enough)
+      is_missing(song, at)
+        or unmuted(song).all(source => (phrase.cells[source].rating else 0) < song.good_enough)
     }
 
     if is_named { named.push(at) }
@@ -102,18 +103,28 @@ pub fn to_sing_again(song: Song, path: List<Size>?) -> List<Size> {
   named
 }
 
-// Whether every take lacks this phrase, or one that's tied to it.
+// The positions of the takes that aren't muted.
+pub fn unmuted(song: Song) -> List<Size> {
+  var found = List<Size>()
+  for source, recording in song.takes {
+    if recording.status is none { found.push(source) }
+  }
+
+  found
+}
+
+// Whether every unmuted take lacks this phrase, or one that's tied to it.
 pub fn is_missing(song: Song, at: Size) -> Bool {
-  for source in 0..song.takes.size {
+  for source in unmuted(song) {
     if tied_to(song, at).all(phrase => phrase.cells[source].rating is not none) { return false }
   }
 
   true
 }
 
-// Whether it's been sung, but each take that has it goes against a pin.
+// Whether it's been sung, but each unmuted take that has it goes against a pin.
 pub fn has_clash(song: Song, at: Size) -> Bool {
-  for source in 0..song.takes.size {
+  for source in unmuted(song) {
     if tied_to(song, at).all(
       phrase => phrase.cells[source].rating is not none and (phrase.pin else source) == source
     ) {

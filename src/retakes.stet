@@ -33,7 +33,7 @@ pub fn find(song: Song, comp: Comp?) -> List<Retake> {
   for index, stretch in all {
     invariant are_retakes(found, song, comp, if index == 0 { 0 } else { all[index - 1].end })
 
-    is_recorded = every_take(song).any(source => contains_all(song, stretch, source))
+    is_recorded = every_take(song).any(source => offers_all(song, stretch, source))
     usable = every_take(song).filter(source => can_supply(song, stretch, source))
     for at in stretch.first..stretch.end {
       invariant are_retakes(found, song, comp, at)
@@ -44,7 +44,7 @@ pub fn find(song: Song, comp: Comp?) -> List<Retake> {
 
       // The chosen take has the whole stretch, so nothing is missing while there's a comp.
       prove if comp is some(best) {
-        rules.contains_all(song, stretch.first, stretch.end, best.path[at])
+        rules.offers_all(song, stretch.first, stretch.end, best.path[at])
       } by {
         if comp is some(best) { a_stretch_comes_from_one_take(song, best.path, stretch, at) }
       }
@@ -80,7 +80,7 @@ pub spec fn are_retakes(found: [Retake], song: Song, comp: Comp?, count: Size) -
 // Whether what the producer is told about this phrase is so. `chosen` is the take that supplies it.
 pub spec fn is_true(reason: Reason, song: Song, at: Size, chosen: Size?) -> Bool {
   match reason {
-    :in_no_take => every source in 0..song.takes.size { not rules.contains(song, at, source) }
+    :in_no_take => every source in 0..song.takes.size { not rules.offers(song, at, source) }
     :no_take_has_the_stretch => rules.is_missing(song, at)
     :no_take_is_good_enough(best) => best < song.good_enough
       and (any source in 0..song.takes.size { rules.rating(song, at, source) == best })
@@ -103,24 +103,24 @@ pub spec fn is_good_enough(rival: Rival, song: Song, at: Size) -> Bool {
   rules.rating(song, at, rival.source) == rival.rating >= song.good_enough
 }
 
-// Whether a take contains this phrase and all that's tied to it, and goes against none of their
+// Whether a take offers this phrase and all that's tied to it, and goes against none of their
 // pins.
 pub spec fn suits(song: Song, at: Size, source: Size) -> Bool {
   every other in rules.first_tied(song, at)..=rules.last_tied(song, at) {
-    rules.contains(song, other, source)
+    rules.offers(song, other, source)
       and (song.phrases[other].pin is not some(pin) or pin == source)
   }
 }
 
-// Returns the stretches that some take contains, but that the pins leave no take for.
+// Returns the stretches that some unmuted take contains, but that the pins leave no take for.
 pub fn pin_conflicts(song: Song) -> List<Stretch> {
   stretches(song).filter(stretch => {
-    every_take(song).any(source => contains_all(song, stretch, source))
+    every_take(song).any(source => offers_all(song, stretch, source))
       and not every_take(song).any(source => can_supply(song, stretch, source))
   })
 }
 
-// `is_recorded` says whether any take contains this phrase's whole stretch, and `usable` has those
+// `is_recorded` says whether any take offers this phrase's whole stretch, and `usable` has those
 // that also suit its pins.
 fn reason_to_retake(
   song: Song,
@@ -165,10 +165,10 @@ fn best_rated(song: Song, at: Size, sources: [Size]) -> Rival? {
   claim every source in sources { rules.rating(song, at, source) <= (result?.rating else 0) }
 
   sources
-    .filter_map(source => song.phrases[at].cells[source].rating.map(rating => Rival {
-      source,
-      rating,
-    }))
+    .filter_map(source => {
+      if song.takes[source].is_muted() { return none }
+      Rival { source, rating: try song.phrases[at].cells[source].rating }
+    })
     .min_by(rival => -rival.rating)
 }
 
@@ -199,18 +199,20 @@ fn every_take(song: Song) -> List<Size> {
   List.filled_by(song.takes.size, source => source)
 }
 
-fn contains_all(song: Song, stretch: Stretch, source: Size) -> Bool {
-  claim result == rules.contains_all(song, stretch.first, stretch.end, source)
+fn offers_all(song: Song, stretch: Stretch, source: Size) -> Bool {
+  claim result == rules.offers_all(song, stretch.first, stretch.end, source)
 
-  song.phrases[stretch.first..stretch.end].all(phrase => phrase.cells[source].rating is not none)
+  song.phrases[stretch.first..stretch.end].all(
+    phrase => phrase.cells[source].rating is not none and not song.takes[source].is_muted()
+  )
 }
 
 fn can_supply(song: Song, stretch: Stretch, source: Size) -> Bool {
   claim result == every at in stretch.first..stretch.end {
-    rules.contains(song, at, source) and (song.phrases[at].pin is not some(pin) or pin == source)
+    rules.offers(song, at, source) and (song.phrases[at].pin is not some(pin) or pin == source)
   }
 
-  contains_all(song, stretch, source)
+  offers_all(song, stretch, source)
     and song.phrases[stretch.first..stretch.end].all(
       phrase => phrase.pin is none or phrase.pin == source
     )
@@ -218,10 +220,11 @@ fn can_supply(song: Song, stretch: Stretch, source: Size) -> Bool {
 
 // Says why, in words that follow the phrase's name.
 pub fn Retake.explanation(self, song: Song) -> Text {
+  noun: Str = if song.takes.any(source => source.is_muted()) { "unmuted take" } else { "take" }
   why: Text = match @reason {
-    :in_no_take => "No take contains it."
-    :no_take_has_the_stretch => "No one take has all of its held note."
-    :no_take_is_good_enough(best) => "No take is rated above {best}."
+    :in_no_take => "No {noun} contains it."
+    :no_take_has_the_stretch => "No one {noun} has all of its held note."
+    :no_take_is_good_enough(best) => "No {noun} is rated above {best}."
     :pinned(rating) => "It's pinned to a {rating}."
     :held_away_from(rating, rival) => "It's a {rating}. A held note rules out {rival.text(song)}."
     :not_worth_splicing(rating, rival) =>

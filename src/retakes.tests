@@ -1,7 +1,7 @@
-import ./samples { Sketch, song_of }
+import ./samples { Sketch, muting, song_of }
 
-fn advice(rows: [Str]) -> List<Text> {
-  song = song_of(rows)
+fn advice(rows: [Str], muted: [Size] = []) -> List<Text> {
+  song = muting(song_of(rows), muted)
   find(song, comp.best(song)).map(retake => "{retake.at + 1}: {retake.explanation(song)}")
 }
 
@@ -22,6 +22,15 @@ test "without a comp, it names what's missing and what's weak in every take" {
     "1: No one take has all of its held note. Sing 1-2 in one go.",
     "2: No one take has all of its held note. Sing 1-2 in one go.",
   ]
+}
+
+test "a muted take is no reason not to sing again, and is never the rival" {
+  expect advice(["9 5"], muted: [0]) == ["1: No unmuted take is rated above 5."]
+  expect advice(["9 ."], muted: [0]) == ["1: No unmuted take contains it."]
+  expect advice(["9 9 . ~", "9 . 9"], muted: [0])[0]
+    == "1: No one unmuted take has all of its held note. Sing 1-2 in one go."
+  expect advice(["9 1 1", "5 9 8", "9 1 1"], muted: [1])
+    == ["2: It's a 5. Using take 3's 8 wouldn't raise the total."]
 }
 
 test "pins that clash are no reason to sing again" {

@@ -6,7 +6,7 @@ import ./song { Song, Tempo }
 
 pub spec fn is_allowed(song: Song, path: [Size]) -> Bool {
   path.size == song.phrases.size
-    and (every at in 0..path.size { contains(song, at, path[at]) })
+    and (every at in 0..path.size { offers(song, at, path[at]) })
     and (every at in 0..path.size { song.phrases[at].pin is not some(pin) or path[at] == pin })
     and (every at in 1..path.size { not song.phrases[at - 1].is_held or path[at] == path[at - 1] })
 }
@@ -15,6 +15,11 @@ pub spec fn contains(song: Song, at: Int, source: Int) -> Bool {
   0 <= at < song.phrases.size
     and 0 <= source < song.phrases[at].cells.size
     and song.phrases[at].cells[source].rating is not none
+}
+
+// Whether a take contains this phrase, and isn't muted.
+pub spec fn offers(song: Song, at: Int, source: Int) -> Bool {
+  contains(song, at, source) and source < song.takes.size and song.takes[source].status is none
 }
 
 // The ratings along a path, or along the start of one, less the cost of its joins.
@@ -31,8 +36,9 @@ pub spec fn splice_count(path: [Size]) -> Int {
   splice_count(path[..at]) + if path[at - 1] == path[at] { 0 } else { 1 }
 }
 
+// A muted take's ratings count for nothing.
 pub spec fn rating(song: Song, at: Int, source: Int) -> Int {
-  if contains(song, at, source) { song.phrases[at].cells[source].rating else 0 } else { 0 }
+  if offers(song, at, source) { song.phrases[at].cells[source].rating else 0 } else { 0 }
 }
 
 // The cost of going into phrase `at`. Staying in a take is free, and a cut in a rest only pays for
@@ -139,7 +145,7 @@ pub spec fn rest(song: Song, at: Int) -> Int {
 }
 
 // With a comp, that's a phrase whose chosen take is below the bar. Without one, it's a phrase
-// that's missing, or is below the bar in every take.
+// that's missing, or is below the bar in every unmuted take.
 pub spec fn is_worth_singing_again(song: Song, path: List<Size>?, at: Int) -> Bool {
   if path is some(chosen) {
     return 0 <= at < chosen.size and rating(song, at, chosen[at]) < song.good_enough
@@ -149,15 +155,15 @@ pub spec fn is_worth_singing_again(song: Song, path: List<Size>?, at: Int) -> Bo
     or every source in 0..song.takes.size { rating(song, at, source) < song.good_enough }
 }
 
-// Whether no one take contains this phrase and all those that held notes tie it to.
+// Whether no one unmuted take contains this phrase and all those that held notes tie it to.
 pub spec fn is_missing(song: Song, at: Int) -> Bool {
   every source in 0..song.takes.size {
-    not contains_all(song, first_tied(song, at), last_tied(song, at) + 1, source)
+    not offers_all(song, first_tied(song, at), last_tied(song, at) + 1, source)
   }
 }
 
-pub spec fn contains_all(song: Song, first: Int, end: Int, source: Int) -> Bool {
-  every at in first..end { contains(song, at, source) }
+pub spec fn offers_all(song: Song, first: Int, end: Int, source: Int) -> Bool {
+  every at in first..end { offers(song, at, source) }
 }
 
 pub spec fn first_tied(song: Song, at: Int) -> Int {

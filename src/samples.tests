@@ -34,6 +34,12 @@ pub fn two_lines() -> Song {
   song
 }
 
+// The song with the takes at these positions muted.
+pub fn muting(take song: Song, sources: [Size]) -> Song {
+  for source in sources { song.takes[source].status = :muted }
+  song
+}
+
 pub type Few = Int where 0 <= it <= 3
 pub type TakeCount = Int where 1 <= it <= 3
 
@@ -49,7 +55,7 @@ pub data Sketch {
 }
 
 pub type PhraseSketches = List<PhraseSketch> where it.size <= 6
-pub data TakeSketch { has_other_microphone: Bool, tempo_step: Few }
+pub data TakeSketch { has_other_microphone: Bool, tempo_step: Few, mute: u8 }
 pub data PhraseSketch { ratings: [u8; 3], cues: [u8; 3], length: u8, rest: u8, hold: u8, pin: u8 }
 
 pub fn Sketch.song(self) -> Song {
@@ -58,6 +64,7 @@ pub fn Sketch.song(self) -> Song {
     file: "vox{source + 1}.wav",
     microphone: if @takes[source].has_other_microphone { "SM7" } else { "U87" },
     tempo: Hundredths.units(12_000 + 50 * @takes[source].tempo_step),
+    status: if @takes[source].mute % 7 == 3 { :muted } else { none },
   })
 
   phrases = List.filled_by(@phrases.size, at => Phrase {
@@ -98,8 +105,9 @@ pub fn large_song(seed: u64) -> Song {
     tempo: Hundredths.units(12_000 + 25 * rng.below(2)),
   })
 
-  var phrases = List<Phrase>(), kept = rng.below(takes.size)
+  var phrases = List<Phrase>(), kept = rng.below(takes.size), needed = Set<Size>()
   for _ in 0..1 + rng.below(110) {
+    needed.add(kept)
     is_held = rng.below(4) == 0
     phrases.push(Phrase {
       name: ["la", "[9] 港の灯", "a line that's far too long for its column"][rng.below(3)],
@@ -119,6 +127,10 @@ pub fn large_song(seed: u64) -> Song {
     for at in 0..phrases.size {
       song.phrases[at].rest = wide_rests[rng.below(wide_rests.size)]
     }
+  }
+
+  for source in 0..takes.size {
+    if rng.below(4) == 0 and not needed.has(source) { song.takes[source].status = :muted }
   }
 
   if rng.below(8) == 0 { song.insert_phrase(rng.below(phrases.size), "unsung", 8) }

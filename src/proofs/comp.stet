@@ -3,7 +3,7 @@
 part of comp
 
 spec fn can_follow(song: Song, at: Size, previous: Size, source: Size, later: [Step?]) -> Bool {
-  rules.contains(song, at, source)
+  rules.offers(song, at, source)
     and (song.phrases[at].pin is not some(pin) or pin == source)
     and (at == 0 or previous == source or not song.phrases[at - 1].is_held)
     and (at + 1 == song.phrases.size or (source < later.size and later[source] is not none))
@@ -81,7 +81,7 @@ spec fn take_before(path: [Size], at: Size) -> Size {
 
 spec fn is_allowed_so_far(song: Song, path: [Size]) -> Bool {
   path.size <= song.phrases.size
-    and (every at in 0..path.size { rules.contains(song, at, path[at]) })
+    and (every at in 0..path.size { rules.offers(song, at, path[at]) })
     and (every at in 0..path.size { song.phrases[at].pin is not some(pin) or path[at] == pin })
     and (every at in 1..path.size { not song.phrases[at - 1].is_held or path[at] == path[at - 1] })
 }
