@@ -23,10 +23,17 @@ pub data NoList { reasons: List<Text> }
 // `room` is the width of the window, if it's for one.
 pub fn of_sheet(sheet: Sheet, room: Int? = none) -> Report {
   (lines, is_usable) = edit_list_lines(sheet, room)
-  all: List<Text> = ["{sheet.song.title}: edit list"] + lines + [""] + retake_list(sheet)
+  all = heading(sheet.song) + lines + [""] + retake_list(sheet)
 
   // Names come from a file that anyone may have written.
   Report { text: all.map(line => printf.replace_control_chars(line)).join("\n"), is_usable }
+}
+
+fn heading(song: Song) -> List<Text> {
+  var lines: List<Text> = ["{song.title}: edit list"]
+  muted = song.takes.filter(source => source.is_muted()).map(source => source.name)
+  if not muted.is_empty() { lines.push("Muted: {muted.join(", ")}") }
+  lines
 }
 
 // Returns the edit list's lines and true, or else why there's no list and false.
@@ -53,7 +60,8 @@ pub fn edit_list_of(sheet: Sheet) -> (Comp, EditList) {
 
 fn why_no_comp(sheet: Sheet) -> List<Text> {
   conflicts = sheet.pin_conflicts.map(stretch => {
-    "At {phrase_numbers(stretch.first, stretch.end)}, no one take suits the pins and the held notes."
+    stretch.muted_pin_problem(sheet.song)
+      else "At {phrase_numbers(stretch.first, stretch.end)}, no one take suits the pins and the held notes."
   })
 
   [Text("There's no comp yet.")] + conflicts

@@ -120,6 +120,17 @@ pub fn pin_conflicts(song: Song) -> List<Stretch> {
   })
 }
 
+// Names the first of this stretch's phrases that's pinned to a muted take, if there is one.
+pub fn Stretch.muted_pin_problem(self, song: Song) -> Text? {
+  for at in @first..@end {
+    if song.phrases[at].pin is some(pin) and song.takes[pin].is_muted() {
+      return "Phrase {at + 1} is pinned to take {song.takes[pin].name}, which is muted. Unpin it, or unmute the take."
+    }
+  }
+
+  none
+}
+
 // `is_recorded` says whether any take offers this phrase's whole stretch, and `usable` has those
 // that also suit its pins.
 fn reason_to_retake(

@@ -40,6 +40,15 @@ pub fn muting(take song: Song, sources: [Size]) -> Song {
   song
 }
 
+// The song that the producer would get by removing its muted takes.
+pub fn without_muted(take song: Song) -> Song {
+  for source in reverse 0..song.takes.size {
+    if song.takes[source].status is not none { song.remove_take(source) }
+  }
+
+  song
+}
+
 pub type Few = Int where 0 <= it <= 3
 pub type TakeCount = Int where 1 <= it <= 3
 
