@@ -10,12 +10,13 @@ const min_name_width = 12
 const min_column_width = 4
 const max_column_width = 10
 
-const muted = Style { dim: true }
+const faint = Style { dim: true }
 const path_style = Style { color: :green, bold: true }
 const chosen_style = Style { color: :black, background: :green }
 const pinned_style = Style { color: :black, background: :cyan }
 const held_style = Style { color: :magenta, bold: true }
 const rest_style = Style { color: :cyan }
+const muted_style = Style { color: :red, bold: true }
 const microphone_colors: [tui.Color] = [:cyan, :yellow, :magenta, :blue]
 
 // The positions from `first` up to `end`.
@@ -99,15 +100,21 @@ fn microphone_number(song: Song, source: Size) -> Size {
 
 fn draw_header(edit frame: Frame, song: Song, cursor: Cursor, layout: Layout) {
   for row, label in ["take", "mic", "bpm"] {
-    frame.put(layout.left_of(layout.takes.first) - 1 - label.size, row, label, muted)
+    frame.put(layout.left_of(layout.takes.first) - 1 - label.size, row, label, faint)
   }
 
   for source in layout.takes.first..layout.takes.end {
     color = microphone_colors[microphone_number(song, source) % microphone_colors.size]
+    letter = microphone_letter(song, source)
     headings: [(Text, Style); 3] = [
       (song.takes[source].name, Style { bold: true, underline: source == cursor.source }),
-      (microphone_letter(song, source), Style { color }),
-      (decimal_text(song.takes[source].tempo), muted),
+      // A muted take's microphone is crossed out. That row has room for it in any column.
+      if song.takes[source].is_muted() {
+        ("×{letter}", muted_style)
+      } else {
+        (letter, Style { color })
+      },
+      (decimal_text(song.takes[source].tempo), faint),
     ]
     for row, (heading, style) in headings {
       text = tui.truncate(heading, layout.column_width - 1)
@@ -116,7 +123,7 @@ fn draw_header(edit frame: Frame, song: Song, cursor: Cursor, layout: Layout) {
     }
   }
 
-  frame.put(layout.left_of(layout.takes.end), 2, "cost", muted)
+  frame.put(layout.left_of(layout.takes.end), 2, "cost", faint)
 }
 
 // The line below the header, which also says what's scrolled out of sight.
@@ -131,7 +138,7 @@ fn draw_rule(edit frame: Frame, song: Song, rows: Window, layout: Layout) {
     if count > 0 { hidden.push(" {arrow} {count} more ") }
   }
 
-  frame.put(0, header_rows - 1, "─".repeat(frame.columns), muted)
+  frame.put(0, header_rows - 1, "─".repeat(frame.columns), faint)
   frame.put(2, header_rows - 1, hidden.join("─"), Style {})
 }
 
@@ -142,7 +149,7 @@ fn draw_name(edit frame: Frame, row: Int, song: Song, at: Size, layout: Layout, 
     hold_mark(not song.can_cut_before(at), not song.can_cut_before(at + 1)),
     held_style,
   )
-  frame.put(1, row, "{at + 1}".pad_start(layout.number_width + 1), muted)
+  frame.put(1, row, "{at + 1}".pad_start(layout.number_width + 1), faint)
   (left, rest) = (layout.number_width + 3, rest_mark(song.phrases[at]))
   frame.put(left, row, rest, rest_style)
   name = tui.truncate(song.phrases[at].name, layout.name_width - rest.size)
@@ -183,7 +190,7 @@ fn draw_margin(edit frame: Frame, row: Int, sheet: Sheet, at: Size, layout: Layo
   cost = (sheet.splice_before(at).map(splice => "{-splice.total()}") else "").pad_start(4)
   frame.put(layout.left_of(layout.takes.end), row, cost, path_style)
   column = layout.left_of(layout.takes.end) + cost.size + 1
-  if sheet.has_pin_conflict(at) {
+  if sheet.pin_conflict_at(at) is not none {
     frame.put(column, row, "clash", Style { color: :red, bold: true })
   } else if sheet.retake_at(at) is some(retake) {
     is_missing = retake.reason is :in_no_take | :no_take_has_the_stretch
@@ -217,7 +224,9 @@ fn draw_cell(
   } else if is_selected {
     frame.put(left, row, " {digit} ", Style { reverse: true, bold: true })
   } else {
-    frame.put(left + 1, row, digit, Style { dim: rating is none })
+    frame.put(left + 1, row, digit, Style {
+      dim: rating is none or sheet.song.takes[source].is_muted(),
+    })
   }
 
   if is_pinned {

@@ -33,8 +33,8 @@ pub fn Sheet.retake_at(self, at: Size) -> Retake? {
   @retakes.first_where(retake => retake.at == at)
 }
 
-pub fn Sheet.has_pin_conflict(self, at: Size) -> Bool {
-  @pin_conflicts.any(stretch => stretch.first <= at < stretch.end)
+pub fn Sheet.pin_conflict_at(self, at: Size) -> Stretch? {
+  @pin_conflicts.first_where(stretch => stretch.first <= at < stretch.end)
 }
 
 // The position of the take that supplies this phrase.

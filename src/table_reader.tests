@@ -7,6 +7,7 @@ import ./model
 import ./song { Hundredths, Song }
 
 const take_row = 1
+const mic_row = 2
 const bpm_row = 3
 const rule_row = 4
 
@@ -42,8 +43,8 @@ fn headings(row: [Spot]) -> List<(Size, Text)> {
 }
 
 // Checks that the screen shows an unbroken part of this song's table with the cursor in it, that
-// just the comp's cells are highlighted, that each row has its marks, and that it says how much is
-// out of sight.
+// just the comp's cells are highlighted, that each row and column has its marks, and that it says
+// how much is out of sight.
 pub fn expect_table(frame: Frame, song: Song, cursor: Cursor) {
   (spots, lines) = (spots_of(frame), frame.text().lines().map(line => Text(line)))
   columns = headings(spots[take_row])
@@ -51,6 +52,11 @@ pub fn expect_table(frame: Frame, song: Song, cursor: Cursor) {
   end_take = first_take + columns.size
   expect columns.map(((_, name)) => name)
     == song.takes[first_take..end_take].map(source => source.name)
+
+  for index, (column, _) in columns {
+    expect (spots[mic_row][column].char == '×')
+      == (song.takes[first_take + index].status is not none)
+  }
 
   numbers = phrase_numbers(lines[rule_row + 1..])
   (first, end) = (numbers[0] - 1, numbers[0] - 1 + numbers.size)

@@ -127,6 +127,7 @@ fn cell_details(app: App) -> Text {
   (song, source) = (app.sheet.song, app.sheet.song.takes[app.cursor.source])
   parts: List<Text> = [
     "Take {source.name}",
+    if source.is_muted() { "muted" } else { "" },
     source.file,
     "mic {grid.microphone_letter(song, app.cursor.source)} {source.microphone}".trim(),
     "{decimal_text(source.tempo)} bpm",
@@ -160,7 +161,11 @@ fn phrase_details(app: App) -> Text {
 }
 
 fn advice(sheet: Sheet, at: Size) -> Text {
-  if sheet.has_pin_conflict(at) { return "No one take suits the pins and the held notes here." }
+  if sheet.pin_conflict_at(at) is some(stretch) {
+    return stretch.muted_pin_problem(sheet.song)
+      else "No one take suits the pins and the held notes here."
+  }
+
   retake = sheet.retake_at(at) else return ""
   retake.explanation(sheet.song)
 }

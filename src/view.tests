@@ -1,7 +1,7 @@
 // A Session runs the view with no terminal.
 import random
 import ./model
-import ./samples { Few, Sketch, large_song, song_of, two_lines }
+import ./samples { Few, Sketch, large_song, muting, song_of, two_lines }
 import ./table_reader
 import ./song { Beats, Costs, Cue, Hundredths, Rating, Rest, Song, Take, Tempo }
 
@@ -66,6 +66,25 @@ test "the header and the details show changes of microphone and tempo" {
   expect screen.lines()[3].words().list() == ["bpm", "120", "118.5", "cost"]
   expect screen.contains("Take 2, vox2.wav, mic B SM7, 118.5 bpm")
   expect screen.contains("spliced in for 2 + 3 mic + 2 tempo")
+}
+
+test "a muted take is marked in the header and the details, and keeps its ratings and times" {
+  var desk = Desk(muting(song_of(["9 5", "9 ."]), [0]))
+  screen = desk.press("")
+  expect screen.lines()[2].words().list() == ["mic", "×A", "A"]
+  expect body(screen, 2)
+    == ["  1 A             9   5       again", "  2 B             9   ·       gap"]
+  expect screen.contains("Take 1, muted, mic A, 120 bpm, 0:00.000 to 0:04.000")
+  expect screen.contains("No unmuted take is rated above 5.")
+  expect desk.press(right).contains("Take 2, mic A")
+}
+
+test "a pin on a muted take is a clash, until it's unpinned or moved" {
+  var desk = Desk(muting(song_of(["9* 6"]), [0]))
+  screen = desk.press("")
+  expect body(screen, 1) == ["  1 A             9 * 6       clash"]
+  expect screen.contains("Phrase 1 is pinned to take 1, which is muted.")
+  expect desk.press(each("p", "{right}p")).contains("total 6")
 }
 
 test "the cursor stops at the edges" {
@@ -547,7 +566,8 @@ fn act(action: Action, edit song: Song, cursor: Cursor, name: Str) -> Text? {
       form_keys("t", [name, "new.wav", "C12", "{tempo}"])
     }
     :change_take(tempo) => {
-      song.takes[source] = Take { name, file: "moved.wav", microphone: "SM7", tempo }
+      status = song.takes[source].status
+      song.takes[source] = Take { name, file: "moved.wav", microphone: "SM7", tempo, status }
       form_keys("m", [name, "moved.wav", "SM7", "{tempo}"])
     }
     :remove_take => {
