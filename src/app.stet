@@ -140,6 +140,22 @@ pub fn App.toggle_hold(edit self) {
   _ = @change_cell((edit song, cursor) => song.toggle_hold(cursor.at))
 }
 
+pub fn App.toggle_mute(edit self) {
+  claim if old @cursor.source < old @sheet.song.takes.size {
+    edits.toggles_mute(old @sheet.song, @sheet.song, old @cursor.source)
+  } else {
+    @sheet.song == old @sheet.song
+  }
+
+  source = @cursor.source
+  if source >= @sheet.song.takes.size { return }
+  @change((edit song) => song.toggle_mute(source))
+
+  // A pin on a muted take leaves no comp, and its phrase may be out of sight.
+  problems = @sheet.pin_conflicts.filter_map(stretch => stretch.muted_pin_problem(@sheet.song))
+  if problems.first() is some(problem) { @notice = problem }
+}
+
 pub fn App.remove_phrase(edit self) {
   claim if old @cursor.at < old @sheet.song.phrases.size {
     edits.removes_phrase(old @sheet.song, @sheet.song, old @cursor.at)

@@ -11,14 +11,14 @@ pub const text = """
     h    a note is held into the next       m    the take's file, mic and tempo
          phrase, so never cut there         x X  remove the phrase, or the take
     s    when it starts in this take        c    the title, costs, backing tempo
-    u r  undo, redo
-                                          Results
-  Moving                                    e    show the edit list
-    arrows, PgUp, PgDn, Home, End           q    quit, and print the edit list
+    M    mute this take, or unmute it
+    u r  undo, redo                       Results
+                                            e    show the edit list
+  Moving: arrows, PgUp, PgDn, Home, End     q    quit, and print the edit list
 
   On the screen
     [8]  chosen     8 *  pinned     ·  not in this take     ┏ ┗  a held note
-    again  worth singing again      gap  no take can supply it
+    again  worth singing again      gap  no take can supply it    ×A  muted
     clash  the pins can't all be kept     (16)  a rest before it, in beats
 
   With a backing tempo, the edit list puts each clip on its beat. Run with

@@ -85,6 +85,7 @@ fn table_screen(edit app: App, columns: Size) {
     ("t", "add take"),
     ("n", "name"),
     ("m", "mic, tempo"),
+    ("M", "mute"),
     ("s", "start time"),
     ("c", "costs"),
   ])
@@ -188,6 +189,7 @@ fn marking_keys(edit app: App) {
   if ui.is_pressed(:char('0')) { app.rate(none) }
   if ui.is_pressed(:char('p')) { app.toggle_pin() }
   if ui.is_pressed(:char('h')) { app.toggle_hold() }
+  if ui.is_pressed(:char('M')) { app.toggle_mute() }
   if ui.is_pressed(:char('u')) { app.undo() }
   if ui.is_pressed(:char('r')) { app.redo() }
 }

@@ -215,6 +215,42 @@ test "h takes away a splice" {
   expect desk.press("h").contains("total 16, 1 splice")
 }
 
+test "M mutes the take at the cursor or unmutes it, and undo takes that back" {
+  song = song_of(["5 9"])
+  var desk = Desk(song)
+  expect desk.press("{right}M").contains("The comp changed. Its total was 9, and is now 5.")
+  expect desk.app.sheet.song == muting(song, [1])
+  expect desk.press("e").contains("Test: edit list\nMuted: 2\nTotal 5")
+  expect desk.press("q{each("M", "u")}").contains("total 9") and desk.app.sheet.song == song
+}
+
+test "M needs a take, but no phrase" {
+  var desk = Desk(Song {})
+  expect desk.press("Mu").contains("nothing to undo")
+  expect desk.press("t\rM").contains("Take 1, muted")
+}
+
+test "muting a take with a pin says why there's no comp, though that phrase is out of sight" {
+  var song = song_of(List.filled(30, "9 6"[..]))
+  song.phrases[29].pin = 0
+  var desk = Desk(song)
+  screen = desk.press("M")
+  expect screen.contains("no comp yet") and not screen.contains("clash")
+  expect screen.contains(
+    "Phrase 30 is pinned to take 1, which is muted. Unpin it, or unmute the take."
+  )
+  expect not desk.press("M").contains("muted") and desk.app.sheet.song == song
+}
+
+test "muting and unmuting leave the song and its comp as they were" (sketch: Sketch, source: Few) {
+  var desk = Desk(sketch.song())
+  desk.app.move_by(0, source)
+  before = desk.press("e")
+  _ = desk.press("qM")
+  expect desk.app.sheet.song != sketch.song()
+  expect desk.press("Me") == before and desk.app.sheet.song == sketch.song()
+}
+
 test "a mark that makes no sense is refused, with the reason" {
   (keys, reason) =
     each(("0", "Unpin it first"), ("{right}p", "Rate it first"), ("{down}h", "no boundary"))
@@ -458,6 +494,13 @@ test "e shows the edit list and ? the keys, and nothing can be marked behind the
   expect desk.press("5xq").contains("[9]") and not desk.session.has_quit()
 }
 
+test "the help and the table's key lines both name M" {
+  var desk = Desk(song_of(["9 1"]))
+  expect desk.press("").contains("M mute  s start time  c costs")
+  screen = desk.press("?")
+  expect screen.contains("M    mute this take, or unmute it") and screen.contains("×A  muted")
+}
+
 test "the opening words give way to the speed, so that a row fits, but no figure does" {
   var song = two_lines()
   (song.takes[0].file, song.phrases[0].name) = ("vox_01.wav", "Lamps along the quay")
@@ -489,6 +532,7 @@ type Action =
   | rate(Rating?)
   | pin
   | hold
+  | mute
   | add_phrase(is_after: Bool, Beats, Rest?)
   | change_phrase(Beats, Rest?)
   | remove_phrase
@@ -523,6 +567,7 @@ fn act(action: Action, edit song: Song, cursor: Cursor, name: Str) -> Text? {
   Cursor { at, source } = cursor
   has_cell = not song.phrases.is_empty() and not song.takes.is_empty()
   if not has_cell
+      and action is not :mute
       and action is not :add_phrase(_, _, _) | :add_take(_) | :set_costs(_, _, _) | :undo | :redo {
     return none
   }
@@ -540,6 +585,10 @@ fn act(action: Action, edit song: Song, cursor: Cursor, name: Str) -> Text? {
     :hold => {
       song.toggle_hold(at) catch _ {}
       "h"
+    }
+    :mute => {
+      if not song.takes.is_empty() { song.toggle_mute(source) }
+      "M"
     }
     :add_phrase(is_after, beats, wanted) => {
       rest = allowed_rest(song, wanted)
@@ -595,7 +644,7 @@ fn act(action: Action, edit song: Song, cursor: Cursor, name: Str) -> Text? {
     }
     :enter_unchanged(which) => "{change_keys[which]}\r"
     // In a form, these keys are only text.
-    :cancel_form(which) => "{change_keys[which]}5phxXu\x1b"
+    :cancel_form(which) => "{change_keys[which]}5phMxXu\x1b"
     :undo => "u"
     :redo => "r"
   }
