@@ -5,7 +5,7 @@ import server/scenarios {
   HostProcess, becomes_true, read_file, read_file_bytes, run_command, start_command,
 }
 import server/scenarios { main_host, write_file }
-import ./samples { song_of, two_lines }
+import ./samples { muting, song_of, two_lines }
 import ./song { Rating, Song, Take }
 
 const home = "/home/producer"
@@ -264,6 +264,7 @@ test "the example song gives the total that README.md shows" with scenarios {
 }
 
 const right = "\x1b[C"
+const left = "\x1b[D"
 const down = "\x1b[B"
 
 test "with no backing tempo, the example prints as it always has, and takes no rest"
@@ -446,6 +447,161 @@ test "a take's name sends no code to the terminal, in --reaper's warnings or rea
     errors = run_on(song, "--reaper").stderr
     expect errors.lines().size == 1 and errors.contains("take")
     expect not errors.trim_end().chars.any(char => char.is_unsafe_to_print())
+  })
+}
+
+// Opens the song, types these keys and quits. Returns what --print then gives.
+fn print_after(keys: Str) -> scenarios.CommandResult {
+  program = open("song.json", "add phrase")
+  program.type_text("{keys}q")
+  expect program.wait_for_exit(5s) == 0
+  run_command("--print song.json")
+}
+
+test "a muted take is left out of the example's list, and is still muted at the next run"
+    with scenarios {
+  with_song(["1"], () => {
+    write_file("song.json", example)
+    before = run_command("--print song.json")
+    ran = print_after("{right.repeat(3)}M")
+    expect ran.exit_code == 0 and ran.stdout == """
+      Harbor Lights: edit list
+      Muted: 4
+      Total 120: 128 in ratings, less 8 for 4 splices
+
+      Phrases  Take  File              In       Out        At  Cost  Begins with
+      1-3      3     vox_03.wav  0:04.880  0:20.532  0:00.000        Lamps along the…
+      4-6      5     vox_05.wav  0:19.602  0:30.037  0:15.652     1  till you came a…
+      7-10     9     vox_09.wav  0:05.500  0:26.370  0:26.087     2  Harbor lights
+      11-13    5     vox_05.wav  0:50.907  1:06.559  0:46.957     2  Salt on every w…
+      14-16    12    vox_12.wav  1:03.677  1:21.549  1:02.609     3  and never said
+
+      Length 1:20.481
+
+      Worth singing again
+        9 call me home
+            No unmuted take is rated above 5.
+
+      """
+
+    program = open("song.json", "Harbor")
+    shown = screen(program)
+    expect shown.contains("mic  A   A   A   ×A  A ")
+    expect shown.contains("4 till you came a…  4   6  ╰4───9──[7]")
+    program.type_text("q")
+    expect program.wait_for_exit(5s) == 0 and print_after("{right.repeat(3)}M") == before
+  })
+}
+
+test "muted takes are named in the table's order, and each is one step to undo" with scenarios {
+  keys = "{right.repeat(8)}M{left.repeat(5)}M"
+  with_song(["1"], () => {
+    write_file("song.json", example)
+    match each("", "u", "uu", "uurr") {
+      "u" => expect print_after("{keys}u").stdout.lines()[1] == "Muted: 9"
+      "uu" => expect print_after("{keys}uu").stdout.lines()[1].starts_with("Total 121:")
+      more => {
+        printed = print_after("{keys}{more}").stdout
+        lines = printed.lines()
+        expect lines[1] == "Muted: 4, 9"
+        expect lines[2].starts_with("Total 118:") and lines[2].ends_with(" 4 splices")
+        expect lines[5..10].map(line => line.words().list()[..2].join(" "))
+          == ["1-3 3", "4-6 5", "7-9 6", "10-13 5", "14-16 12"]
+        expect lines[7].contains("0:31.277  0:46.929")
+      }
+    }
+  })
+}
+
+test "muting the example's pinned take gives no list, until that phrase is unpinned"
+    with scenarios {
+  with_song(["1"], () => {
+    write_file("song.json", example)
+    ran = print_after("{right.repeat(11)}M")
+    expect ran.exit_code == 1
+      and ran.stdout.lines()[1..4] == [
+        "Muted: 12",
+        "There's no comp yet.",
+        "Phrase 14 is pinned to take 12, which is muted. Unpin it, or unmute the take.",
+      ]
+
+    unpinned = print_after("{right.repeat(11)}{down.repeat(13)}p")
+    expect unpinned.exit_code == 0 and not unpinned.stdout.contains("vox_12")
+  })
+}
+
+fn with_two_lines(scene: fn()) {
+  with_song(["1"], () => {
+    write_file("song.json", json.encode(two_lines()))
+    scene()
+  })
+}
+
+test "a phrase is worth singing again while its only good take is muted" with scenarios {
+  with_two_lines(() => {
+    muted = print_after("M").stdout
+    expect muted.contains("Total 13:") and muted.count("b.wav") == 2 and not muted.contains("a.wav")
+    expect muted.ends_with("  1 Verse\n      No unmuted take is rated above 5.\n")
+    unmuted = print_after("M").stdout
+    expect unmuted.contains("Total 17:") and unmuted.ends_with("Nothing needs singing again.\n")
+  })
+}
+
+test "with every take muted, there's no comp, no list and no project" with scenarios {
+  with_two_lines(() => {
+    ran = print_after("M{right}M")
+    expect ran.exit_code == 1
+      and ran.stdout.lines()[1..3] == ["Muted: 1, 2", "There's no comp yet."]
+    expect ran.stdout.count("No unmuted take contains it.") == 2
+    expect_no_project(run_command("--reaper song.json"), "no comp")
+    shown = screen(open("song.json", "Two lines"))
+    expect shown.count("gap") == 2 and not shown.contains("[")
+  })
+}
+
+test "--reaper needs no audio file for a muted take" with scenarios {
+  with_two_lines(() => {
+    _ = print_after("{right}m\t\x15\r")
+    expect_no_project(run_command("--reaper song.json"), "take 2")
+    _ = print_after("{right}M")
+    ran = run_command("--reaper song.json")
+    expect ran.exit_code == 0 and ran.stderr.is_empty()
+    expect ran.stdout.count("<ITEM") == 2 and ran.stdout.count(`FILE "a.wav"`) == 2
+    expect ran.stdout.contains("POSITION 8.000") and ran.stdout.contains("POSITION 28.000")
+  })
+}
+
+test "what's changed in a muted take counts once it's unmuted" with scenarios {
+  with_two_lines(() => {
+    expect print_after("{right}M").stdout.contains("Total 16:")
+    expect print_after("{right}{down}9m\x15late\r").stdout.contains("\nMuted: late\nTotal 16:")
+    expect print_after("{right}s8\rt\r").stdout.contains("\nMuted: late\nTotal 16:")
+    expect saved_song().takes.size == 3 and saved_song().phrases[0].cells[1].cue == 8
+    expect print_after("{right}M").stdout.contains("edit list\nTotal 18:")
+  })
+}
+
+test "a take is still muted when it's the only one left" with scenarios {
+  with_two_lines(() => {
+    expect print_after("{right}M{left}Xy").stdout.contains("\nMuted: 2\nThere's no comp yet.")
+  })
+}
+
+test "M in a new song makes no file" with scenarios {
+  with_song(["1"], () => {
+    program = open("new.json", "Untitled")
+    program.type_text("Mq")
+    expect program.wait_for_exit(5s) == 0 and read_file("new.json") is none
+  })
+}
+
+test "muting is saved by the time that it's shown" with scenarios {
+  with_two_lines(() => {
+    program = open("song.json", "Two lines")
+    press(program, "M", "Take 1, muted")
+    program.signal(:kill)
+    _ = program.wait_for_exit(10s)
+    expect saved_song() == muting(two_lines(), [0])
   })
 }
 

@@ -73,6 +73,13 @@ assert "Total 4302: 4500 in ratings, less 198 for 99 splices" in printed("large.
 assert "Total 4301" in type_into("large.json", "8q")
 assert os.listdir(home) == []
 
+# Without take 1, its five phrases are 1s from take 2. With every take muted, there's no comp.
+shutil.copy("large.json", "muted.json")
+assert "Total 4264" in type_into("muted.json", "Mq") and "\nMuted: 1\n" in printed("muted.json")
+output = type_into("muted.json", "\x1b[CM" * 99 + "q")
+assert "Muted: " + ", ".join(take["name"] for take in takes) in output, output[-1000:]
+assert output.count("No unmuted take contains it.\r\n") == 500
+
 
 def project_of(song):
     with open("backed.json", "w") as file:
