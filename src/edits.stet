@@ -2,6 +2,7 @@
 // before the edit, and `now` the song after it.
 //
 // These are the definitions that the edits are proved against. They never run.
+import ./comp
 import ./form { Subject }
 import ./song { Beats, Cell, Phrase, Rating, Song, Take }
 
@@ -27,6 +28,14 @@ pub spec fn toggles_mute(was: Song, now: Song, source: Size) -> Bool {
   changes_only_take(was, now, source)
     and now.takes[source] == Take { ..was.takes[source], status: now.takes[source].status }
     and now.takes[source].status != was.takes[source].status
+}
+
+// Muting a take and unmuting it leaves the song and its comp just as they were.
+pub proof fn muting_loses_nothing(was: Song, muted: Song, now: Song, source: Size) {
+  require toggles_mute(was, muted, source), toggles_mute(muted, now, source)
+
+  claim now == was
+  claim comp.best(now) == comp.best(was)
 }
 
 // The new phrase is in no take, and is held only if it's inside a held note. If it comes last, no

@@ -32,6 +32,11 @@ pub fn of_sheet(sheet: Sheet) -> Project {
       and every item in result.items { is_in_place(item, sheet.song, comp.path, result.tempo) }
   }
 
+  // Nothing from a muted take is in it.
+  claim if succeeds {
+    every item in result.items { sheet.song.takes[item.clip.source].status is none }
+  }
+
   song = sheet.song
   tempo = song.backing_tempo else fail NoProject {
     reasons: ["The song needs a backing tempo. Open it, and set one with c."],

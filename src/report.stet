@@ -45,6 +45,11 @@ fn edit_list_lines(sheet: Sheet, room: Int?) -> (List<Text>, Bool) {
 }
 
 pub fn edit_list_of(sheet: Sheet) -> (Comp, EditList) {
+  // Nothing from a muted take is in the list.
+  claim if succeeds {
+    every entry in result.1.entries { sheet.song.takes[entry.clip.source].status is none }
+  }
+
   song = sheet.song
   if song.phrases.is_empty() { fail NoList { reasons: ["There are no phrases yet."] } }
   comp = sheet.comp else fail NoList { reasons: why_no_comp(sheet) }

@@ -142,6 +142,7 @@ fn reason_to_retake(
 ) -> Reason? {
   require at < song.phrases.size
   proved require is_recorded == not rules.is_missing(song, at)
+  proved require chosen is not some(source) or rules.offers(song, at, source)
   proved require every source in 0..song.takes.size {
     usable.has(source) == suits(song, at, source)
   }
