@@ -116,7 +116,7 @@ pub spec fn removes_take(was: Song, now: Song, source: Size) -> Bool {
 }
 
 // A form changes only what it's about. So none changes a rating, a pin or a held note, or mutes or
-// unmutes a take, and only the one for a start time changes one of those.
+// unmutes a take. Only the one for a start time changes a start time.
 pub spec fn enters_form(was: Song, now: Song, subject: Subject) -> Bool {
   match subject {
     :new_phrase(at) => inserts_phrase(was, now, at)
