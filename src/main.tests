@@ -715,6 +715,78 @@ test "an ordinary session makes no folder, and gives no warning" with scenarios 
   })
 }
 
+const album_song = "album/song.json"
+
+// Opens a fresh example in a folder of its own, and rates three phrases.
+fn rate_example() -> HostProcess {
+  write_file(album_song, example)
+  program = open(album_song, "Harbor")
+  press(program, "123", "till you came again: from")
+  program
+}
+
+const three_ratings: List<List<Int>> = [[1, 7], [2, 7], [3, 5]]
+
+fn remove_file(path: Str) {
+  main_host().edit_disk(disk => { _ = disk.files.swap_remove(path) })
+}
+
+fn has_folder(path: Str) -> Bool { main_host().edit_disk(disk => disk.is_folder(path)) }
+
+test "ratings are rescued if the file is replaced, cut short or loses its folder after them"
+    with scenarios {
+  contents: List<u8>? = each(copy example, copy example[..300], none)
+  (waits, key) = each((true, "q"), (false, "q"), (false, "\x03"))
+  with_song(["1"], () => {
+    program = rate_example()
+    if contents is some(bytes) {
+      write_file(album_song, bytes)
+    } else {
+      remove_file(album_song)
+      main_host().edit_disk(disk => { _ = disk.folders.swap_remove("album") })
+    }
+
+    if waits {
+      press(program, "", "NOT SAVED")
+      expect named_rescue(screen(program)) == 1 and first_ratings(rescue_file(1)) == three_ratings
+    }
+
+    program.type_text(key)
+    expect program.wait_for_exit(5s) == 1 and program.terminal_output().contains(rescue_file(1))
+    expect first_ratings(rescue_file(1)) == three_ratings
+    expect read_file_bytes(album_song) == contents
+  })
+}
+
+test "a file that's removed after the last change is made again" with scenarios {
+  with_song(["1"], () => {
+    program = rate_example()
+    remove_file(album_song)
+    if each(false, true) {
+      expect becomes_true(5s, () => read_file(album_song) is not none)
+    }
+
+    program.type_text("q")
+    expect program.wait_for_exit(5s) == 0 and first_ratings(album_song) == three_ratings
+    expect not has_folder(rescues)
+  })
+}
+
+test "a run that has changed nothing writes nothing, whatever becomes of the file" with scenarios {
+  contents: List<u8>? = each(copy example[..300], none)
+  with_song(["1"], () => {
+    write_file("song.json", example)
+    program = open("song.json", "Harbor")
+    press(program, "{down}m\ru", "nothing to undo")
+    if contents is some(bytes) { write_file("song.json", bytes) } else { remove_file("song.json") }
+    _ = tasks.sleep(5s)
+    expect not screen(program).contains("NOT SAVED")
+    program.type_text("q")
+    expect program.wait_for_exit(5s) == 0 and read_file_bytes("song.json") == contents
+    expect not has_folder(rescues)
+  })
+}
+
 type Which = Int where 0 <= it <= 1
 type Mishap = rate(Which, Rating) | reach_song(Bool) | reach_rescues(Bool) | wait_for_retry
 type Mishaps = List<Mishap> where it.size <= 10
