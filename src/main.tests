@@ -837,6 +837,85 @@ test "a rating is on the disk, unless the screen says that nothing could be writ
   })
 }
 
+// What the producer does, and what another program does to the song's file.
+type Event = rate(Rating) | undo | overwrite(Damage) | remove | wait
+type Damage = another_song | cut_short | emptied
+type Events = List<Event> where it.size <= 8
+type Exit = q | ctrl_c | term | hup | int | quit
+
+fn Damage.contents(self) -> Text {
+  match self {
+    :another_song => json.encode(Song { ..song_of(["1"]), title: "Older" })
+    :cut_short => json.encode(song_of(["1"])).first_bytes(20)
+    :emptied => ""
+  }
+}
+
+fn Exit.stop(self, program: HostProcess) {
+  match self {
+    :q => program.type_text("q")
+    :ctrl_c => program.type_text("\x03")
+    :term => program.signal(:term)
+    :hup => program.signal(:hup)
+    :int => program.signal(:int)
+    :quit => program.signal(:quit)
+  }
+
+  expect program.wait_for_exit(10s) is not none
+}
+
+// `mine` is the song, once the run has changed it. `theirs` is what another program has left in the
+// file, if anything.
+fn expect_nothing_lost(program: HostProcess, mine: Song?, theirs: Text?) {
+  if theirs is not none { expect read_file("song.json") == theirs }
+  rescue = named_rescue(screen(program).replace("\n", ""))
+  expect (rescue is not none) == (mine is not none and theirs is not none)
+  if mine is none {
+    expect not has_folder(rescues)
+  } else {
+    expect song_in(rescue.map(number => rescue_file(number)) else "song.json") == mine
+  }
+}
+
+test "whenever the file is changed, both versions are on the disk after 5 s, and after any exit" (
+  events: Events,
+  exit: Exit,
+) with scenarios {
+  with_song(["1"], () => {
+    program = open("song.json")
+    var ratings: List<Rating> = [1], mine: Song? = none, theirs: Text? = none
+    for event in events {
+      match event {
+        :rate(rating) => if ratings.last() != rating {
+          ratings.push(rating)
+          press(program, "{rating}", "[{rating}]")
+          mine = song_of(["{rating}"])
+        }
+        :undo => if ratings is [.., earlier, _] {
+          press(program, "u", "[{earlier}]")
+          mine = song_of(["{earlier}"])
+          ratings.truncate(ratings.size - 1)
+        }
+        :overwrite(damage) => {
+          write_file("song.json", damage.contents())
+          theirs = damage.contents()
+        }
+        :remove => {
+          remove_file("song.json")
+          theirs = none
+        }
+        :wait => {
+          _ = tasks.sleep(5s)
+          expect_nothing_lost(program, mine, theirs)
+        }
+      }
+    }
+
+    exit.stop(program)
+    expect_nothing_lost(program, mine, theirs)
+  })
+}
+
 test "a slip in a start time is warned of, and the list is still given" with scenarios {
   (typed, times, warnings): (Str, Str, List<Text>) = each(
     (

@@ -59,6 +59,16 @@ pub fn SongFile.still_holds(edit self, song: Song) -> Bool {
 
 // Saves the song, unless the file has it already. It won't replace what someone else has written.
 pub fn SongFile.save(edit self, song: Song) {
+  // It never goes by memory: this very call has written the file, or read back what it last held.
+  claim if succeeds {
+    (any io.update(path: path) returned _ { path.display() == @path.display() })
+      or any io.read(path, _) returned contents {
+        path.display() == @path.display()
+          and old @seen == contents
+          and old @saved == Frozen.of(song)
+      }
+  }
+
   if @saved is some(saved) and saved.value == song { return }
 
   bytes = "{json.pretty(json.encode(song))}\n".into_bytes()
