@@ -16,7 +16,8 @@ A *comp* is the producer's word for the path: one take for each phrase.
 6. The edit list is the highlighted comp: every phrase once, in order, at its take's own times.
 7. My ratings aren't lost: not by a crash, a slip of a key, or a second copy of the program.
 8. A rating that I've made is on the disk, in the song or in a rescue file, unless the screen says
-   that neither could be written.
+   that neither could be written. If another program changes or removes the file, that's so again
+   within 5 seconds, and on quitting. What that program wrote is never replaced.
 9. A run never replaces another run's rescue file, and never deletes one.
 10. Every suspect clip is named, and no other. A clip is suspect if its In comes before the start or
     the end of any earlier phrase that its take contains, chosen or not. An equal time is fine.
@@ -84,8 +85,11 @@ Times and retakes
 
 The file and exit codes
 - A file that isn't a valid song is refused and left alone. A new one is made at the first change.
-- A save also fails if another program has changed the file. It's retried at each change, every
-  2 seconds and on quitting, and so is the rescue file.
+- A save also fails if another program has changed the file, even only its layout. The banner goes
+  if the file is put back as this run last saw it.
+- From a run's first change on, even if that's undone, the song is saved at each change, every
+  2 seconds and on quitting, and so is the rescue file if that fails. A file that has it already is
+  only read.
 - A run takes a second rescue file if its first is edited, or is removed and its number is reused.
 - A rescue file that's removed while its run still needs it is made again, under the same name. A
   run knows its file by its contents.

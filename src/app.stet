@@ -48,6 +48,9 @@ spec fn adds_version(was: [Version], now: [Version], song: Song) -> Bool {
 
 pub fn App.new(take song: Song) -> App { App { sheet: Frozen.of(Sheet.new(song)) } }
 
+// Whether this run has changed the song, even if that's been undone since.
+pub fn App.was_edited(self) -> Bool { @revision != 0 }
+
 // Whether the cursor is on a cell, as it is unless the table is empty.
 pub fn App.has_cell(self) -> Bool {
   @cursor.at < @sheet.song.phrases.size and @cursor.source < @sheet.song.takes.size

@@ -38,32 +38,40 @@ Options is cli.Cli { file as "FILE" }
 // How long the program has to finish after a signal such as SIGTERM.
 const time_to_stop = 5s
 
-const save_retry_interval = 2s
+// How often a failed save is tried again, and a saved song's file is checked.
+const save_interval = 2s
 
 // Why the latest save failed, and what became of the song.
 data Unsaved { problem: Text, outcome: rescue.Outcome }
 
 type State { app: App, file: SongFile, rescue: Rescue = Rescue.new(), unsaved: Unsaved? = none }
 
-// Saves the song to its own file, or else to the rescue file.
+// Once the song has been changed, makes sure that it's in its own file, or else in the rescue file.
 fn State.save(edit self) {
-  // Either this very version was saved, or it went to the rescue, whose answer is what's shown.
-  claim match @unsaved {
-    none => SongFile.save(song: @app.sheet.song) returned _
-    some(unsaved) => Rescue.save(song: @app.sheet.song) returned unsaved.outcome
+  // A run that has changed nothing writes nothing. In any other, either this very version was
+  // saved, or it went to the rescue, whose answer is what's shown.
+  claim if @app.revision == 0 {
+    SongFile.save never called and Rescue.save never called
+  } else {
+    match @unsaved {
+      none => SongFile.save(song: @app.sheet.song) returned _
+      some(unsaved) => Rescue.save(song: @app.sheet.song) returned unsaved.outcome
+    }
   }
 
+  if not @app.was_edited() { return }
   @unsaved = none
   @file.save(@app.sheet.song) catch e {
     @unsaved = Unsaved { problem: "{e}", outcome: @rescue.save(@app.sheet.song) }
   }
 }
 
-// Saves each change as it's made. The work goes on after a failure, and the save is tried again.
+// Saves each change as it's made, and again from then on, since a save may fail and another program
+// may change the file. The work goes on after a failure.
 fn autosave(edit state: State) {
   has_changed = ui.has_changed("song", "{state.app.revision}")
-  is_retry_due = state.unsaved is not none and ui.every("retry", save_retry_interval)
-  if has_changed or is_retry_due { state.save() }
+  is_due = state.app.was_edited() and ui.every("save", save_interval)
+  if has_changed or is_due { state.save() }
   if state.unsaved is some(unsaved) { view.unsaved_banner(unsaved.problem, unsaved.outcome) }
 }
 
@@ -134,15 +142,21 @@ fn main() -> u8 {
   if options.print { return print_report(state.app) }
   if options.reaper { return print_project(state.app) }
 
-  ending = run_on_screen(edit state) catch e { return complain("can't use the terminal: {e}") }
+  // The song is saved even if the terminal has failed.
+  ending: ui.Ending? = run_on_screen(edit state) catch e {
+    _ = complain("can't use the terminal: {e}")
+    none
+  }
+
   state.save()
   if state.unsaved is some(unsaved) { return complain_of_unsaved(unsaved, state.app) }
 
   match ending {
-    :quit => {
+    some(:quit) => {
       _ = print_report(state.app)  // It's no failure to quit before the table is finished.
       0
     }
-    :interrupted => 130  // as a shell reports Ctrl-C
+    some(:interrupted) => 130  // as a shell reports Ctrl-C
+    none => 1
   }
 }

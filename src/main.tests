@@ -758,6 +758,19 @@ test "ratings are rescued if the file is replaced, cut short or loses its folder
   })
 }
 
+test "a replaced file is noticed behind a form, a question or a page, and so is its return"
+    with scenarios {
+  with_song(["1"], () => {
+    program = rate_example()
+    press(program, each("m", "x", "e"), "Esc")
+    mine = read_file(album_song) else panic("it's saved")
+    write_file(album_song, example)
+    press(program, "", "rescue-1.json")
+    write_file(album_song, mine)
+    expect becomes_true(5s, () => not screen(program).contains("NOT SAVED"))
+  })
+}
+
 test "a file that's removed after the last change is made again" with scenarios {
   with_song(["1"], () => {
     program = rate_example()

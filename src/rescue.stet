@@ -30,7 +30,7 @@ pub fn Rescue.save(edit self, song: Song) -> Outcome {
 }
 
 fn Rescue.write(edit self, song: Song) -> Path {
-  if edit @file is some(file) and file.still_holds(song) { return file.path }
+  if @file is some(file) and file.still_holds(song) { return file.path }
 
   // Unlike `io.make_folders`, this won't make a home folder that's missing.
   folder = settings.path("HOME/best-take-rescues") else fail NoHome {}

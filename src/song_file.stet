@@ -33,7 +33,7 @@ pub ChangedElsewhere is Shown {
 // A file that isn't there yet is a new song, and is made at the first change.
 pub fn open(path: Path) -> (SongFile, Song) {
   bytes = io.read(path) catch io.Error { reason: :missing, .. } {
-    return (SongFile { path, saved: Frozen.of(Song {}) }, Song {})
+    return (SongFile.new(path), Song {})
   }
 
   song = json.decode_saved<Song>(bytes) catch e {
@@ -50,11 +50,8 @@ pub fn SongFile.new(take path: Path) -> SongFile { SongFile { path, saved: none 
 pub fn SongFile.is_new(self) -> Bool { @seen is none }
 
 // Whether this is the song that was last saved, and the file hasn't been changed or removed since.
-// If it has, the next save won't count on what it held.
-pub fn SongFile.still_holds(edit self, song: Song) -> Bool {
-  is_intact = (@seen == io.read(@path)) catch _ { false }
-  if not is_intact { @saved = none }
-  @saved is some(saved) and saved.value == song
+pub fn SongFile.still_holds(self, song: Song) -> Bool {
+  @saved is some(saved) and saved.value == song and ((@seen == io.read(@path)) catch _ { false })
 }
 
 // Saves the song, unless the file has it already. It won't replace what someone else has written.
@@ -69,7 +66,7 @@ pub fn SongFile.save(edit self, song: Song) {
       }
   }
 
-  if @saved is some(saved) and saved.value == song { return }
+  if @still_holds(song) { return }
 
   bytes = "{json.pretty(json.encode(song))}\n".into_bytes()
   @saved = none

@@ -19,7 +19,7 @@ home = os.environ["HOME"] = os.path.abspath("home")
 os.mkdir(home)
 
 
-def type_into(file, keys, once_open=lambda: None, close_at=None, exit_code=0):
+def type_into(file, keys, once_open=lambda: None, close_at=None, before_close=lambda: None, exit_code=0):
     """Runs the program to its end, and returns all that it wrote. The terminal is closed as soon as
     it shows `close_at`."""
     keyboard, terminal = pty.openpty()
@@ -40,6 +40,7 @@ def type_into(file, keys, once_open=lambda: None, close_at=None, exit_code=0):
                 once_open()
                 os.write(keyboard, keys.encode())
                 keys = ""
+        before_close()
         os.close(keyboard)
         assert program.wait(10) == exit_code, (program.returncode, output)
     finally:
@@ -118,6 +119,18 @@ lose_folder("6", close_at="rescue-2.json", exit_code=-signal.SIGHUP)
 assert sorted(os.listdir(rescues)) == ["rescue-1.json", "rescue-2.json"]
 assert "Total 4300" in printed(os.path.join(rescues, "rescue-1.json"))
 assert "Total 4299" in printed(os.path.join(rescues, "rescue-2.json"))
+
+# So is one that was saved, if an older copy replaces the file just as the terminal is closed.
+shutil.copy("large.json", "replaced.json")
+type_into(
+    "replaced.json",
+    "5",
+    close_at="[5]",
+    before_close=lambda: shutil.copy("large.json", "replaced.json"),
+    exit_code=-signal.SIGHUP,
+)
+assert "Total 4301" in printed("replaced.json")
+assert "Total 4298" in printed(os.path.join(rescues, "rescue-3.json"))
 
 del os.environ["HOME"]
 output = lose_folder("7", close_at="no rescue file", exit_code=-signal.SIGHUP)
