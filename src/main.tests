@@ -951,6 +951,43 @@ test "a slip in a start time is warned of, and the list is still given" with sce
   })
 }
 
+// The printed list's rows, each as its phrases, take, In, Out and At.
+fn clips_in(printed: Str) -> List<Text> {
+  lines = printed.lines().filter(line => line.count(":") == 3 and not line.starts_with("Check"))
+  lines.map(line => {
+    words = line.words().list()
+    (words[..2] + words.filter(word => word.has(':'))).join(" ")
+  })
+}
+
+test "a line that's sung again alone is warned of, until it has a start time" with scenarios {
+  to_phrase_9 = "{right.repeat(12)}{down.repeat(8)}"
+  with_song(["1"], () => {
+    write_file("song.json", example)
+    _ = print_after("t\t\t\t\x1592\r{down.repeat(8)}9")
+    ran = print_after("{to_phrase_9}p")
+    expect ran.exit_code == 0 and ran.stdout.contains("Total 123:")
+    expect clips_in(ran.stdout).has("9 13 0:36.522 0:41.739 0:36.522")
+    expect warnings_in(ran.stdout)
+      == ["Check take 13: phrase 9 is timed through phrase 1, which the take lacks."]
+
+    timed = print_after("{to_phrase_9}s0:01.5\r").stdout
+    expect clips_in(timed).has("9 13 0:01.500 0:06.717 0:36.522") and warnings_in(timed).is_empty()
+  })
+}
+
+test "clearing a rating moves no clip, but one that's timed through it is warned of"
+    with scenarios {
+  with_song(["1"], () => {
+    write_file("song.json", example)
+    before = run_command("--print song.json").stdout
+    after = print_after("{right.repeat(3)}{down}0").stdout
+    expect clips_in(after) == clips_in(before) and clips_in(after).size == 5
+    expect warnings_in(after)
+      == ["Check take 4: phrase 4 is timed through phrase 2, which the take lacks."]
+  })
+}
+
 test "removing a phrase says that later times may move up, and they do" with scenarios {
   with_song(["1"], () => {
     write_file("song.json", example)
