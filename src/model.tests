@@ -46,6 +46,20 @@ pub fn not_yet_over(song: Song, at: Size, source: Size) -> List<Size> {
   found
 }
 
+// The phrases that a take lacks, but whose beats are in the count to this one's start. They're
+// found by lengthening each in turn, and seeing whether that start moves.
+pub fn lacked_on_the_way(song: Song, at: Size, source: Size) -> List<Size> {
+  var found = List<Size>()
+  for other, phrase in song.phrases {
+    if phrase.cells[source].rating is not none { continue }
+    var changed = copy song
+    changed.phrases[other].beats = if phrase.beats < 100 { 200 } else { 1 }
+    if start_of(changed, at, source) != start_of(song, at, source) { found.push(other) }
+  }
+
+  found
+}
+
 // Where the singing of a phrase starts on the backing track.
 pub fn place_of(song: Song, at: Size, tempo: Tempo) -> Int {
   rests = song.phrases[..at + 1].sum(phrase => rest_before(phrase))

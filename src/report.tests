@@ -310,7 +310,31 @@ fn song_with_slips(seed: u64) -> Song {
   song
 }
 
-test "every suspect clip is named after Length, in order, and no other" (
+// The Check lines that this path should have.
+fn expected_checks(song: Song, path: [Size]) -> List<Text> {
+  var expected = List<Text>()
+  for at, source in path {
+    check = "Check take {source + 1}:"
+    if model.begins_clip(song, path, at) {
+      if model.not_yet_over(song, at, source).min() is some(earlier) {
+        start = timing.text(model.start_of(song, at, source))
+        expected.push(
+          "{check} phrase {at + 1} starts at {start}, before phrase {earlier + 1} is over."
+        )
+      }
+
+      if model.lacked_on_the_way(song, at, source).min() is some(lacked) {
+        expected.push(
+          "{check} phrase {at + 1} is timed through phrase {lacked + 1}, which the take lacks."
+        )
+      }
+    }
+  }
+
+  expected
+}
+
+test "every Check line that's called for is given after Length, in order, and no other" (
   seed: u64,
   is_backed: Bool,
 ) {
@@ -328,16 +352,7 @@ test "every suspect clip is named after Length, in order, and no other" (
   }
 
   path = (Sheet(song).comp else panic("a list has a comp")).path
-  var expected = List<Text>()
-  for at, source in path {
-    if not model.begins_clip(song, path, at) { continue }
-    earlier = model.not_yet_over(song, at, source).min() else continue
-    start = timing.text(model.start_of(song, at, source))
-    expected.push(
-      "Check take {source + 1}: phrase {at + 1} starts at {start}, before phrase {earlier + 1} is over."
-    )
-  }
-
+  expected = expected_checks(song, path)
   lines = report.text.lines().filter(line => not line.is_empty()).map(line => Text(line))
   length = lines.find_where(line => line.starts_with("Length")) else panic("a list has a length")
   retakes = lines.find_where(line => line.ends_with("singing again") or line.starts_with("Nothing"))
