@@ -19,8 +19,10 @@ A *comp* is the producer's word for the path: one take for each phrase.
    that neither could be written. If another program changes or removes the file, that's so again
    within 5 seconds, and on quitting. What that program wrote is never replaced.
 9. A run never replaces another run's rescue file, and never deletes one.
-10. Every suspect clip is named, and no other. A clip is suspect if its In comes before the start or
-    the end of any earlier phrase that its take contains, chosen or not. An equal time is fine.
+10. Every Check line that these call for is given, and no other:
+    - A clip is suspect if its In comes before the start or the end of any earlier phrase that its take
+      contains, chosen or not. An equal time is fine.
+    - A clip's In is counted through a phrase that its take lacks, from the latest start time or 0:00.
 11. With a backing tempo, a clip's At falls on its first phrase's beat in the song, whatever the
     ratings, takes and start times.
 12. The Reaper project has just the list's clips, at the list's places, from their own takes' files.
@@ -68,6 +70,7 @@ Editing
 
 Times and retakes
 - With no start time set, the song starts at 0:00 of a take, even if the take lacks the first phrases.
+- A start time on a phrase that the take lacks still counts, and what follows is timed through it.
 - A phrase ends where the next one starts in that take. If the take lacks the next one, or there's
   none, it runs for its own beats. With a backing tempo, it never runs past its own beats unless it's
   held.

@@ -6,9 +6,15 @@ import ./song { Song }
 import ./timing { Span }
 
 // `span` is the clip's place in its take's recording, and `position` is its place in the comp.
-// If the clip is suspect, `unfinished` is the first earlier phrase of its take that isn't over when
-// it starts.
-pub data Entry { clip: Clip, span: Span, position: Int, unfinished: Size? }
+pub data Entry {
+  clip: Clip,
+  span: Span,
+  position: Int,
+  // If the clip is suspect, the first earlier phrase of its take that isn't over when it starts.
+  unfinished: Size?,
+  // The first phrase that its take lacks, of those that its start is counted through.
+  lacked: Size?,
+}
 
 pub data EditList { entries: List<Entry>, length: Int }
 
@@ -59,6 +65,13 @@ pub fn of_path(song: Song, path: [Size]) -> EditList {
     }
   }
 
+  // So is every clip that's timed through a phrase that its take lacks, and no other.
+  claim if succeeds {
+    every entry in result.entries {
+      timing.is_first_lacked(entry.lacked, song, entry.clip.first, entry.clip.source)
+    }
+  }
+
   // No part of a recording is used twice, or out of its order, without a warning.
   claim if succeeds { are_marked_or_in_order(result.entries) }
 
@@ -77,6 +90,7 @@ pub fn of_path(song: Song, path: [Size]) -> EditList {
   if not backward.is_empty() { fail RunsBackward { phrases: backward } }
 
   finishes = List.filled_by(song.takes.size, source => finish_times(song, source, spans[source]))
+  lacks = List.filled_by(song.takes.size, source => timing.first_lacked(song, source))
   backing = song.backing_tempo.map(tempo => timing.backing_spans(song, tempo))
   cut = clips.of_path(song, path)
   var entries = List<Entry>(), length = 0
@@ -101,8 +115,9 @@ pub fn of_path(song: Song, path: [Size]) -> EditList {
     }
 
     unfinished = first_unfinished(song, clip, span.start, finishes[clip.source])
+    lacked = lacks[clip.source][clip.first]
     position = if backing is some(places) { places[clip.first].start } else { length }
-    entries.push(Entry { clip, span, position, unfinished })
+    entries.push(Entry { clip, span, position, unfinished, lacked })
     length += span.end - span.start
   }
 

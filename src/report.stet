@@ -156,11 +156,26 @@ fn speed(source: Take, backing_tempo: Tempo) -> Text {
   "{percent}%"
 }
 
-// A line for each suspect clip.
+// The Check lines, in the clips' order.
 pub fn warnings(song: Song, list: EditList) -> List<Text> {
-  list.entries.filter_map(entry => entry.unfinished.map(earlier => {
-    "Check take {song.takes[entry.clip.source].name}: phrase {entry.clip.first + 1} starts at {timing.text(entry.span.start)}, before phrase {earlier + 1} is over."
-  }))
+  var lines = List<Text>()
+  for entry in list.entries {
+    check = "Check take {song.takes[entry.clip.source].name}:"
+    number = entry.clip.first + 1
+    if entry.unfinished is some(earlier) {
+      lines.push(
+        "{check} phrase {number} starts at {timing.text(entry.span.start)}, before phrase {earlier + 1} is over."
+      )
+    }
+
+    if entry.lacked is some(lacked) {
+      lines.push(
+        "{check} phrase {number} is timed through phrase {lacked + 1}, which the take lacks."
+      )
+    }
+  }
+
+  lines
 }
 
 pub fn phrase_numbers(first: Size, end: Size) -> Text {

@@ -81,6 +81,14 @@ pub spec fn is_unfinished(song: Song, at: Int, source: Int, time: Int) -> Bool {
     and (time < start_time(song, at, source) or time < end_time(song, at, source))
 }
 
+// Whether a take lacks the phrase `earlier`, and yet the start of phrase `at` is counted through
+// it.
+pub spec fn is_timed_through_lacked(song: Song, at: Int, earlier: Int, source: Int) -> Bool {
+  0 <= earlier < at
+    and not contains(song, earlier, source)
+    and every later in earlier + 1..at + 1 { cue(song, later, source) is none }
+}
+
 // How long the first `count` phrases of a path last, when they're played one after another.
 pub spec fn comp_time(song: Song, path: [Size], count: Int) -> Int {
   if not (0 < count <= path.size) { return 0 }
