@@ -988,6 +988,46 @@ test "clearing a rating moves no clip, but one that's timed through it is warned
   })
 }
 
+// The keys that go from the first cell to this phrase and take, by their numbers, and set its
+// start.
+fn start_keys(phrase: Int, source: Int, time: Str) -> Text {
+  "{down.repeat(phrase - 1)}{right.repeat(source - 1)}s\x15{time}\r"
+}
+
+const backing_of_92 = "c\t\t\t\t\t92\r"
+
+test "a start time that stretches or cuts the phrase before it is warned of, wherever Check lines go"
+    with scenarios {
+  (backing, typed, out, lasts): (Str, Str, Str, Str?) = each(
+    ("", "2:05", "2:05.000", "1:49.685"),
+    ("", "0:15.4", "0:15.400", "0:00.085"),
+    ("", "0:20.5", "0:20.500", none),
+    (backing_of_92, "2:05", "0:20.532", none),
+    (backing_of_92, "0:15.4", "0:15.400", "0:00.085"),
+  )
+  var warnings = List<Text>()
+  if lasts is some(time) {
+    warnings.push("Check take 3: the start time of phrase 4 makes phrase 3 last {time}.")
+  }
+
+  with_song(["1"], () => {
+    write_file("song.json", example)
+    program = open("song.json", "Harbor")
+    press(program, "{backing}{start_keys(4, 3, typed)}e", "Length ")
+    expect warnings_in(screen(program)) == warnings
+    program.type_text("qq")
+    expect program.wait_for_exit(5s) == 0 and warnings_in(screen(program)) == warnings
+
+    ran = run_command("--print song.json")
+    expect ran.exit_code == 0 and warnings_in(ran.stdout) == warnings
+    expect clips_in(ran.stdout)[0] == "1-3 3 0:04.880 {out} 0:00.000"
+    if backing.is_empty() { return }
+
+    project = run_command("--reaper song.json")
+    expect project.exit_code == 0 and warnings_in(project.stderr) == warnings
+  })
+}
+
 test "removing a phrase says that later times may move up, and they do" with scenarios {
   with_song(["1"], () => {
     write_file("song.json", example)

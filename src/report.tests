@@ -82,6 +82,58 @@ test "a clip that starts before an earlier phrase is over is warned of, but not 
   expect not report_of(song).text.contains("Check")
 }
 
+// One take of two phrases that last 4 s. The first starts at 0:10, and the second at `cue`.
+fn two_starts(cue: Cue) -> Song {
+  var song = song_of(["9", "9"])
+  (song.phrases[0].cells[0].cue, song.phrases[1].cells[0].cue) = (10, cue)
+  song
+}
+
+fn checks_of(song: Song) -> List<Text> {
+  report_of(song).text.lines().filter(line => line.starts_with("Check")).map(line => Text(line))
+}
+
+// Each clip's phrases, In, Out and At.
+fn clips_of(song: Song) -> List<Text> {
+  edit_list_of(Sheet(song)).1.entries.map(entry => {
+    times = [entry.span.start, entry.span.end, entry.position].map(time => timing.text(time))
+    "{phrase_numbers(entry.clip.first, entry.clip.end)} {times.join(" ")}"
+  })
+}
+
+test "a phrase may last just half or twice as long as it would, but no less or more" {
+  (cue, checks): (Cue, List<Text>) = each(
+    (12, []),
+    (18, []),
+    (11.999, ["Check take 1: the start time of phrase 2 makes phrase 1 last 0:01.999."]),
+    (18.001, ["Check take 1: the start time of phrase 2 makes phrase 1 last 0:08.001."]),
+  )
+  expect checks_of(two_starts(cue)) == checks and clips_of(two_starts(cue)).size == 1
+}
+
+test "a note that's held through a rest would last through it with no start time too" {
+  var song = Song { ..two_starts(30.3), backing_tempo: 120 }
+  (song.phrases[0].is_held, song.phrases[1].rest) = (true, 32)
+  expect clips_of(song) == ["1-2 0:10.000 0:34.300 0:00.000"] and checks_of(song).is_empty()
+  song.phrases[1].cells[0].cue = 14
+  expect checks_of(song)
+    == ["Check take 1: the start time of phrase 2 makes phrase 1 last 0:04.000."]
+}
+
+test "a clip's lines say that it's suspect, then what it's timed through, then what's distorted" {
+  var song = song_of(["1 9", "1 9", ". 9", "9 .", "9 .", "9 ."])
+  cues: [Cue?; 6] = [100, none, 0, none, 5, 50]
+  for at, cue in cues { song.phrases[at].cells[0].cue = cue }
+  song.phrases[1].cells[1].cue = 1
+  expect checks_of(song) == [
+    "Check take 2: the start time of phrase 2 makes phrase 1 last 0:01.000.",
+    "Check take 1: phrase 4 starts at 0:04.000, before phrase 1 is over.",
+    "Check take 1: phrase 4 is timed through phrase 3, which the take lacks.",
+    "Check take 1: the start time of phrase 5 makes phrase 4 last 0:01.000.",
+    "Check take 1: the start time of phrase 6 makes phrase 5 last 0:45.000.",
+  ]
+}
+
 test "a phrase that rounds to no time at all isn't blamed on the start times" {
   var song = song_of(["9", "9"])
   song.takes[0].tempo = 1000
