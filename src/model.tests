@@ -60,6 +60,19 @@ pub fn lacked_on_the_way(song: Song, at: Size, source: Size) -> List<Size> {
   found
 }
 
+pub fn length_of(song: Song, at: Size, source: Size) -> Int {
+  end_of(song, at, source) - start_of(song, at, source)
+}
+
+// Whether a phrase lasts under half, or over twice, as long as it does once the next one's start
+// time is cleared.
+pub fn is_distorted(song: Song, at: Size, source: Size) -> Bool {
+  var cleared = copy song
+  if at + 1 < song.phrases.size { cleared.phrases[at + 1].cells[source].cue = none }
+  (length, usual) = (length_of(song, at, source), length_of(cleared, at, source))
+  2 * length < usual or length > 2 * usual
+}
+
 // Where the singing of a phrase starts on the backing track.
 pub fn place_of(song: Song, at: Size, tempo: Tempo) -> Int {
   rests = song.phrases[..at + 1].sum(phrase => rest_before(phrase))

@@ -340,10 +340,11 @@ test "every column of the printed list is the model's, unless a phrase runs back
   (rows, length) = expected_rows(song, comp.path)
   expect printed_rows(report.text) == rows
   expect report.text.contains("\nLength {timing.text(length)}\n")
+  expect checks_of(song) == expected_checks(song, comp.path)
 }
 
 // Three takes of phrases that last 4 s, with free splices, so that there are many clips. Some start
-// times are on a multiple of that, in any order, or a millisecond to either side. Sketches almost
+// times are on a multiple of 2 s, in any order, or a millisecond to either side. Sketches almost
 // never have both a list and a suspect clip.
 fn song_with_slips(seed: u64) -> Song {
   var rng = random.new(seed)
@@ -351,7 +352,7 @@ fn song_with_slips(seed: u64) -> Song {
   song.costs.splice = 0
   for at in 0..song.phrases.size {
     for source in 0..3 {
-      ms = 4000 * rng.below(at + 3) + rng.below(3) - 1
+      ms = 2000 * rng.below(2 * at + 6) + rng.below(3) - 1
       song.phrases[at].cells[source] = Cell {
         rating: if rng.below(5) == 0 { none } else { Rating.of(1 + rng.below(9)) },
         cue: if rng.below(3) == 0 { Cue.of(Seconds.units(ms)) } else { none },
@@ -380,6 +381,13 @@ fn expected_checks(song: Song, path: [Size]) -> List<Text> {
           "{check} phrase {at + 1} is timed through phrase {lacked + 1}, which the take lacks."
         )
       }
+    }
+
+    if model.is_distorted(song, at, source) {
+      length = timing.text(model.length_of(song, at, source))
+      expected.push(
+        "{check} the start time of phrase {at + 2} makes phrase {at + 1} last {length}."
+      )
     }
   }
 
