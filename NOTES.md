@@ -23,6 +23,8 @@ A *comp* is the producer's word for the path: one take for each phrase.
     - A clip is suspect if its In comes before the start or the end of any earlier phrase that its take
       contains, chosen or not. An equal time is fine.
     - A clip's In is counted through a phrase that its take lacks, from the latest start time or 0:00.
+    - A chosen phrase lasts under half, or over twice, as long as it would with no start time on the
+      next. Both lengths are between rounded times, and just half or twice is fine.
 11. With a backing tempo, a clip's At falls on its first phrase's beat in the song, whatever the
     ratings, takes and start times.
 12. The Reaper project has just the list's clips, at the list's places, from their own takes' files.

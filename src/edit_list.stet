@@ -14,7 +14,12 @@ pub data Entry {
   unfinished: Size?,
   // The first phrase that its take lacks, of those that its start is counted through.
   lacked: Size?,
+  distortions: List<Distortion>,
 }
+
+// A phrase that the next one's start time makes last under half, or over twice, as long as it
+// would.
+pub data Distortion { at: Size, length: Int }
 
 pub data EditList { entries: List<Entry>, length: Int }
 
@@ -72,6 +77,11 @@ pub fn of_path(song: Song, path: [Size]) -> EditList {
     }
   }
 
+  // So is every chosen phrase that the next one's start time distorts, and no other.
+  claim if succeeds {
+    every entry in result.entries { are_distortions(entry.distortions, song, entry.clip) }
+  }
+
   // No part of a recording is used twice, or out of its order, without a warning.
   claim if succeeds { are_marked_or_in_order(result.entries) }
 
@@ -91,6 +101,7 @@ pub fn of_path(song: Song, path: [Size]) -> EditList {
 
   finishes = List.filled_by(song.takes.size, source => finish_times(song, source, spans[source]))
   lacks = List.filled_by(song.takes.size, source => timing.first_lacked(song, source))
+  counted = List.filled_by(song.takes.size, source => timing.counted_lengths(song, source))
   backing = song.backing_tempo.map(tempo => timing.backing_spans(song, tempo))
   cut = clips.of_path(song, path)
   var entries = List<Entry>(), length = 0
@@ -116,14 +127,47 @@ pub fn of_path(song: Song, path: [Size]) -> EditList {
 
     unfinished = first_unfinished(song, clip, span.start, finishes[clip.source])
     lacked = lacks[clip.source][clip.first]
+    distortions = distortions_in(song, clip, spans[clip.source], counted[clip.source])
     position = if backing is some(places) { places[clip.first].start } else { length }
-    entries.push(Entry { clip, span, position, unfinished, lacked })
+    entries.push(Entry { clip, span, position, unfinished, lacked, distortions })
     length += span.end - span.start
   }
 
   proof unmarked_clips_are_in_order(song, path, entries)
   if backing is some(places) and places.last() is some(last) { length = last.end }
   EditList { entries, length }
+}
+
+fn distortions_in(song: Song, clip: Clip, spans: [Span], counted: [Int]) -> List<Distortion> {
+  proved require clip.first <= clip.end <= spans.size and counted.size == spans.size
+  proved require timing.are_spans(spans, song, clip.source)
+  proved require every at, length in counted {
+    length == rules.counted_length(song, at, clip.source)
+  }
+
+  claim are_distortions(result, song, clip)
+
+  var found = List<Distortion>()
+  for at in clip.first..clip.end {
+    invariant are_distortions(found, song, Clip { ..clip, end: at })
+
+    length = spans[at].end - spans[at].start
+    if 2 * length < counted[at] or length > 2 * counted[at] {
+      found.push(Distortion { at, length })
+    }
+  }
+
+  found
+}
+
+// Whether these are just the clip's distorted phrases, in order, with their lengths.
+pub spec fn are_distortions(found: [Distortion], song: Song, clip: Clip) -> Bool {
+  found.map(one => Int(one.at))
+      == range_list(clip.first, clip.end).filter(at => rules.is_distorted(song, at, clip.source))
+    and every one in found {
+      one.length
+        == rules.end_time(song, one.at, clip.source) - rules.start_time(song, one.at, clip.source)
+    }
 }
 
 fn first_unfinished(song: Song, clip: Clip, start: Int, finishes: [Int]) -> Size? {
@@ -141,10 +185,7 @@ fn first_unfinished(song: Song, clip: Clip, start: Int, finishes: [Int]) -> Size
 // contains. These never go down, so they can be searched by halves.
 fn finish_times(song: Song, source: Size, spans: [Span]) -> List<Int> {
   proved require spans.size == song.phrases.size
-  proved require every at, span in spans {
-    span.start == rules.start_time(song, at, source)
-      and span.end == rules.end_time(song, at, source)
-  }
+  proved require timing.are_spans(spans, song, source)
 
   claim result.size == spans.size and are_finish_times(result, song, source)
 
@@ -232,6 +273,16 @@ proof fn a_clip_lasts_as_long_as_its_phrases(
   if first + 1 < end {
     a_clip_lasts_as_long_as_its_phrases(song, path, source, first, end - 1)
   }
+}
+
+// A warning never blames a start time that isn't set, or that's on a phrase that the take lacks.
+pub proof fn only_a_start_time_distorts(song: Song, at: Size, source: Size) {
+  require at < song.phrases.size, source < song.takes.size
+  require rules.cue(song, at + 1, source) is none or not rules.contains(song, at + 1, source)
+
+  claim rules.end_time(song, at, source) - rules.start_time(song, at, source)
+    == rules.counted_length(song, at, source)
+  claim not rules.is_distorted(song, at, source)
 }
 
 // An earlier clip ends with a phrase that its take contains, so an unmarked clip starts after that.

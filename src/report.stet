@@ -173,6 +173,13 @@ pub fn warnings(song: Song, list: EditList) -> List<Text> {
         "{check} phrase {number} is timed through phrase {lacked + 1}, which the take lacks."
       )
     }
+
+    for distortion in entry.distortions {
+      edit_list.Distortion { at, length } = distortion
+      lines.push(
+        "{check} the start time of phrase {at + 2} makes phrase {at + 1} last {timing.text(length)}."
+      )
+    }
   }
 
   lines

@@ -89,6 +89,25 @@ pub spec fn is_timed_through_lacked(song: Song, at: Int, earlier: Int, source: I
     and every later in earlier + 1..at + 1 { cue(song, later, source) is none }
 }
 
+// How long a phrase would last with no start time on the next: its own beats, and any rest that a
+// note is held through.
+pub spec fn counted_length(song: Song, at: Int, source: Int) -> Int {
+  held_rest = if is_tied_to_next(song, at) and contains(song, at + 1, source) {
+    rest(song, at + 1)
+  } else {
+    0
+  }
+
+  before = beats_since_cue(song, at, source)
+  duration(song, source, before + beats(song, at) + held_rest) - duration(song, source, before)
+}
+
+// Whether a phrase lasts under half, or over twice, as long as that.
+pub spec fn is_distorted(song: Song, at: Int, source: Int) -> Bool {
+  lasts = end_time(song, at, source) - start_time(song, at, source)
+  2 * lasts < counted_length(song, at, source) or lasts > 2 * counted_length(song, at, source)
+}
+
 // How long the first `count` phrases of a path last, when they're played one after another.
 pub spec fn comp_time(song: Song, path: [Size], count: Int) -> Int {
   if not (0 < count <= path.size) { return 0 }

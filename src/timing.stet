@@ -14,11 +14,7 @@ pub data Span { start: Int, end: Int }
 pub fn spans(song: Song, source: Size) -> List<Span> {
   require source < song.takes.size
 
-  claim result.size == song.phrases.size
-  claim every at, span in result {
-    span.start == rules.start_time(song, at, source)
-      and span.end == rules.end_time(song, at, source)
-  }
+  claim result.size == song.phrases.size and are_spans(result, song, source)
 
   // A phrase starts just when the producer said that it does, and never before the recording.
   claim every at, span in result {
@@ -67,6 +63,42 @@ pub fn spans(song: Song, source: Size) -> List<Span> {
   }
 
   found
+}
+
+pub spec fn are_spans(found: [Span], song: Song, source: Size) -> Bool {
+  every at, span in found {
+    span.start == rules.start_time(song, at, source)
+      and span.end == rules.end_time(song, at, source)
+  }
+}
+
+// How long each phrase would last with no start time on the next one.
+pub fn counted_lengths(song: Song, source: Size) -> List<Int> {
+  require source < song.takes.size
+
+  claim result.size == song.phrases.size
+  claim every at, length in result { length == rules.counted_length(song, at, source) }
+
+  tempo = song.takes[source].tempo
+  var found = List<Int>(), hundredths = 0
+  for at, phrase in song.phrases {
+    invariant hundredths == rules.beats_since_cue(song, at - 1, source) + rules.beats(song, at - 1)
+
+    hundredths += phrase.rest?.units else 0
+    if phrase.cells[source].cue is not none { hundredths = 0 }
+    start = duration(hundredths, tempo)
+    hundredths += phrase.beats.units
+    found.push(duration(hundredths + held_rest(song, at, source), tempo) - start)
+  }
+
+  found
+}
+
+// The hundredths of a beat of rest that this phrase's last note is held through.
+fn held_rest(song: Song, at: Size, source: Size) -> Int {
+  next = song.phrases.get(at + 1) else return 0
+  if not song.phrases[at].is_held or next.cells[source].rating is none { return 0 }
+  next.rest?.units else 0
 }
 
 // For each phrase, the first one that the take lacks of those that its start is counted through.
