@@ -1028,6 +1028,44 @@ test "a start time that stretches or cuts the phrase before it is warned of, whe
   })
 }
 
+test "a chorus may be used twice from one take, unless a note is held into it" with scenarios {
+  warnings: List<Text> = ["Check take 12: phrase 15 starts at 0:27.932, before phrase 7 is over."]
+  with_song(["1"], () => {
+    write_file("song.json", example)
+    ran = print_after(start_keys(15, 12, "0:27.932"))
+    expect ran.exit_code == 0 and warnings_in(ran.stdout) == warnings
+    expect ran.stdout.contains("Total 121: 129 in ratings, less 8 for 4 splices")
+    expect ran.stdout.contains("""
+      14       12    vox_12.wav  1:03.677  1:08.783  1:02.609     3  and never said
+      15-16    12    vox_12.wav  0:27.932  0:40.698  1:07.715        Harbor lights (…
+
+      Length 1:20.481
+      """)
+
+    if each(false, true) {
+      expect clips_in(print_after(backing_of_92).stdout)[5] == "15-16 12 0:27.932 0:40.698 1:07.826"
+      project = run_command("--reaper song.json")
+      expect project.exit_code == 0 and project.stdout.count("<ITEM") == 6
+      expect warnings_in(project.stderr) == warnings
+    }
+
+    held = print_after("{down.repeat(13)}h")
+    expect held.exit_code == 1 and not held.stdout.contains("Length")
+    expect held.stdout.contains(
+      "In take 12, phrase 14 would start at 1:03.677 and end at 0:27.932. Correct the start times."
+    )
+  })
+}
+
+test "going back in a take, for a phrase that isn't chosen, changes nothing" with scenarios {
+  with_song(["1"], () => {
+    write_file("song.json", example)
+    before = run_command("--print song.json")
+    expect print_after(start_keys(4, 3, "0:02.05")) == before and before.exit_code == 0
+    expect saved_song().phrases[3].cells[2].cue == 2.05
+  })
+}
+
 test "removing a phrase says that later times may move up, and they do" with scenarios {
   with_song(["1"], () => {
     write_file("song.json", example)

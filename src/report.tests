@@ -111,6 +111,14 @@ test "a phrase may last just half or twice as long as it would, but no less or m
   expect checks_of(two_starts(cue)) == checks and clips_of(two_starts(cue)).size == 1
 }
 
+test "a phrase that starts just when the one before does is a second clip, and is suspect" {
+  expect clips_of(two_starts(10))
+    == ["1 0:10.000 0:14.000 0:00.000", "2 0:10.000 0:14.000 0:04.000"]
+  expect checks_of(two_starts(10))
+    == ["Check take 1: phrase 2 starts at 0:10.000, before phrase 1 is over."]
+  expect clips_of(two_starts(10.001)) == ["1-2 0:10.000 0:14.001 0:00.000"]
+}
+
 test "a note that's held through a rest would last through it with no start time too" {
   var song = Song { ..two_starts(30.3), backing_tempo: 120 }
   (song.phrases[0].is_held, song.phrases[1].rest) = (true, 32)
