@@ -35,6 +35,15 @@ pub fn of_path(song: Song, path: [Size]) -> EditList {
     rules.end_time(song, at, source) <= rules.start_time(song, at, source)
   }
 
+  // No start time costs the producer his list, unless it's inside a held note. The only other
+  // reason is a phrase that's too short to last a millisecond.
+  claim if fails {
+    any at, source in path {
+      (rules.is_tied_to_next(song, at) and rules.cue(song, at + 1, source) is not none)
+        or rules.counted_length(song, at, source) <= 0
+    }
+  }
+
   // It has every phrase once and in order, from the take that the path names, at that take's times.
   claim if succeeds {
     clips.are_clips_of(result.entries.map(entry => entry.clip), song, path, path.size)
