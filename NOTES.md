@@ -31,6 +31,7 @@ A *comp* is the producer's word for the path: one take for each phrase.
 13. No song has a rest without a backing tempo.
 14. Nothing from a muted take is ever in the edit list or the Reaper project.
 15. Muting loses nothing: if I mute a take and unmute it, the song and its comp are just as they were.
+16. A start time never changes the comp or its total, and never cuts a held note.
 
 ## Other rules
 The comp
@@ -73,17 +74,18 @@ Editing
 Times and retakes
 - With no start time set, the song starts at 0:00 of a take, even if the take lacks the first phrases.
 - A start time on a phrase that the take lacks still counts, and what follows is timed through it.
-- A phrase ends where the next one starts in that take. If the take lacks the next one, or there's
-  none, it runs for its own beats. With a backing tempo, it never runs past its own beats unless it's
-  held.
+- A phrase ends where the next one starts in that take. If the take lacks the next one, or goes back
+  for it outside a held note, or there's none, it runs for its own beats. With a backing tempo, it
+  never runs past its own beats unless it's held.
 - Every take waits out a rest at its own tempo. A start time marks the singing, after the rest.
 - With a backing tempo, a clip also begins after each rest, and at each start time that's set in the
   chosen take, unless a note is held into it. That's no splice, and has no Cost.
 - Each figure is rounded once, to the nearest, and a half upward.
 - An item's LENGTH is worked out from In and Out as they're printed.
 - With a backing tempo, `e` cuts "Begins with" short if that lets a row fit the window. Printing doesn't.
-- If start times make a chosen phrase end no later than it starts, that's printed in place of the list.
-  So is a chosen phrase that's so short that its start and end round to the same millisecond.
+- If a start time inside a held note makes a chosen phrase end no later than it starts, that's printed
+  in place of the list. So is a chosen phrase that's so short that its start and end round to the same
+  millisecond.
 - A weak phrase is named even if it's pinned. If it's part of a held note, the whole stretch is asked for.
 - Without a comp, the phrases named are those that are missing, or are below the bar in every
   unmuted take.

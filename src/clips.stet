@@ -1,12 +1,17 @@
 // Turns a path into the stretches of recording that it's cut from.
 import ./rules
 import ./song { Song }
+import ./timing { Span }
 
 // The phrases from `first` up to `end`, all from one take.
 pub data Clip { source: Size, first: Size, end: Size }
 
-pub fn of_path(song: Song, path: [Size]) -> List<Clip> {
-  proved require rules.is_allowed(song, path)
+// `spans` has each take's.
+pub fn of_path(song: Song, path: [Size], spans: [List<Span>]) -> List<Clip> {
+  proved require rules.is_allowed(song, path) and spans.size == song.takes.size
+  proved require every source, own in spans {
+    own.size == path.size and timing.are_spans(own, song, source)
+  }
 
   claim are_clips_of(result, song, path, path.size)
 
@@ -18,7 +23,9 @@ pub fn of_path(song: Song, path: [Size]) -> List<Clip> {
     // The clips cover the phrases before this one.
     invariant are_clips_of(clips, song, path, at)
 
-    if at > 0 and path[at - 1] == source and not is_placed_afresh(song, at, source) {
+    if at > 0
+        and path[at - 1] == source
+        and not is_placed_afresh(song, at, source, spans[source][at - 1]) {
       clips[clips.size - 1].end = at + 1
     } else {
       clips.push(Clip { source, first: at, end: at + 1 })
@@ -28,8 +35,11 @@ pub fn of_path(song: Song, path: [Size]) -> List<Clip> {
   clips
 }
 
-// After a rest or a start time, the recording may have drifted from the backing track.
-fn is_placed_afresh(song: Song, at: Size, source: Size) -> Bool {
+// No clip can play on into a phrase that its take goes back for. And after a rest or a start time,
+// the recording may have drifted from the backing track.
+fn is_placed_afresh(song: Song, at: Size, source: Size, before: Span) -> Bool {
+  if timing.goes_back(song, at, source, before) { return true }
+
   phrase = song.phrases[at]
   song.backing_tempo is not none
     and song.can_cut_before(at)

@@ -23,8 +23,9 @@ pub data Distortion { at: Size, length: Int }
 
 pub data EditList { entries: List<Entry>, length: Int }
 
-// Start times that are out of order would give a clip that ends before it starts, or that skips a
-// phrase. This has the position and the times of each chosen phrase that's at fault.
+// Start times that are out of order inside a held note would give a clip that ends before it
+// starts, or that skips a phrase. This has the position and the times of each chosen phrase that's
+// at fault.
 pub data RunsBackward { phrases: List<(Size, Span)> }
 
 pub fn of_path(song: Song, path: [Size]) -> EditList {
@@ -112,7 +113,7 @@ pub fn of_path(song: Song, path: [Size]) -> EditList {
   lacks = List.filled_by(song.takes.size, source => timing.first_lacked(song, source))
   counted = List.filled_by(song.takes.size, source => timing.counted_lengths(song, source))
   backing = song.backing_tempo.map(tempo => timing.backing_spans(song, tempo))
-  cut = clips.of_path(song, path)
+  cut = clips.of_path(song, path, spans)
   var entries = List<Entry>(), length = 0
   for index, clip in cut {
     // There's an entry for each clip before this one, and together they last as long as their

@@ -7,6 +7,7 @@ pub fn start_of(song: Song, at: Size, source: Size) -> Int { time_after(song, at
 
 pub fn end_of(song: Song, at: Size, source: Size) -> Int {
   own = time_after(song, at, source, song.phrases[at].beats.units)
+  if is_followed_by_repeat(song, at, source) { return own }
   if song.phrases.get(at + 1) is some(next) and next.cells[source].rating is not none {
     if song.backing_tempo is not none and not song.phrases[at].is_held {
       return min(own, start_of(song, at + 1, source))
@@ -16,6 +17,13 @@ pub fn end_of(song: Song, at: Size, source: Size) -> Int {
   }
 
   own
+}
+
+// Whether the next phrase is set to start no later than this one, and this one isn't held.
+fn is_followed_by_repeat(song: Song, at: Size, source: Size) -> Bool {
+  next = song.phrases.get(at + 1) else return false
+  cue = next.cells[source].cue else return false
+  not song.phrases[at].is_held and cue.units <= start_of(song, at, source)
 }
 
 // Looks back from phrase `at` for a start time, and counts the beats and rests from there until
@@ -96,6 +104,7 @@ pub fn nearest(numerator: Int, denominator: Int) -> Int {
 
 pub fn begins_clip(song: Song, path: [Size], at: Size) -> Bool {
   if at == 0 or path[at - 1] != path[at] { return true }
+  if is_followed_by_repeat(song, at - 1, path[at]) { return true }
   if song.backing_tempo is none or song.phrases[at - 1].is_held { return false }
   rest_before(song.phrases[at]) > 0 or song.phrases[at].cells[path[at]].cue is not none
 }

@@ -27,7 +27,7 @@ test "there's no project without an edit list, and the list's own reason is give
   expect reasons_of(Song { backing_tempo: 120 }) == ["There are no phrases yet."]
 
   var song = two_lines()
-  song.phrases[1].cells[0].cue = 7
+  (song.phrases[0].is_held, song.phrases[1].cells[0].cue) = (true, 7)
   expect reasons_of(song)
     == ["In take 1, phrase 1 would start at 0:08.000 and end at 0:07.000. Correct the start times."]
   song.insert_phrase(2, "Unsung", 8)

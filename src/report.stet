@@ -85,10 +85,10 @@ fn retake_list(sheet: Sheet) -> List<Text> {
 }
 
 fn timing_problem(song: Song, at: Size, source: Size, span: Span) -> Text {
-  // With no start time to end it, a phrase can only be at fault by lasting under a millisecond.
-  ends_at_cue = song.phrases.get(at + 1) is some(next)
-    and next.cells[source].rating is not none
-    and next.cells[source].cue?.units == span.end
+  // Unless it's held into a start time, a phrase can only be at fault by lasting under a
+  // millisecond.
+  ends_at_cue =
+    not song.can_cut_before(at + 1) and song.phrases[at + 1].cells[source].cue is not none
   remedy: Str = if ends_at_cue { "Correct the start times." } else { "Make it longer." }
   "In take {song.takes[source].name}, phrase {at + 1} would start at {timing.text(span.start)} and end at {timing.text(span.end)}. {remedy}"
 }

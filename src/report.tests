@@ -56,8 +56,8 @@ test "a half is rounded upward in At, Speed and Length, and only once" {
   expect report_of(song).text.contains("100.01%")
 }
 
-test "times that run backward are reported in place of a wrong list" {
-  var song = song_of(["9", "9", "9"])
+test "times that run backward in a held note are reported in place of a wrong list" {
+  var song = song_of(["9", "9 ~", "9"])
   song.phrases[2].cells[0].cue = 3
   report = report_of(song)
   expect not report.is_usable and not report.text.contains("Length")
@@ -158,6 +158,14 @@ test "nor is one that a later start time doesn't reach, with a backing tempo" {
   song.takes[0].tempo = 1000
   for edit phrase in song.phrases { phrase.beats = 0.01 }
   song.phrases[2].cells[0].cue = 5
+  expect report_of(song).text.contains("and end at 0:00.001. Make it longer.")
+}
+
+test "nor is one that runs for its own beats because the take goes back for the next" {
+  var song = song_of(["9", "9", "9"])
+  song.takes[0].tempo = 1000
+  for edit phrase in song.phrases { phrase.beats = 0.01 }
+  song.phrases[2].cells[0].cue = each(0, 0.001)
   expect report_of(song).text.contains("and end at 0:00.001. Make it longer.")
 }
 
@@ -326,10 +334,7 @@ fn expected_rows(song: Song, path: [Size]) -> (List<Row>, Int) {
   (rows, song.backing_tempo.map(tempo => model.backing_length(song, tempo)) else length)
 }
 
-test "every column of the printed list is the model's, unless a phrase runs backward" (
-  sketch: Sketch,
-) {
-  song = sketch.song()
+fn expect_modeled_list(song: Song) {
   comp = Sheet(song).comp else return
   if song.phrases.is_empty() { return }
 
@@ -349,6 +354,12 @@ test "every column of the printed list is the model's, unless a phrase runs back
   expect printed_rows(report.text) == rows
   expect report.text.contains("\nLength {timing.text(length)}\n")
   expect checks_of(song) == expected_checks(song, comp.path)
+}
+
+test "every column of the printed list is the model's, unless a phrase runs backward" (
+  sketch: Sketch,
+) {
+  expect_modeled_list(sketch.song())
 }
 
 // Three takes of phrases that last 4 s, with free splices, so that there are many clips. Some start
@@ -405,11 +416,15 @@ fn expected_checks(song: Song, path: [Size]) -> List<Text> {
 test "every Check line that's called for is given after Length, in order, and no other" (
   seed: u64,
   is_backed: Bool,
+  is_held: Bool,
 ) {
   var song = song_with_slips(seed)
   if is_backed {
     song.backing_tempo = 100
     song.phrases[Int(seed % 8) % song.phrases.size].rest = 8
+  }
+
+  if is_held {
     song.phrases[Int(seed / 8 % 8) % song.phrases.size].is_held = true
   }
 
@@ -425,6 +440,27 @@ test "every Check line that's called for is given after Length, in order, and no
   length = lines.find_where(line => line.starts_with("Length")) else panic("a list has a length")
   retakes = lines.find_where(line => line.ends_with("singing again") or line.starts_with("Nothing"))
   expect lines[length + 1..retakes else panic("the advice comes last")] == expected
+}
+
+test "start times in any order give the model's clips, and change no comp and cut no held note" (
+  seed: u64,
+  is_backed: Bool,
+  holds: [Bool; 8],
+) {
+  var song = song_with_slips(seed)
+  if is_backed { song.backing_tempo = 100 }
+  for edit source in song.takes { source.file = "vox.wav" }
+  for at in 0..song.phrases.size { song.phrases[at].is_held = holds[at] }
+
+  var untimed = copy song
+  for edit phrase in untimed.phrases {
+    for edit cell in phrase.cells { cell.cue = none }
+  }
+
+  expect Sheet(song).comp == Sheet(untimed).comp
+  expect_modeled_list(song)
+  (_, list) = edit_list_of(Sheet(song)) catch _ { return }
+  expect list.entries[1..].all(entry => not holds[entry.clip.first - 1])
 }
 
 test "the printed phrases to sing again are the model's, with a comp or without" (sketch: Sketch) {

@@ -57,22 +57,31 @@ pub spec fn start_time(song: Song, at: Int, source: Int) -> Int {
   latest_cue(song, at, source) + duration(song, source, beats_since_cue(song, at, source))
 }
 
-// A phrase ends where the next one starts, or after its own beats if the take lacks the next one.
-// With a backing tempo, one that isn't held ends at whichever is sooner.
+// A phrase ends where the next one starts, or after its own beats if the take lacks the next one or
+// goes back for it. With a backing tempo, one that isn't held ends at whichever is sooner.
 pub spec fn end_time(song: Song, at: Int, source: Int) -> Int {
   own_end = latest_cue(song, at, source)
     + duration(song, source, beats_since_cue(song, at, source) + beats(song, at))
-  if not contains(song, at + 1, source) { return own_end }
+  if not contains(song, at + 1, source) or goes_back(song, at + 1, source) { return own_end }
   next = start_time(song, at + 1, source)
   if song.backing_tempo is none or is_tied_to_next(song, at) { next } else { min(own_end, next) }
 }
 
-// Whether a phrase from this take is put on the backing track by itself, even if the one before is
-// from the same take.
-pub spec fn is_placed_afresh(song: Song, at: Int, source: Int) -> Bool {
-  song.backing_tempo is not none
+// Whether a phrase is set to start no later than the one before it starts, with no note held
+// between.
+pub spec fn goes_back(song: Song, at: Int, source: Int) -> Bool {
+  at > 0
     and not is_tied_to_next(song, at - 1)
-    and (rest(song, at) > 0 or cue(song, at, source) is not none)
+    and cue(song, at, source) is some(ms)
+    and ms <= start_time(song, at - 1, source)
+}
+
+// Whether a phrase from this take begins a clip, even if the one before is from the same take.
+pub spec fn is_placed_afresh(song: Song, at: Int, source: Int) -> Bool {
+  goes_back(song, at, source)
+    or (song.backing_tempo is not none
+      and not is_tied_to_next(song, at - 1)
+      and (rest(song, at) > 0 or cue(song, at, source) is not none))
 }
 
 // Whether a take contains this phrase, and it starts or ends after that time in the recording.

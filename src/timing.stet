@@ -9,8 +9,8 @@ pub data Span { start: Int, end: Int }
 //
 // A phrase starts at its cue, if it has one. The others are counted on from the latest cue, or from
 // the start of the recording, at the take's tempo, through any rests. A phrase ends where the next
-// starts, but if the take lacks the next one, it just runs for its own beats. With a backing tempo,
-// it only runs longer than those if it's held.
+// starts, but if the take lacks the next one or goes back for it, it just runs for its own beats.
+// With a backing tempo, it only runs longer than those if it's held.
 pub fn spans(song: Song, source: Size) -> List<Span> {
   require source < song.takes.size
 
@@ -22,10 +22,10 @@ pub fn spans(song: Song, source: Size) -> List<Span> {
       and (song.phrases[at].cells[source].cue is not some(cue) or span.start == cue.units)
   }
 
-  // Nothing that was sung between two phrases is heard twice. Nor is it dropped, except at a rest
-  // or a start time, where there's a backing tempo and no held note.
+  // Unless the take goes back, nothing that was sung between two phrases is heard twice. Nor is it
+  // dropped, except at a rest or a start time, where there's a backing tempo and no held note.
   claim every at in 1..result.size {
-    if rules.contains(song, at, source) {
+    if rules.contains(song, at, source) and not rules.goes_back(song, at, source) {
       result[at - 1].end == result[at].start
         or (result[at - 1].end < result[at].start and rules.is_placed_afresh(song, at, source))
     }
@@ -53,7 +53,7 @@ pub fn spans(song: Song, source: Size) -> List<Span> {
 
     // Measuring both ends from the anchor keeps rounding from adding up.
     start = anchor + duration(hundredths, tempo)
-    if at > 0 and cell.rating is not none {
+    if at > 0 and cell.rating is not none and not goes_back(song, at, source, found[at - 1]) {
       runs_on = song.backing_tempo is none or song.phrases[at - 1].is_held
       if runs_on or start < found[at - 1].end { found[at - 1].end = start }
     }
@@ -63,6 +63,14 @@ pub fn spans(song: Song, source: Size) -> List<Span> {
   }
 
   found
+}
+
+// Whether a phrase is set to start no later than the one before, as a chorus that's used twice is.
+// That never parts a held note.
+pub fn goes_back(song: Song, at: Size, source: Size, before: Span) -> Bool {
+  song.can_cut_before(at)
+    and song.phrases[at].cells[source].cue is some(cue)
+    and cue.units <= before.start
 }
 
 pub spec fn are_spans(found: [Span], song: Song, source: Size) -> Bool {

@@ -49,6 +49,14 @@ test "with a backing tempo, a phrase is cut short by the next, but only runs on 
   expect times(song)[0] == (8000, end)
 }
 
+test "a phrase runs for its own beats if the take goes back for the next, unless it's held" {
+  (cue, is_held, end): (Cue, Bool, Int) =
+    each((0, false, 8000), (4, false, 8000), (4.001, false, 4001), (4, true, 4000), (0, true, 0))
+  var song = Song { ..song_of(["5", "5", "5"]), backing_tempo: each(none, 100) }
+  (song.phrases[1].is_held, song.phrases[2].cells[0].cue) = (is_held, cue)
+  expect times(song)[1..] == [(4000, end), (cue.units, cue.units + 4000)]
+}
+
 test "rounding doesn't add up over a long song" {
   var song = song_of(List.filled(700, "5"[..]))
   song.takes[0].tempo = 70
