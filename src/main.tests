@@ -1114,6 +1114,30 @@ test "keys stop rating as soon as the banner pushes the phrase out of the window
   })
 }
 
+test "a form waits unseen in a window that's too narrow for it, and keeps what was typed"
+    with scenarios {
+  with_song(["1"], () => {
+    write_file("song.json", example)
+    program = open("song.json", "Harbor")
+    program.resize(30, 24)
+    settle()
+    program.type_text("m\t\t\t5\r")
+    settle()
+    expect read_file_bytes("song.json") == example and screen(program).contains("Window too small")
+
+    program.resize(80, 24)
+    press(program, "", "Tempo in bpm              92 ")
+    press(program, "x", "Name                      1x ")
+    program.resize(30, 24)
+    press(program, "", "Window too small")
+    program.resize(80, 24)
+    press(program, "", "Name                      1x ")
+    program.type_text("\rq")
+    expect program.wait_for_exit(5s) == 0
+    expect (saved_song().takes[0].name, saved_song().takes[0].tempo) == ("1x", 92)
+  })
+}
+
 fn warnings_in(text: Str) -> List<Text> {
   text.lines().filter(line => line.starts_with("Check")).map(line => Text(line.trim_end()))
 }
