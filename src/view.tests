@@ -183,6 +183,37 @@ test "a window shows the cursor's cell, or else says that it's too small and onl
   expect desk.session.has_quit()
 }
 
+test "a form shows 12 characters of each value, or else it's hidden and only lets me quit" (
+  rows: Rows,
+  has_banner: Bool,
+  has_mistake: Bool,
+) {
+  song = two_lines()
+  key = each("a", "i", "n", "t", "m", "s", "c")
+  var desk = Desk(copy song)
+  desk.has_banner = has_banner
+  _ = desk.press(key)
+  count = (desk.app.form else panic("that key opens a form")).fields.size
+  values = List.filled_by(count, number => "<{number}abcdefghi>")
+  _ = desk.press(values.map(value => "{clear}{value}").join("\t"))
+  if has_mistake { _ = desk.press("\r") }
+
+  typed = copy desk.app.form
+  for columns in 16..=62 {
+    desk.session.resize((columns, rows + 6))
+    screen = desk.press("")
+    if values.all(value => screen.contains(value)) {
+      expect not screen.contains("Window too small")
+    } else {
+      expect screen.contains("Window too small") and not screen.contains("<")
+      expect columns < 45 or rows + 6 < (if has_banner { 18 } else { 12 })
+      _ = desk.press("\t5\r{clear}7\r\x1b")
+    }
+
+    expect desk.app.form == typed and desk.app.sheet.song == song
+  }
+}
+
 test "at each height that's too short, it says so at once, and only q acts" {
   has_banner = each(false, true)
   song = song_of(["5", "5"])
