@@ -58,7 +58,8 @@ Editing
 - A digit replaces the one rating at the cursor with no question. That can be undone until quitting.
 - A window is also too small if it's too narrow for the cursor's cell, or if an empty table has no
   room for a row. The arrows, `e` and `?` still work there. An open form or question is hidden until
-  there's room again, and meanwhile only quitting works.
+  there's room again, and meanwhile only quitting works. A form's 12 characters are besides the
+  column for the cursor. It comes back with its first field in focus.
 - A key with Alt is never a command. Esc with another key less than 50 ms behind it counts as Alt.
 - A phrase that's added inside a held note is held on both sides. If a file marks the last phrase as
   held, that means nothing, and the mark is dropped when a phrase is added after it.

@@ -16,6 +16,12 @@ const page_rows = 10
 // The title above the table, and the details and the keys below it.
 const rows_around_table = 7
 
+const form_label_width = 26
+
+// A form has its border and padding, a label, 12 characters of the value, and the cursor after
+// them.
+const least_form_width = 6 + form_label_width + 12 + 1
+
 // This runs again after every key, so it changes the state only inside a handler.
 pub fn show(edit app: App) {
   // A notice lasts until the next key.
@@ -27,7 +33,8 @@ pub fn show(edit app: App) {
   if app.page is not none { return page_screen(edit app) }
 
   ui.with_size((columns, rows) => {
-    if grid.fits(app.sheet.song, app.cursor, columns, rows - rows_around_table) {
+    form_fits = app.form is none or columns >= least_form_width
+    if form_fits and grid.fits(app.sheet.song, app.cursor, columns, rows - rows_around_table) {
       table_screen(edit app, columns)
     } else {
       too_small_screen(edit app, columns, rows)
@@ -259,7 +266,7 @@ fn form_fields(edit open: Form) -> Bool {
       ui.label(
         open.fields[number].label,
         style: Style { bold: ui.has_focus("field {number}") },
-        width: :fixed(26),
+        width: :fixed(form_label_width),
       )
       if ui.text_input("field {number}", edit open.fields[number].value) { is_submitted = true }
     })
