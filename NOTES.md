@@ -2,10 +2,7 @@
 A *comp* is the producer's word for the path: one take for each phrase.
 
 ## Open questions
-- **Should a pin give way while its take is muted?** Here it doesn't. Muting is to give the comp that
-  removing the take would, and removing drops its pins. But then a pinned phrase would come from another
-  take, against rule 3. So the take is muted, the pin is kept, and there's no comp until the phrase is
-  unpinned or the take is unmuted. The other way is to add "unless that take is muted" to rule 3.
+None.
 
 ## Rules that must always hold
 1. Every phrase comes from exactly one take, and that take contains it.
@@ -46,7 +43,8 @@ The comp
 
 Muting
 - The comp, its total, the edit list, the project and the phrases to sing again are those that removing
-  the muted takes would give, unless a phrase is pinned to one of them.
+  the muted takes would give, unless a phrase is pinned to one of them. A pin doesn't give way, so
+  there's then no comp until the phrase is unpinned or the take is unmuted.
 - A phrase that's pinned to a muted take is marked "clash", or "gap" if no unmuted take could supply it
   anyway. `p` pins and unpins in a muted take as in any other.
 - A take can be muted before there are any phrases. It keeps its name and its microphone's letter, and a

@@ -1,4 +1,6 @@
 # Reviews
+Since these reviews, both bugs and case 6 have been fixed, cases 1 and 7 get a Check line, and the owner
+has answered case 5: a pin doesn't give way. The other cases stay as they are.
 
 ## 2027-01-09, at 66c0d6b
 One bug, and five cases for the owner. "The example" is a fresh copy of examples/harbor-lights.json,
