@@ -104,6 +104,15 @@ for backing, own, length in [(1, 1000, "59999400000.000"), (1000, 1, "59999400.0
     project = project_of({"backing_tempo": backing, "takes": [take], "phrases": [longest] * 50000})
     assert f"LENGTH {length}\n" in project, project
 
+# Every Check line, for each of many clips. The take lacks every third phrase, and goes back for it.
+# The next is timed through that one, and the one after has a start time that stretches it.
+cells = [[{"cue": 0}, {"rating": 9, "cue": 0}], [{"rating": 9}, {}], [{"rating": 9, "cue": 60}, {}]]
+with open("checks.json", "w") as file:
+    json.dump({"takes": takes[:2], "phrases": [{"name": "la", "cells": row} for row in cells] * 17000}, file)
+output = printed("checks.json")
+assert output.count("Check take 1: phrase") == 16999 + 17000 and output.count("last 0:56.000.") == 17000
+assert "phrase 50999 is timed through phrase 50998, which the take lacks." in output
+
 
 def lose_folder(keys, **options):
     """Opens the large song, removes the folder that it's in, and then types."""
