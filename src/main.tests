@@ -1,45 +1,29 @@
 // These tests run the real main on a simulated machine.
 import tasks
-import extra/tui
 import server/scenarios {
-  HostProcess, becomes_true, read_file, read_file_bytes, run_command, start_command,
+  HostProcess, becomes_true, main_host, read_file, read_file_bytes, remove_file, run_command,
+  write_file,
 }
-import server/scenarios { main_host, write_file }
+import ./keys { backing_of_92, clear, ctrl_c, down, left, right, start_keys }
 import ./samples { muting, song_of, two_lines }
+import ./scene {
+  Exit, deny, example, fill_disk, first_ratings, has_folder, named_rescue, open, press, print_after,
+  replace_song, rescue_file, rescues, run_with, saved_song, screen, with_example, with_file,
+  with_song,
+}
 import ./song { Rating, Song, Take }
 
-const home = "/home/producer"
-const rescues = "/home/producer/best-take-rescues"
-
-// Runs a scene on a machine whose song.json has these rows, and whose home folder is empty.
-fn with_song(rows: [Str], settings: [Str] = ["HOME=/home/producer"], scene: fn()) {
-  files: List<(Str, [u8])> = [("song.json", json.encode(song_of(rows)).bytes)]
+// Runs a scene on a machine with these files and an empty home folder. It's here, and not with the
+// other helpers in scene.tests, because only this file can name `main`.
+pub fn with_files(files: [(Str, [u8])], settings: [Str] = ["HOME=/home/producer"], scene: fn()) {
   scenarios.run(main, autostart: false, settings: settings, files: files, () => {
-    main_host().edit_disk(disk => disk.folders[home] = true)
+    main_host().edit_disk(disk => disk.folders["/home/producer"] = true)
     scene()
   })
 }
 
-fn screen(program: HostProcess) -> Text {
-  var pane = tui.Pane.new(80, 24, 0)
-  _ = pane.push(program.terminal_output().bytes)
-  pane.frame(0).text()
-}
-
-// Types the keys, and waits for the screen to show the text.
-fn press(program: HostProcess, keys: Str, expected: Str) {
-  program.type_text(keys)
-  expect becomes_true(5s, () => screen(program).contains(expected))
-}
-
-fn open(file: Str, expected: Str = "Test") -> HostProcess {
-  program = start_command(file, has_terminal: true)
-  press(program, "", expected)
-  program
-}
-
 test "it shows the song in the file, and q prints the edit list" with scenarios {
-  with_song(["7 ."], () => {
+  with_song(song_of(["7 ."]), () => {
     program = open("song.json")
     expect screen(program).contains("7")
     program.type_text("q")
@@ -48,9 +32,9 @@ test "it shows the song in the file, and q prints the edit list" with scenarios 
 }
 
 test "Ctrl-C isn't a success" with scenarios {
-  with_song(["7"], () => {
+  with_song(song_of(["7"]), () => {
     program = open("song.json")
-    program.type_text("\x03")
+    program.type_text(ctrl_c)
     expect program.wait_for_exit(5s) == 130
   })
 }
@@ -66,8 +50,7 @@ test "a file that isn't a song is refused, and left alone" with scenarios {
     (`{"backing_tempo":0}`, "backing_tempo"),
     (`{"phrases":[{"name":"A","rest":4,"cells":[]}]}`, "a rest needs a backing tempo"),
   )
-  with_song(["7"], () => {
-    write_file("song.json", contents)
+  with_file(contents, () => {
     ran = run_command("song.json")
     expect ran.exit_code == 1 and ran.stderr.contains(reason)
     expect read_file("song.json") == contents
@@ -75,18 +58,14 @@ test "a file that isn't a song is refused, and left alone" with scenarios {
 }
 
 test "it says so if there's no terminal" with scenarios {
-  with_song(["7"], () => {
+  with_song(song_of(["7"]), () => {
     ran = run_command("song.json")
     expect ran.exit_code == 1 and ran.stderr.contains("can't use the terminal")
   })
 }
 
-fn saved_song() -> Song {
-  json.decode<Song>(read_file("song.json") else panic("it's missing"))
-}
-
 test "a change is saved by the time that it's shown, however the program ends" with scenarios {
-  with_song(["1 1", "1 1"], () => {
+  with_song(song_of(["1 1", "1 1"]), () => {
     program = open("song.json")
     press(program, "ph78", "[8]")
     program.signal(each(:kill, :term, :hup))
@@ -96,7 +75,7 @@ test "a change is saved by the time that it's shown, however the program ends" w
 }
 
 test "an undo is saved too, even if q comes straight after it" with scenarios {
-  with_song(["1", "1"], () => {
+  with_song(song_of(["1", "1"]), () => {
     program = open("song.json")
     program.type_text("78uq")
     expect program.wait_for_exit(5s) == 0 and saved_song() == song_of(["7", "1"])
@@ -104,7 +83,7 @@ test "an undo is saved too, even if q comes straight after it" with scenarios {
 }
 
 test "a slip on x or X loses no ratings, though undo ends with the program" with scenarios {
-  with_song(["7 8", "5 6"], () => {
+  with_song(song_of(["7 8", "5 6"]), () => {
     program = open("song.json")
     press(program, each("x", "X"), "Remove")
     program.signal(:hup)
@@ -114,9 +93,9 @@ test "a slip on x or X loses no ratings, though undo ends with the program" with
 }
 
 test "Alt-B in a form goes back a word, and what's typed next stays in the form" with scenarios {
-  with_song(["7"], () => {
+  with_song(song_of(["7"]), () => {
     program = open("song.json")
-    press(program, "n\x15Verse end", "Verse end")
+    press(program, "n{clear}Verse end", "Verse end")
     program.type_text("\x1bb2 \rq")
     expect program.wait_for_exit(5s) == 0
     expect saved_song().phrases[0].cells[0].rating == 7
@@ -126,7 +105,7 @@ test "Alt-B in a form goes back a word, and what's typed next stays in the form"
 
 test "no key with Alt changes the song, or leaves the screen that it's pressed on" with scenarios {
   (keys, shown) = each(("", "add phrase"), ("n", "Length in"), ("x", "Remove"), ("e", "Length 0"))
-  with_song(["7 8", "5 6"], () => {
+  with_song(song_of(["7 8", "5 6"]), () => {
     program = open("song.json")
     press(program, keys, shown)
     for code in 32..128 {
@@ -138,7 +117,7 @@ test "no key with Alt changes the song, or leaves the screen that it's pressed o
 }
 
 test "just looking makes no file" with scenarios {
-  with_song(["1"], () => {
+  with_files([], () => {
     program = open("new.json", "Untitled")
     program.type_text("q")
     expect program.wait_for_exit(5s) == 0 and read_file("new.json") is none
@@ -146,7 +125,7 @@ test "just looking makes no file" with scenarios {
 }
 
 test "of two copies that change the song at once, one saves and the other says so" with scenarios {
-  with_song(["1"], () => {
+  with_song(song_of(["1"]), () => {
     programs = [open("song.json"), open("song.json")]
     programs[0].type_text("7")
     programs[1].type_text("8")
@@ -155,15 +134,15 @@ test "of two copies that change the song at once, one saves and the other says s
     loser = if saved_song() == song_of(["7"]) { 1 } else { 0 }
     for program in programs { program.type_text("q") }
     expect programs[loser].wait_for_exit(5s) == 1 and programs[1 - loser].wait_for_exit(5s) == 0
-    expect song_in(rescue_file(1)) == song_of(["{7 + loser}"])
+    expect saved_song(rescue_file(1)) == song_of(["{7 + loser}"])
     expect saved_song() == song_of(["{8 - loser}"])
   })
 }
 
 test "a full disk is reported, and the song is saved once there's room" with scenarios {
-  with_song(["1"], () => {
+  with_song(song_of(["1"]), () => {
     program = open("song.json")
-    main_host().edit_disk(disk => disk.free_bytes = 0)
+    fill_disk()
     press(program, "7", "NOT SAVED")
     expect saved_song() == song_of(["1"])
 
@@ -174,29 +153,22 @@ test "a full disk is reported, and the song is saved once there's room" with sce
 }
 
 test "a change that can't be saved is printed, however the program is told to stop" with scenarios {
-  with_song(["1"], () => {
+  with_song(song_of(["1"]), () => {
     program = open("song.json")
-    main_host().edit_disk(disk => disk.free_bytes = 0)
+    fill_disk()
     press(program, "7", "NOT SAVED")
-    (way, exit_code) = each(("q", 1), ("\x03", 1), ("TERM", 143), ("HUP", 129))
-    match way {
-      "TERM" => program.signal(:term)
-      "HUP" => program.signal(:hup)
-      else => program.type_text(way)
-    }
-
-    expect program.wait_for_exit(10s) == exit_code
+    (exit, exit_code): (Exit, Int) = each((:q, 1), (:ctrl_c, 1), (:term, 143), (:hup, 129))
+    expect exit.stop(program) == exit_code
     expect program.terminal_output().contains(json.encode(song_of(["7"])))
     expect saved_song() == song_of(["1"])
   })
 }
 
-// Opens this song, makes a change that can't be saved, looks at each screen and quits. Returns all
+// Opens the song, makes a change that can't be saved, looks at each screen and quits. Returns all
 // that was sent to the terminal.
-fn output_of_failed_save(song: Song) -> Text {
-  write_file("song.json", json.encode(song))
+fn output_of_failed_save() -> Text {
   program = open("song.json", "add phrase")
-  main_host().edit_disk(disk => disk.free_bytes = 0)
+  fill_disk()
   press(program, "7", "NOT SAVED")
   for key in ["n", "m", "s", "c", "x", "X", "e"] {
     press(program, key, "Esc")
@@ -210,9 +182,8 @@ fn output_of_failed_save(song: Song) -> Text {
 }
 
 test "a title can't send codes to the terminal when the song is printed" with scenarios {
-  with_song(["1"], () => {
-    expect not output_of_failed_save(Song { ..song_of(["1"]), title: "\u{9b}2J" })
-      .contains("\u{9b}")
+  with_song(Song { ..song_of(["1"]), title: "\u{9b}2J" }, () => {
+    expect not output_of_failed_save().contains("\u{9b}")
   })
 }
 
@@ -234,43 +205,36 @@ test "no name sends a code to the terminal, and the printed song reads back whol
   var song = Song { ..song_of(["1"]), title: name }
   song.phrases[0].name = name
   song.takes[0] = Take { name, file: name, microphone: name }
-  with_song(["1"], () => {
-    output = output_of_failed_save(song)
+  var rated = copy song
+  rated.phrases[0].cells[0].rating = 7
+  with_song(song, () => {
+    output = output_of_failed_save()
     expect codes.all(code => not output.contains(code))
 
     printed = output[(output.find_bytes(`{"title"`) else panic("it's printed"))..].lines()[0]
-    song.phrases[0].cells[0].rating = 7
-    expect json.decode_saved<Song>(printed) == song
+    expect json.decode_saved<Song>(printed) == rated
   })
 }
 
 test "--print needs no terminal, and fails if there's no edit list" with scenarios {
-  with_song(["9 1", "1 9"], () => {
+  with_song(song_of(["9 1", "1 9"]), () => {
     ran = run_command("--print song.json")
     expect ran.exit_code == 0 and ran.stdout.contains("Total 16")
-    write_file("song.json", json.encode(song_of(["9", "."])))
+    replace_song(song_of(["9", "."]))
     expect run_command("--print song.json").exit_code == 1
     expect run_command("--print missing.json").stderr.contains("no such file")
   })
 }
 
-const example: [u8] = embed "../examples/harbor-lights.json"
-
 test "the example song gives the total that README.md shows" with scenarios {
-  with_song(["1"], () => {
-    write_file("song.json", example)
+  with_example(() => {
     expect run_command("--print song.json").stdout.contains("Total 121: 129 in ratings, less 8")
   })
 }
 
-const right = "\x1b[C"
-const left = "\x1b[D"
-const down = "\x1b[B"
-
 test "with no backing tempo, the example prints as it always has, and takes no rest"
     with scenarios {
-  with_song(["1"], () => {
-    write_file("song.json", example)
+  with_example(() => {
     expect run_command("--print song.json").stdout == """
       Harbor Lights: edit list
       Total 121: 129 in ratings, less 8 for 4 splices
@@ -296,25 +260,23 @@ test "with no backing tempo, the example prints as it always has, and takes no r
 }
 
 test "the file doesn't change if the backing tempo is blanked under a rest" with scenarios {
-  with_song(["1"], () => {
-    write_file("song.json", json.encode(two_lines()))
+  with_song(two_lines(), () => {
     program = open("song.json", "Two lines")
-    press(program, "c!\t\t\t\t\t\x15\r", "needs a backing tempo")
-    program.type_text("\x03")
+    press(program, "c!\t\t\t\t\t{clear}\r", "needs a backing tempo")
+    program.type_text(ctrl_c)
     expect program.wait_for_exit(5s) == 130 and read_file("song.json") == json.encode(two_lines())
   })
 }
 
-// Gives a fresh example a backing tempo, an intro and a gap, and then types these keys and quits.
+// Gives the example a backing tempo, an intro and a gap, and then types these keys and quits.
 fn lay_example_on_backing(keys: Str = "") {
-  write_file("song.json", example)
   program = open("song.json", "Harbor")
-  program.type_text("c\t\t\t\t\t92\rn\t\t16\r{down.repeat(10)}n\t\t32\r{keys}q")
+  program.type_text("{backing_of_92}n\t\t16\r{down.repeat(10)}n\t\t32\r{keys}q")
   expect program.wait_for_exit(5s) == 0
 }
 
 test "the example is laid on a backing track" with scenarios {
-  with_song(["1"], () => {
+  with_example(() => {
     lay_example_on_backing()
     expect run_command("--print song.json").stdout.contains("""
       Total 122: 129 in ratings, less 7 for 4 splices
@@ -333,18 +295,11 @@ test "the example is laid on a backing track" with scenarios {
   })
 }
 
-fn run_on(song: Song, option: Str) -> scenarios.CommandResult {
-  write_file("song.json", json.encode(song))
-  ran = run_command("{option} song.json")
-  expect read_file("song.json") == json.encode(song)
-  ran
-}
-
 test "--reaper prints a project, and changes no file" with scenarios {
   var song = two_lines()
   (song.takes[1].tempo, song.phrases[0].pin, song.phrases[1].pin) = (125, 0, 1)
-  with_song(["1"], () => {
-    ran = run_on(song, "--reaper")
+  with_song(song, () => {
+    ran = run_with("--reaper")
     expect ran.exit_code == 0 and ran.stderr.is_empty()
     expect ran.stdout == """
       <REAPER_PROJECT 0.1
@@ -391,7 +346,7 @@ test "--reaper puts Check lines on standard error, and still succeeds" with scen
       "Check take 12: phrase 14 starts at 0:01.040, before phrase 1 is over.\n",
     ),
   )
-  with_song(["1"], () => {
+  with_example(() => {
     lay_example_on_backing(keys)
     ran = run_command("--reaper song.json")
     expect ran.exit_code == 0 and ran.stderr == warnings and not ran.stdout.contains("Check")
@@ -410,30 +365,31 @@ fn expect_no_project(ran: scenarios.CommandResult, reason: Str) {
 }
 
 test "--reaper needs an audio file for each chosen take, and --print doesn't" with scenarios {
-  with_song(["1"], () => {
-    var song = two_lines()
-    song.takes[1].file = ""
-    expect_no_project(run_on(song, "--reaper"), "take 2")
-    expect run_on(song, "--print").exit_code == 0
-    song.phrases[1].pin = 0
-    expect run_on(song, "--reaper").exit_code == 0
+  var song = two_lines()
+  song.takes[1].file = ""
+  var pinned = copy song
+  pinned.phrases[1].pin = 0
+  with_song(song, () => {
+    expect_no_project(run_with("--reaper"), "take 2")
+    expect run_with("--print").exit_code == 0
+    replace_song(pinned)
+    expect run_with("--reaper").exit_code == 0
   })
 }
 
 test "--reaper needs a song, a backing tempo and an edit list" with scenarios {
-  with_song(["1"], () => {
-    write_file("song.json", example)
+  with_example(() => {
     expect_no_project(run_command("--reaper song.json"), "needs a backing tempo")
-    gap = Song { ..song_of(["9", "."]), backing_tempo: 120 }
-    expect_no_project(run_on(gap, "--reaper"), "no comp")
+    replace_song(Song { ..song_of(["9", "."]), backing_tempo: 120 })
+    expect_no_project(run_with("--reaper"), "no comp")
     expect_no_project(run_command("--reaper missing.json"), "no such file")
     expect read_file("missing.json") is none
   })
 }
 
 test "--reaper with --print is a usage error" with scenarios {
-  with_song(["1"], () => {
-    ran = run_on(two_lines(), "--print --reaper")
+  with_song(two_lines(), () => {
+    ran = run_with("--print --reaper")
     expect ran.exit_code == 2 and ran.stdout.is_empty() and ran.stderr.contains("together")
   })
 }
@@ -443,25 +399,16 @@ test "a take's name sends no code to the terminal, in --reaper's warnings or rea
   var song = two_lines()
   (song.takes[1].name, song.takes[1].file) = ("\x1b[8m\n{unsafe_codes.join("")}", each("b.wav", ""))
   song.phrases[1].cells[1].cue = 7
-  with_song(["1"], () => {
-    errors = run_on(song, "--reaper").stderr
+  with_song(song, () => {
+    errors = run_with("--reaper").stderr
     expect errors.lines().size == 1 and errors.contains("take")
     expect not errors.trim_end().chars.any(char => char.is_unsafe_to_print())
   })
 }
 
-// Opens the song, types these keys and quits. Returns what --print then gives.
-fn print_after(keys: Str) -> scenarios.CommandResult {
-  program = open("song.json", "add phrase")
-  program.type_text("{keys}q")
-  expect program.wait_for_exit(5s) == 0
-  run_command("--print song.json")
-}
-
 test "a muted take is left out of the example's list, and is still muted at the next run"
     with scenarios {
-  with_song(["1"], () => {
-    write_file("song.json", example)
+  with_example(() => {
     before = run_command("--print song.json")
     ran = print_after("{right.repeat(3)}M")
     expect ran.exit_code == 0 and ran.stdout == """
@@ -495,8 +442,7 @@ test "a muted take is left out of the example's list, and is still muted at the 
 
 test "muted takes are named in the table's order, and each is one step to undo" with scenarios {
   keys = "{right.repeat(8)}M{left.repeat(5)}M"
-  with_song(["1"], () => {
-    write_file("song.json", example)
+  with_example(() => {
     match each("", "u", "uu", "uurr") {
       "u" => expect print_after("{keys}u").stdout.lines()[1] == "Muted: 9"
       "uu" => expect print_after("{keys}uu").stdout.lines()[1].starts_with("Total 121:")
@@ -515,8 +461,7 @@ test "muted takes are named in the table's order, and each is one step to undo" 
 
 test "muting the example's pinned take gives no list, until that phrase is unpinned"
     with scenarios {
-  with_song(["1"], () => {
-    write_file("song.json", example)
+  with_example(() => {
     ran = print_after("{right.repeat(11)}M")
     expect ran.exit_code == 1
       and ran.stdout.lines()[1..4] == [
@@ -530,15 +475,8 @@ test "muting the example's pinned take gives no list, until that phrase is unpin
   })
 }
 
-fn with_two_lines(scene: fn()) {
-  with_song(["1"], () => {
-    write_file("song.json", json.encode(two_lines()))
-    scene()
-  })
-}
-
 test "a phrase is worth singing again while its only good take is muted" with scenarios {
-  with_two_lines(() => {
+  with_song(two_lines(), () => {
     muted = print_after("M").stdout
     expect muted.contains("Total 13:") and muted.count("b.wav") == 2 and not muted.contains("a.wav")
     expect muted.ends_with("  1 Verse\n      No unmuted take is rated above 5.\n")
@@ -548,7 +486,7 @@ test "a phrase is worth singing again while its only good take is muted" with sc
 }
 
 test "with every take muted, there's no comp, no list and no project" with scenarios {
-  with_two_lines(() => {
+  with_song(two_lines(), () => {
     ran = print_after("M{right}M")
     expect ran.exit_code == 1
       and ran.stdout.lines()[1..3] == ["Muted: 1, 2", "There's no comp yet."]
@@ -560,8 +498,8 @@ test "with every take muted, there's no comp, no list and no project" with scena
 }
 
 test "--reaper needs no audio file for a muted take" with scenarios {
-  with_two_lines(() => {
-    _ = print_after("{right}m\t\x15\r")
+  with_song(two_lines(), () => {
+    _ = print_after("{right}m\t{clear}\r")
     expect_no_project(run_command("--reaper song.json"), "take 2")
     _ = print_after("{right}M")
     ran = run_command("--reaper song.json")
@@ -572,9 +510,9 @@ test "--reaper needs no audio file for a muted take" with scenarios {
 }
 
 test "what's changed in a muted take counts once it's unmuted" with scenarios {
-  with_two_lines(() => {
+  with_song(two_lines(), () => {
     expect print_after("{right}M").stdout.contains("Total 16:")
-    expect print_after("{right}{down}9m\x15late\r").stdout.contains("\nMuted: late\nTotal 16:")
+    expect print_after("{right}{down}9m{clear}late\r").stdout.contains("\nMuted: late\nTotal 16:")
     expect print_after("{right}s8\rt\r").stdout.contains("\nMuted: late\nTotal 16:")
     expect saved_song().takes.size == 3 and saved_song().phrases[0].cells[1].cue == 8
     expect print_after("{right}M").stdout.contains("edit list\nTotal 18:")
@@ -582,13 +520,13 @@ test "what's changed in a muted take counts once it's unmuted" with scenarios {
 }
 
 test "a take is still muted when it's the only one left" with scenarios {
-  with_two_lines(() => {
+  with_song(two_lines(), () => {
     expect print_after("{right}M{left}Xy").stdout.contains("\nMuted: 2\nThere's no comp yet.")
   })
 }
 
 test "M in a new song makes no file" with scenarios {
-  with_song(["1"], () => {
+  with_files([], () => {
     program = open("new.json", "Untitled")
     program.type_text("Mq")
     expect program.wait_for_exit(5s) == 0 and read_file("new.json") is none
@@ -596,7 +534,7 @@ test "M in a new song makes no file" with scenarios {
 }
 
 test "muting is saved by the time that it's shown" with scenarios {
-  with_two_lines(() => {
+  with_song(two_lines(), () => {
     program = open("song.json", "Two lines")
     press(program, "M", "Take 1, muted")
     program.signal(:kill)
@@ -605,19 +543,8 @@ test "muting is saved by the time that it's shown" with scenarios {
   })
 }
 
-fn song_in(path: Str) -> Song? { json.decode_saved<Song>(try read_file(path)) }
-
-fn rescue_file(number: Int) -> Text { "{rescues}/rescue-{number}.json" }
-
-// The ratings of the first three phrases, in takes 1 and 2.
-fn first_ratings(path: Str) -> List<List<Int>> {
-  song = song_in(path) else panic("it's missing")
-  song.phrases[..3].map(phrase => phrase.cells[..2].map(cell => Int(cell.rating else 0)))
-}
-
-// Opens a fresh example twice, and rates in both. Returns the copy that couldn't save.
+// Opens the example twice, and rates in both. Returns the copy that couldn't save.
 fn second_copy_of_example() -> HostProcess {
-  write_file("song.json", example)
   (first, second) = (open("song.json", "Harbor"), open("song.json", "Harbor"))
   press(first, "1", "flicker in the rain: from")
   press(second, "{right}234", "till you came again: from")
@@ -626,7 +553,7 @@ fn second_copy_of_example() -> HostProcess {
 }
 
 test "ratings made under NOT SAVED outlast a kill or a closed terminal" with scenarios {
-  with_song(["1"], () => {
+  with_example(() => {
     program = second_copy_of_example()
     expect named_rescue(screen(program)) == 1
     program.signal(each(:kill, :hup))
@@ -638,18 +565,17 @@ test "ratings made under NOT SAVED outlast a kill or a closed terminal" with sce
 }
 
 test "quitting names the rescue file in place of the JSON, and leaves earlier ones" with scenarios {
-  with_song(["1"], () => {
+  with_example(() => {
     second_copy_of_example().signal(:kill)
     earlier = read_file(rescue_file(1))
+    write_file("song.json", example)
     program = second_copy_of_example()
-    program.type_text(each("q", "\x03"))
+    program.type_text(each("q", ctrl_c))
     expect program.wait_for_exit(5s) == 1 and program.terminal_output().contains(rescue_file(2))
     expect not program.terminal_output().contains(`"title"`)
     expect read_file(rescue_file(1)) == earlier and read_file(rescue_file(2)) == earlier
   })
 }
-
-fn deny(paths: [Text]) { main_host().edit_disk(disk => disk.denied = copy paths) }
 
 fn expect_no_rescue(program: HostProcess, song: Song) {
   expect screen(program).contains("no rescue file") and named_rescue(screen(program)) is none
@@ -659,86 +585,79 @@ fn expect_no_rescue(program: HostProcess, song: Song) {
 
 test "with no home folder, the banner says so and quitting prints the song" with scenarios {
   settings: List<Str> = each([], ["HOME="], ["HOME=/home/nobody"])
-  with_song(["1"], settings, () => {
+  with_files([("song.json", json.encode(song_of(["1"])).bytes)], settings, () => {
     program = open("song.json")
     deny(["song.json"])
     press(program, "7", "NOT SAVED")
     expect_no_rescue(program, song_of(["7"]))
-    expect not main_host().edit_disk(disk => disk.is_folder("/home/nobody"))
+    expect not has_folder("/home/nobody")
   })
 }
 
 test "a rescue file isn't named once it lacks the latest change" with scenarios {
-  with_song(["1"], () => {
+  with_song(song_of(["1"]), () => {
     program = open("song.json")
     deny(["song.json"])
     press(program, "7", "rescue-1.json")
-    main_host().edit_disk(disk => disk.free_bytes = 0)
+    fill_disk()
     press(program, "8", "[8]")
     expect_no_rescue(program, song_of(["8"]))
-    expect song_in(rescue_file(1)) == song_of(["7"])
+    expect saved_song(rescue_file(1)) == song_of(["7"])
   })
 }
 
 test "a rescue file opens like any song, and what's changed in it isn't replaced" with scenarios {
-  with_song(["1"], () => {
+  with_song(song_of(["1"]), () => {
     program = open("song.json")
     deny(["song.json"])
     press(program, "7", "rescue-1.json")
     press(open(rescue_file(1), "[7]"), "9", "[9]")
     (keys, rating) = each(("", "7"), ("8", "8"))
     press(program, keys, "rescue-2.json")
-    expect song_in(rescue_file(1)) == song_of(["9"])
-      and song_in(rescue_file(2)) == song_of([rating])
+    expect saved_song(rescue_file(1)) == song_of(["9"])
+      and saved_song(rescue_file(2)) == song_of([rating])
   })
 }
 
 test "once a save works again, the rescue file is left as it was" with scenarios {
-  with_song(["1"], () => {
+  with_song(song_of(["1"]), () => {
     program = open("song.json")
     deny(["song.json"])
     press(program, "7", "rescue-1.json")
     deny([])
     program.type_text("8q")
     expect program.wait_for_exit(5s) == 0 and saved_song() == song_of(["8"])
-    expect song_in(rescue_file(1)) == song_of(["7"])
+    expect saved_song(rescue_file(1)) == song_of(["7"])
   })
 }
 
 test "an ordinary session makes no folder, and gives no warning" with scenarios {
-  with_song(["1"], () => {
-    write_file("song.json", example)
+  with_example(() => {
     program = open("song.json", "Harbor")
     program.type_text("1q")
     expect program.wait_for_exit(5s) == 0 and warnings_in(screen(program)).is_empty()
-    expect not main_host().edit_disk(disk => disk.is_folder(rescues))
+    expect not has_folder(rescues)
   })
 }
 
 const album_song = "album/song.json"
 
-// Opens a fresh example in a folder of its own, and rates three phrases.
-fn rate_example() -> HostProcess {
-  write_file(album_song, example)
-  program = open(album_song, "Harbor")
-  press(program, "123", "till you came again: from")
-  program
+// Opens the example in a folder of its own, and rates three phrases.
+fn with_rated_example(scene: fn(HostProcess)) {
+  with_files([(album_song, example)], () => {
+    program = open(album_song, "Harbor")
+    press(program, "123", "till you came again: from")
+    scene(program)
+  })
 }
 
 const three_ratings: List<List<Int>> = [[1, 7], [2, 7], [3, 5]]
 
-fn remove_file(path: Str) {
-  main_host().edit_disk(disk => { _ = disk.files.swap_remove(path) })
-}
-
-fn has_folder(path: Str) -> Bool { main_host().edit_disk(disk => disk.is_folder(path)) }
-
 test "ratings are rescued if the file is replaced, cut short or loses its folder after them"
     with scenarios {
   contents: List<u8>? = each(copy example, copy example[..300], none)
-  (waits, key) = each((true, "q"), (false, "q"), (false, "\x03"))
-  with_song(["1"], () => {
-    program = rate_example()
+  (waits, key) = each((true, "q"), (false, "q"), (false, ctrl_c))
+  with_rated_example(program => {
     if contents is some(bytes) {
       write_file(album_song, bytes)
     } else {
@@ -760,8 +679,7 @@ test "ratings are rescued if the file is replaced, cut short or loses its folder
 
 test "a replaced file is noticed behind a form, a question or a page, and so is its return"
     with scenarios {
-  with_song(["1"], () => {
-    program = rate_example()
+  with_rated_example(program => {
     press(program, each("m", "x", "e"), "Esc")
     mine = read_file(album_song) else panic("it's saved")
     write_file(album_song, example)
@@ -772,8 +690,7 @@ test "a replaced file is noticed behind a form, a question or a page, and so is 
 }
 
 test "a file that's removed after the last change is made again" with scenarios {
-  with_song(["1"], () => {
-    program = rate_example()
+  with_rated_example(program => {
     remove_file(album_song)
     if each(false, true) {
       expect becomes_true(5s, () => read_file(album_song) is not none)
@@ -787,8 +704,7 @@ test "a file that's removed after the last change is made again" with scenarios 
 
 test "a run that has changed nothing writes nothing, whatever becomes of the file" with scenarios {
   contents: List<u8>? = each(copy example[..300], none)
-  with_song(["1"], () => {
-    write_file("song.json", example)
+  with_example(() => {
     program = open("song.json", "Harbor")
     press(program, "{down}m\ru", "nothing to undo")
     if contents is some(bytes) { write_file("song.json", bytes) } else { remove_file("song.json") }
@@ -804,15 +720,10 @@ type Which = Int where 0 <= it <= 1
 type Mishap = rate(Which, Rating) | reach_song(Bool) | reach_rescues(Bool) | wait_for_retry
 type Mishaps = List<Mishap> where it.size <= 10
 
-// The number of the rescue file that the screen names.
-fn named_rescue(shown: Str) -> Int? {
-  (try shown.cut_text("best-take-rescues/rescue-").1).cut('.').0.to_int()
-}
-
 test "a rating is on the disk, unless the screen says that nothing could be written" (
   mishaps: Mishaps,
 ) with scenarios {
-  with_song(["1"], () => {
+  with_song(song_of(["1"]), () => {
     programs = [open("song.json"), open("song.json")]
     var rated: [Rating?; 2] = [none, none], numbers: [Int?; 2] = [none, none]
     var denied: [Text; 2] = ["", ""], could_rescue = true
@@ -837,9 +748,9 @@ test "a rating is on the disk, unless the screen says that nothing could be writ
       for which in 0..2 {
         song = song_of(["{rated[which] else continue}"])
         if not shown[which].contains("NOT SAVED") {
-          expect song_in("song.json") == song
+          expect saved_song() == song
         } else if named_rescue(shown[which]) is some(number) {
-          expect song_in(rescue_file(number)) == song
+          expect saved_song(rescue_file(number)) == song
           expect (numbers[which] else number) == number and numbers[1 - which] != number
           numbers[which] = number
         } else {
@@ -854,7 +765,6 @@ test "a rating is on the disk, unless the screen says that nothing could be writ
 type Event = rate(Rating) | undo | overwrite(Damage) | remove | wait
 type Damage = another_song | cut_short | emptied
 type Events = List<Event> where it.size <= 8
-type Exit = q | ctrl_c | term | hup | int | quit
 
 fn Damage.contents(self) -> Text {
   match self {
@@ -862,19 +772,6 @@ fn Damage.contents(self) -> Text {
     :cut_short => json.encode(song_of(["1"])).first_bytes(20)
     :emptied => ""
   }
-}
-
-fn Exit.stop(self, program: HostProcess) {
-  match self {
-    :q => program.type_text("q")
-    :ctrl_c => program.type_text("\x03")
-    :term => program.signal(:term)
-    :hup => program.signal(:hup)
-    :int => program.signal(:int)
-    :quit => program.signal(:quit)
-  }
-
-  expect program.wait_for_exit(10s) is not none
 }
 
 // `mine` is the song, once the run has changed it. `theirs` is what another program has left in the
@@ -886,7 +783,7 @@ fn expect_nothing_lost(program: HostProcess, mine: Song?, theirs: Text?) {
   if mine is none {
     expect not has_folder(rescues)
   } else {
-    expect song_in(rescue.map(number => rescue_file(number)) else "song.json") == mine
+    expect saved_song(rescue.map(number => rescue_file(number)) else "song.json") == mine
   }
 }
 
@@ -894,7 +791,7 @@ test "whenever the file is changed, both versions are on the disk after 5 s, and
   events: Events,
   exit: Exit,
 ) with scenarios {
-  with_song(["1"], () => {
+  with_song(song_of(["1"]), () => {
     program = open("song.json")
     var ratings: List<Rating> = [1], mine: Song? = none, theirs: Text? = none
     for event in events {
@@ -924,7 +821,7 @@ test "whenever the file is changed, both versions are on the disk after 5 s, and
       }
     }
 
-    exit.stop(program)
+    _ = exit.stop(program)
     expect_nothing_lost(program, mine, theirs)
   })
 }
@@ -938,10 +835,9 @@ test "a slip in a start time is warned of, and the list is still given" with sce
     ),
     ("1:04", "1:04.000  1:21.872", []),
   )
-  with_song(["1"], () => {
-    write_file("song.json", example)
+  with_example(() => {
     program = open("song.json", "Harbor")
-    press(program, "{"\x1b[B".repeat(13)}{right.repeat(11)}s{typed}\re", "Length 1:")
+    press(program, "{down.repeat(13)}{right.repeat(11)}s{typed}\re", "Length 1:")
     expect warnings_in(screen(program)) == warnings
     program.type_text("qq")
     expect program.wait_for_exit(5s) == 0 and warnings_in(screen(program)) == warnings
@@ -962,9 +858,8 @@ fn clips_in(printed: Str) -> List<Text> {
 
 test "a line that's sung again alone is warned of, until it has a start time" with scenarios {
   to_phrase_9 = "{right.repeat(12)}{down.repeat(8)}"
-  with_song(["1"], () => {
-    write_file("song.json", example)
-    _ = print_after("t\t\t\t\x1592\r{down.repeat(8)}9")
+  with_example(() => {
+    _ = print_after("t\t\t\t{clear}92\r{down.repeat(8)}9")
     ran = print_after("{to_phrase_9}p")
     expect ran.exit_code == 0 and ran.stdout.contains("Total 123:")
     expect clips_in(ran.stdout).has("9 13 0:36.522 0:41.739 0:36.522")
@@ -978,8 +873,7 @@ test "a line that's sung again alone is warned of, until it has a start time" wi
 
 test "clearing a rating moves no clip, but one that's timed through it is warned of"
     with scenarios {
-  with_song(["1"], () => {
-    write_file("song.json", example)
+  with_example(() => {
     before = run_command("--print song.json").stdout
     after = print_after("{right.repeat(3)}{down}0").stdout
     expect clips_in(after) == clips_in(before) and clips_in(after).size == 5
@@ -987,14 +881,6 @@ test "clearing a rating moves no clip, but one that's timed through it is warned
       == ["Check take 4: phrase 4 is timed through phrase 2, which the take lacks."]
   })
 }
-
-// The keys that go from the first cell to this phrase and take, by their numbers, and set its
-// start.
-fn start_keys(phrase: Int, source: Int, time: Str) -> Text {
-  "{down.repeat(phrase - 1)}{right.repeat(source - 1)}s\x15{time}\r"
-}
-
-const backing_of_92 = "c\t\t\t\t\t92\r"
 
 test "a start time that stretches or cuts the phrase before it is warned of, wherever Check lines go"
     with scenarios {
@@ -1010,8 +896,7 @@ test "a start time that stretches or cuts the phrase before it is warned of, whe
     warnings.push("Check take 3: the start time of phrase 4 makes phrase 3 last {time}.")
   }
 
-  with_song(["1"], () => {
-    write_file("song.json", example)
+  with_example(() => {
     program = open("song.json", "Harbor")
     press(program, "{backing}{start_keys(4, 3, typed)}e", "Length ")
     expect warnings_in(screen(program)) == warnings
@@ -1030,8 +915,7 @@ test "a start time that stretches or cuts the phrase before it is warned of, whe
 
 test "a chorus may be used twice from one take, unless a note is held into it" with scenarios {
   warnings: List<Text> = ["Check take 12: phrase 15 starts at 0:27.932, before phrase 7 is over."]
-  with_song(["1"], () => {
-    write_file("song.json", example)
+  with_example(() => {
     ran = print_after(start_keys(15, 12, "0:27.932"))
     expect ran.exit_code == 0 and warnings_in(ran.stdout) == warnings
     expect ran.stdout.contains("Total 121: 129 in ratings, less 8 for 4 splices")
@@ -1058,8 +942,7 @@ test "a chorus may be used twice from one take, unless a note is held into it" w
 }
 
 test "going back in a take, for a phrase that isn't chosen, changes nothing" with scenarios {
-  with_song(["1"], () => {
-    write_file("song.json", example)
+  with_example(() => {
     before = run_command("--print song.json")
     expect print_after(start_keys(4, 3, "0:02.05")) == before and before.exit_code == 0
     expect saved_song().phrases[3].cells[2].cue == 2.05
@@ -1067,10 +950,9 @@ test "going back in a take, for a phrase that isn't chosen, changes nothing" wit
 }
 
 test "removing a phrase says that later times may move up, and they do" with scenarios {
-  with_song(["1"], () => {
-    write_file("song.json", example)
+  with_example(() => {
     program = open("song.json", "Harbor")
-    press(program, "\x1b[Bx", "Remove the phrase flicker")
+    press(program, "{down}x", "Remove the phrase flicker")
     expect screen(program).contains("It counts as never sung, so later times may move up.")
     program.type_text("yq")
     expect program.wait_for_exit(5s) == 0
@@ -1084,8 +966,7 @@ fn settle() { _ = tasks.sleep(1s) }
 
 test "a window too short for a phrase says so, and takes no marks until it's larger"
     with scenarios {
-  with_song(["1"], () => {
-    write_file("song.json", example)
+  with_example(() => {
     program = open("song.json", "Harbor")
     program.resize(80, 11)
     settle()
@@ -1101,7 +982,7 @@ test "a window too short for a phrase says so, and takes no marks until it's lar
 }
 
 test "keys stop rating as soon as the banner pushes the phrase out of the window" with scenarios {
-  with_song(["5", "5", "5"], () => {
+  with_song(song_of(["5", "5", "5"]), () => {
     program = open("song.json")
     program.resize(80, 12)
     settle()
@@ -1110,14 +991,13 @@ test "keys stop rating as soon as the banner pushes the phrase out of the window
     settle()
     expect screen(program).contains("Window too small")
     program.type_text("q")
-    expect program.wait_for_exit(5s) == 1 and song_in(rescue_file(1)) == song_of(["1", "5", "5"])
+    expect program.wait_for_exit(5s) == 1 and saved_song(rescue_file(1)) == song_of(["1", "5", "5"])
   })
 }
 
 test "a form waits unseen in a window that's too narrow for it, and keeps what was typed"
     with scenarios {
-  with_song(["1"], () => {
-    write_file("song.json", example)
+  with_example(() => {
     program = open("song.json", "Harbor")
     program.resize(30, 24)
     settle()

@@ -1,16 +1,10 @@
 // A Session runs the view with no terminal.
 import random
+import ./keys { clear, down, end, left, right, up }
 import ./model
 import ./samples { Few, Sketch, large_song, muting, song_of, two_lines }
 import ./table_reader
 import ./song { Beats, Costs, Cue, Hundredths, Rating, Rest, Song, Take, Tempo }
-
-const up = "\x1b[A"
-const down = "\x1b[B"
-const right = "\x1b[C"
-const left = "\x1b[D"
-const end = "\x1b[F"
-const clear = "\x15"
 
 type Desk { app: App, session: ui.Session, has_banner: Bool = false }
 
