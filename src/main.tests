@@ -4,8 +4,8 @@ import server/scenarios { main_host, read_file, read_file_bytes, run_command }
 import ./keys { backing_of_92, clear, ctrl_c, down, left, right, start_keys }
 import ./samples { muting, song_of, two_lines }
 import ./scene {
-  deny, example, fill_disk, first_ratings, open, press, print_after, replace_song, rescue_file,
-  run_with, saved_song, screen, with_example, with_file, with_song, warnings_in,
+  example, fill_disk, open, press, print_after, replace_song, run_with, saved_song, screen,
+  with_example, with_file, with_song, warnings_in,
 }
 import ./song { Song, Take }
 
@@ -595,62 +595,5 @@ test "removing a phrase says that later times may move up, and they do" with sce
     expect program.wait_for_exit(5s) == 0
     row = screen(program).lines().first_where(line => line.contains("Salt on every"))
     expect (row else "").words().get(3) == "0:45.689"
-  })
-}
-
-// Gives the program time to answer, as there may be nothing on the screen to wait for.
-fn settle() { _ = tasks.sleep(1s) }
-
-test "a window too short for a phrase says so, and takes no marks until it's larger"
-    with scenarios {
-  with_example(() => {
-    program = open("song.json", "Harbor")
-    program.resize(80, 11)
-    settle()
-    program.type_text("111ph")
-    settle()
-    expect read_file_bytes("song.json") == example and screen(program).contains("Window too small")
-
-    program.resize(80, 24)
-    press(program, "", "Lamps along the")
-    program.type_text("1q")
-    expect program.wait_for_exit(5s) == 0 and first_ratings("song.json") == [[1, 7], [5, 7], [6, 5]]
-  })
-}
-
-test "keys stop rating as soon as the banner pushes the phrase out of the window" with scenarios {
-  with_song(song_of(["5", "5", "5"]), () => {
-    program = open("song.json")
-    program.resize(80, 12)
-    settle()
-    deny(["song.json"])
-    press(program, "111", "rescue-1.json")
-    settle()
-    expect screen(program).contains("Window too small")
-    program.type_text("q")
-    expect program.wait_for_exit(5s) == 1 and saved_song(rescue_file(1)) == song_of(["1", "5", "5"])
-  })
-}
-
-test "a form waits unseen in a window that's too narrow for it, and keeps what was typed"
-    with scenarios {
-  with_example(() => {
-    program = open("song.json", "Harbor")
-    program.resize(30, 24)
-    settle()
-    program.type_text("m\t\t\t5\r")
-    settle()
-    expect read_file_bytes("song.json") == example and screen(program).contains("Window too small")
-
-    program.resize(80, 24)
-    press(program, "", "Tempo in bpm              92 ")
-    press(program, "x", "Name                      1x ")
-    program.resize(30, 24)
-    press(program, "", "Window too small")
-    program.resize(80, 24)
-    press(program, "", "Name                      1x ")
-    program.type_text("\rq")
-    expect program.wait_for_exit(5s) == 0
-    expect (saved_song().takes[0].name, saved_song().takes[0].tempo) == ("1x", 92)
   })
 }

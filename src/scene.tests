@@ -1,6 +1,7 @@
 // Helpers for scenes, which are tests that run the real main on a simulated machine. Its home
 // folder starts empty, and the song is in song.json.
 import json
+import tasks
 import extra/tui
 import server/scenarios {
   CommandResult, HostProcess, becomes_true, main_host, read_file, run_command, start_command,
@@ -36,6 +37,9 @@ pub fn open(file: Str, expected: Str = "Test") -> HostProcess {
   press(program, "", expected)
   program
 }
+
+// Gives the program time to answer, as there may be nothing on the screen to wait for.
+pub fn settle() { _ = tasks.sleep(1s) }
 
 // The ways to tell the program to stop.
 pub type Exit = q | ctrl_c | term | hup | int | quit

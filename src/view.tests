@@ -1,32 +1,11 @@
-// A Session runs the view with no terminal.
+// What the screen shows, and what the keys and the forms do.
 import random
+import ./desk { Desk, body }
 import ./keys { clear, down, end, left, right, up }
 import ./model
 import ./samples { Few, Sketch, large_song, muting, song_of, two_lines }
-import ./table_reader
 import ./song { Beats, Costs, Cue, Hundredths, Rating, Rest, Song, Take, Tempo }
-
-type Desk { app: App, session: ui.Session, has_banner: Bool = false }
-
-fn Desk.new(take song: Song, size: (Int, Int) = (80, 24)) -> Desk {
-  Desk { app: App.new(song), session: ui.Session.new(size) }
-}
-
-// Returns the text on the screen after these keys.
-fn Desk.press(edit self, keys: Str) -> Text { @frame_after(keys).text() }
-
-fn Desk.frame_after(edit self, keys: Str) -> tui.Frame {
-  @session.send_keys(keys)
-  @session.render((edit provider) => with ui.View = edit provider {
-    show(edit @app)
-    if @has_banner { unsaved_banner("it's full", :failed("it's full")) }
-  })
-}
-
-// The lines of the table's body, without their trailing spaces.
-fn body(screen: Str, count: Size) -> List<Text> {
-  screen.lines()[5..5 + count].map(line => Text(line.trim_end()))
-}
+import ./table_reader
 
 test "the comp is drawn through the table, with its splices, pins and held notes" {
   var desk = Desk(song_of(["9 2 1", "1 . 9 ~", "5 5 6", "7* 8 9"]))
@@ -125,98 +104,6 @@ test "just the comp is highlighted in a table that's scrolled" (seed: u64) {
     desk.session.resize((60 + rng.below(70), 12 + rng.below(30)))
     table_reader.expect_table(desk.frame_after(""), song, cursor)
   }
-}
-
-test "a screen of any size can be drawn" (sketch: Sketch, columns: u8, rows: u8) {
-  var desk = Desk(sketch.song(), (Int(columns), Int(rows)))
-  _ = desk.press("{end}{right}")
-}
-
-type Columns = Int where 1 <= it <= 90
-type Rows = Int where 1 <= it <= 18
-
-// Below the title, only the cursor's cell is drawn in reverse.
-fn shows_cursor(frame: tui.Frame) -> Bool {
-  frame.runs()[1..].any(runs => runs.any(run => run.style.reverse and run.text.char_count() == 3))
-}
-
-test "a window shows the cursor's cell, or else says that it's too small and only lets me quit" (
-  seed: u64,
-  columns: Columns,
-  rows: Rows,
-  has_banner: Bool,
-) {
-  song = large_song(seed)
-  var desk = Desk(copy song, (columns, rows))
-  desk.has_banner = has_banner
-  desk.app.move_by(Int(seed % 100), Int(seed % 31))
-  frame = desk.frame_after("")
-  if shows_cursor(frame) {
-    expect not frame.text().contains("Window")
-    return
-  }
-
-  // It's only refused for want of room, and the words need some room too.
-  expect columns < 24 or rows < (if has_banner { 18 } else { 12 })
-  expect columns < 16 or frame.text().contains("Window too small")
-
-  // A question, a form or a change to undo may be left from when the window was larger.
-  desk.session.resize((80, 24))
-  _ = desk.press(["", "x", "X", "n again", "00u"][Int(seed / 7 % 5)])
-  before = copy desk.app.sheet.song
-  desk.session.resize((columns, rows))
-  for code in 4..128 {
-    if code == 'q' or code == 0x1a { continue }
-    _ = desk.press("{Char(u8(code))}y\r")
-    expect desk.app.sheet.song == before
-    desk.app.page = none
-  }
-
-  _ = desk.press("")
-  _ = desk.press("q")
-  expect desk.session.has_quit()
-}
-
-test "a form shows 12 characters of each value, or else it's hidden and only lets me quit" (
-  rows: Rows,
-  has_banner: Bool,
-  has_mistake: Bool,
-) {
-  song = two_lines()
-  key = each("a", "i", "n", "t", "m", "s", "c")
-  var desk = Desk(copy song)
-  desk.has_banner = has_banner
-  _ = desk.press(key)
-  count = (desk.app.form else panic("that key opens a form")).fields.size
-  values = List.filled_by(count, number => "<{number}abcdefghi>")
-  _ = desk.press(values.map(value => "{clear}{value}").join("\t"))
-  if has_mistake { _ = desk.press("\r") }
-
-  typed = copy desk.app.form
-  for columns in 16..=62 {
-    desk.session.resize((columns, rows + 6))
-    screen = desk.press("")
-    if values.all(value => screen.contains(value)) {
-      expect not screen.contains("Window too small")
-    } else {
-      expect screen.contains("Window too small") and not screen.contains("<")
-      expect columns < 45 or rows + 6 < (if has_banner { 18 } else { 12 })
-      _ = desk.press("\t5\r{clear}7\r\x1b")
-    }
-
-    expect desk.app.form == typed and desk.app.sheet.song == song
-  }
-}
-
-test "at each height that's too short, it says so at once, and only q acts" {
-  has_banner = each(false, true)
-  song = song_of(["5", "5"])
-  var desk = Desk(song)
-  desk.has_banner = has_banner
-  if each(false, true) { _ = desk.press("") }  // Keys may also come before the first frame.
-  desk.session.resize((80, each(1..=11)))
-  expect desk.press("11q").contains("Window too small")
-  expect desk.app.sheet.song == song and desk.session.has_quit()
 }
 
 test "a digit rates a phrase and moves down, and 0 says that the take lacks it" {
