@@ -2,10 +2,11 @@
 import tasks
 import server/scenarios { main_host, read_file, read_file_bytes, run_command }
 import ./keys { backing_of_92, clear, ctrl_c, down, left, right, start_keys }
+import ./list_reader { check_lines, clips_in, read_list }
 import ./samples { muting, song_of, two_lines }
 import ./scene {
   example, fill_disk, open, press, print_after, replace_song, run_with, saved_song, screen,
-  with_example, with_file, with_song, warnings_in,
+  with_example, with_file, with_song,
 }
 import ./song { Song, Take }
 
@@ -368,12 +369,12 @@ test "muted takes are named in the table's order, and each is one step to undo" 
       "uu" => expect print_after("{keys}uu").stdout.lines()[1].starts_with("Total 121:")
       more => {
         printed = print_after("{keys}{more}").stdout
-        lines = printed.lines()
-        expect lines[1] == "Muted: 4, 9"
-        expect lines[2].starts_with("Total 118:") and lines[2].ends_with(" 4 splices")
-        expect lines[5..10].map(line => line.words().list()[..2].join(" "))
+        list = read_list(printed)
+        expect printed.lines()[1] == "Muted: 4, 9"
+        expect list.total == 118 and printed.lines()[2].ends_with(" 4 splices")
+        expect list.rows.map(row => "{row.phrases} {row.take_name}")
           == ["1-3 3", "4-6 5", "7-9 6", "10-13 5", "14-16 12"]
-        expect lines[7].contains("0:31.277  0:46.929")
+        expect list.rows[2].time_in == "0:31.277" and list.rows[2].time_out == "0:46.929"
       }
     }
   })
@@ -475,21 +476,12 @@ test "a slip in a start time is warned of, and the list is still given" with sce
   with_example(() => {
     program = open("song.json", "Harbor")
     press(program, "{down.repeat(13)}{right.repeat(11)}s{typed}\re", "Length 1:")
-    expect warnings_in(screen(program)) == warnings
+    expect check_lines(screen(program)) == warnings
     program.type_text("qq")
-    expect program.wait_for_exit(5s) == 0 and warnings_in(screen(program)) == warnings
+    expect program.wait_for_exit(5s) == 0 and check_lines(screen(program)) == warnings
 
     ran = run_command("--print song.json")
-    expect ran.exit_code == 0 and ran.stdout.contains(times) and warnings_in(ran.stdout) == warnings
-  })
-}
-
-// The printed list's rows, each as its phrases, take, In, Out and At.
-fn clips_in(printed: Str) -> List<Text> {
-  lines = printed.lines().filter(line => line.count(":") == 3 and not line.starts_with("Check"))
-  lines.map(line => {
-    words = line.words().list()
-    (words[..2] + words.filter(word => word.has(':'))).join(" ")
+    expect ran.exit_code == 0 and ran.stdout.contains(times) and check_lines(ran.stdout) == warnings
   })
 }
 
@@ -500,11 +492,11 @@ test "a line that's sung again alone is warned of, until it has a start time" wi
     ran = print_after("{to_phrase_9}p")
     expect ran.exit_code == 0 and ran.stdout.contains("Total 123:")
     expect clips_in(ran.stdout).has("9 13 0:36.522 0:41.739 0:36.522")
-    expect warnings_in(ran.stdout)
+    expect check_lines(ran.stdout)
       == ["Check take 13: phrase 9 is timed through phrase 1, which the take lacks."]
 
     timed = print_after("{to_phrase_9}s0:01.5\r").stdout
-    expect clips_in(timed).has("9 13 0:01.500 0:06.717 0:36.522") and warnings_in(timed).is_empty()
+    expect clips_in(timed).has("9 13 0:01.500 0:06.717 0:36.522") and check_lines(timed).is_empty()
   })
 }
 
@@ -514,7 +506,7 @@ test "clearing a rating moves no clip, but one that's timed through it is warned
     before = run_command("--print song.json").stdout
     after = print_after("{right.repeat(3)}{down}0").stdout
     expect clips_in(after) == clips_in(before) and clips_in(after).size == 5
-    expect warnings_in(after)
+    expect check_lines(after)
       == ["Check take 4: phrase 4 is timed through phrase 2, which the take lacks."]
   })
 }
@@ -536,17 +528,17 @@ test "a start time that stretches or cuts the phrase before it is warned of, whe
   with_example(() => {
     program = open("song.json", "Harbor")
     press(program, "{backing}{start_keys(4, 3, typed)}e", "Length ")
-    expect warnings_in(screen(program)) == warnings
+    expect check_lines(screen(program)) == warnings
     program.type_text("qq")
-    expect program.wait_for_exit(5s) == 0 and warnings_in(screen(program)) == warnings
+    expect program.wait_for_exit(5s) == 0 and check_lines(screen(program)) == warnings
 
     ran = run_command("--print song.json")
-    expect ran.exit_code == 0 and warnings_in(ran.stdout) == warnings
+    expect ran.exit_code == 0 and check_lines(ran.stdout) == warnings
     expect clips_in(ran.stdout)[0] == "1-3 3 0:04.880 {out} 0:00.000"
     if backing.is_empty() { return }
 
     project = run_command("--reaper song.json")
-    expect project.exit_code == 0 and warnings_in(project.stderr) == warnings
+    expect project.exit_code == 0 and check_lines(project.stderr) == warnings
   })
 }
 
@@ -554,7 +546,7 @@ test "a chorus may be used twice from one take, unless a note is held into it" w
   warnings: List<Text> = ["Check take 12: phrase 15 starts at 0:27.932, before phrase 7 is over."]
   with_example(() => {
     ran = print_after(start_keys(15, 12, "0:27.932"))
-    expect ran.exit_code == 0 and warnings_in(ran.stdout) == warnings
+    expect ran.exit_code == 0 and check_lines(ran.stdout) == warnings
     expect ran.stdout.contains("Total 121: 129 in ratings, less 8 for 4 splices")
     expect ran.stdout.contains("""
       14       12    vox_12.wav  1:03.677  1:08.783  1:02.609     3  and never said
@@ -567,7 +559,7 @@ test "a chorus may be used twice from one take, unless a note is held into it" w
       expect clips_in(print_after(backing_of_92).stdout)[5] == "15-16 12 0:27.932 0:40.698 1:07.826"
       project = run_command("--reaper song.json")
       expect project.exit_code == 0 and project.stdout.count("<ITEM") == 6
-      expect warnings_in(project.stderr) == warnings
+      expect check_lines(project.stderr) == warnings
     }
 
     held = print_after("{down.repeat(13)}h")
@@ -593,7 +585,7 @@ test "removing a phrase says that later times may move up, and they do" with sce
     expect screen(program).contains("It counts as never sung, so later times may move up.")
     program.type_text("yq")
     expect program.wait_for_exit(5s) == 0
-    row = screen(program).lines().first_where(line => line.contains("Salt on every"))
-    expect (row else "").words().get(3) == "0:45.689"
+    rows = read_list(screen(program)).rows
+    expect rows.first_where(row => row.begins_with.starts_with("Salt on"))?.time_in == "0:45.689"
   })
 }

@@ -182,17 +182,9 @@ fn tied_to(song: Song, at: Size) -> List<Phrase> {
   tied
 }
 
-// Reads 1:05.250 or 1:02:05.250 as milliseconds.
-pub fn read_time(printed: Str) -> Int {
-  (clock, some(fraction)) = printed.cut('.') else panic("a time has a point")
-  expect fraction.size == 3
-
-  var seconds = 0
-  for at, part in clock.split(':').list() {
-    number = part.to_int() else panic("a time is made of numbers")
-    expect at == 0 or (part.size == 2 and number < 60)
-    seconds = seconds * 60 + number
-  }
-
-  seconds * 1000 + (fraction.to_int() else panic("a time ends in a number"))
+// Writes milliseconds as 1:05.250, or as 1:02:05.250 from an hour on.
+pub fn time_text(ms: Int) -> Text {
+  (hours, minutes, seconds) = (ms / 3_600_000, ms % 3_600_000 / 60_000, ms % 60_000 / 1000)
+  clock = if hours == 0 { "{minutes}" } else { "{hours}:{minutes.zero_pad(2)}" }
+  "{clock}:{seconds.zero_pad(2)}.{(ms % 1000).zero_pad(3)}"
 }

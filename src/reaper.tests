@@ -1,3 +1,4 @@
+import ./list_reader { read_list, read_time }
 import ./model
 import ./samples { Sketch, muting, two_lines, without_muted }
 
@@ -92,20 +93,20 @@ test "the printed project has just the printed list's clips, at its places" (
   if not list.is_usable { return }
 
   project = text_of(song)
-  rows = list.text.lines().filter(line => line.contains("%")).map(line => line.words().list())
+  rows = read_list(list.text).rows
   expect project.count("<ITEM") == rows.size
   for index, row in rows {
-    [phrases, name, file, start, end, place, ..] = row else panic("a row has those columns")
-    source = song.takes.find_where(other => other.name == name) else panic("it names a take")
-    recorded = model.read_time(end) - model.read_time(start)
+    source =
+      song.takes.find_where(other => other.name == row.take_name) else panic("it names a take")
+    recorded = read_time(row.time_out) - read_time(row.time_in)
     length = model.nearest(recorded * song.takes[source].tempo.units, tempo.units)
     rate = model.speed_of(song, source, tempo, 1_000_000)
-    expect values(project, "NAME")[index + 1] == "\"{phrases}\""
-    expect values(project, "POSITION")[index] == with_places(model.read_time(place), 3)
+    expect values(project, "NAME")[index + 1] == "\"{row.phrases}\""
+    expect values(project, "POSITION")[index] == with_places(read_time(row.at), 3)
     expect values(project, "LENGTH")[index] == with_places(length, 3)
-    expect values(project, "SOFFS")[index] == with_places(model.read_time(start), 3)
+    expect values(project, "SOFFS")[index] == with_places(read_time(row.time_in), 3)
     expect values(project, "PLAYRATE")[index] == "{with_places(rate, 6)} 1"
-    expect values(project, "FILE")[index] == "\"{file}\""
+    expect values(project, "FILE")[index] == "\"{row.file}\""
   }
 }
 

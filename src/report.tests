@@ -1,4 +1,5 @@
 import random
+import ./list_reader { Row, check_lines, clips_in, lines_of_list, read_list }
 import ./model
 import ./samples { Sketch, muting, song_of, two_lines, without_muted }
 import ./song { Cell, Cue, Rating, Seconds }
@@ -89,18 +90,6 @@ fn two_starts(cue: Cue) -> Song {
   song
 }
 
-fn checks_of(song: Song) -> List<Text> {
-  report_of(song).text.lines().filter(line => line.starts_with("Check")).map(line => Text(line))
-}
-
-// Each clip's phrases, In, Out and At.
-fn clips_of(song: Song) -> List<Text> {
-  edit_list_of(Sheet(song)).1.entries.map(entry => {
-    times = [entry.span.start, entry.span.end, entry.position].map(time => timing.text(time))
-    "{phrase_numbers(entry.clip.first, entry.clip.end)} {times.join(" ")}"
-  })
-}
-
 test "a phrase may last just half or twice as long as it would, but no less or more" {
   (cue, checks): (Cue, List<Text>) = each(
     (12, []),
@@ -108,23 +97,25 @@ test "a phrase may last just half or twice as long as it would, but no less or m
     (11.999, ["Check take 1: the start time of phrase 2 makes phrase 1 last 0:01.999."]),
     (18.001, ["Check take 1: the start time of phrase 2 makes phrase 1 last 0:08.001."]),
   )
-  expect checks_of(two_starts(cue)) == checks and clips_of(two_starts(cue)).size == 1
+  text = report_of(two_starts(cue)).text
+  expect check_lines(text) == checks and clips_in(text).size == 1
 }
 
 test "a phrase that starts just when the one before does is a second clip, and is suspect" {
-  expect clips_of(two_starts(10))
-    == ["1 0:10.000 0:14.000 0:00.000", "2 0:10.000 0:14.000 0:04.000"]
-  expect checks_of(two_starts(10))
+  text = report_of(two_starts(10)).text
+  expect clips_in(text) == ["1 1 0:10.000 0:14.000 0:00.000", "2 1 0:10.000 0:14.000 0:04.000"]
+  expect check_lines(text)
     == ["Check take 1: phrase 2 starts at 0:10.000, before phrase 1 is over."]
-  expect clips_of(two_starts(10.001)) == ["1-2 0:10.000 0:14.001 0:00.000"]
+  expect clips_in(report_of(two_starts(10.001)).text) == ["1-2 1 0:10.000 0:14.001 0:00.000"]
 }
 
 test "a note that's held through a rest would last through it with no start time too" {
   var song = Song { ..two_starts(30.3), backing_tempo: 120 }
   (song.phrases[0].is_held, song.phrases[1].rest) = (true, 32)
-  expect clips_of(song) == ["1-2 0:10.000 0:34.300 0:00.000"] and checks_of(song).is_empty()
+  text = report_of(song).text
+  expect clips_in(text) == ["1-2 1 0:10.000 0:34.300 0:00.000"] and check_lines(text).is_empty()
   song.phrases[1].cells[0].cue = 14
-  expect checks_of(song)
+  expect check_lines(report_of(song).text)
     == ["Check take 1: the start time of phrase 2 makes phrase 1 last 0:04.000."]
 }
 
@@ -133,7 +124,7 @@ test "a clip's lines say that it's suspect, then what it's timed through, then w
   cues: [Cue?; 6] = [100, none, 0, none, 5, 50]
   for at, cue in cues { song.phrases[at].cells[0].cue = cue }
   song.phrases[1].cells[1].cue = 1
-  expect checks_of(song) == [
+  expect check_lines(report_of(song).text) == [
     "Check take 2: the start time of phrase 2 makes phrase 1 last 0:01.000.",
     "Check take 1: phrase 4 starts at 0:04.000, before phrase 1 is over.",
     "Check take 1: phrase 4 is timed through phrase 3, which the take lacks.",
@@ -261,67 +252,33 @@ fn backward_phrases(song: Song, path: [Size]) -> List<Size> {
   backward
 }
 
-test "the printed list names each phrase once, from its chosen take" (sketch: Sketch) {
-  sheet = Sheet(sketch.song())
-  comp = sheet.comp else return
-  text = of_sheet(sheet).text
-  var listed = List<(Int, Text)>()
-  for line in text.lines() {
-    if line.starts_with("Length") or line == "Worth singing again" { break }
-    [numbers, name, ..] = line.words().list() else continue
-    (first, last) = numbers.cut('-')
-    from = first.to_int() else continue
-    to = (last else first).to_int() else panic("a range ends in a number")
-    for number in from..=to { listed.push((number, name)) }
-  }
-
-  count = if backward_phrases(sheet.song, comp.path).is_empty() { comp.path.size } else { 0 }
-  expect listed == List.filled_by(count, at => (at + 1, "{comp.path[at] + 1}"))
-}
-
-// A row of the printed list, read back.
-data Row { phrases: Text, take_name: Text, file: Text, times: List<Int>, rest: List<Text> }
-
-fn printed_rows(text: Str) -> List<Row> {
-  lines = text.lines()
-  end = lines.find_where(line => line.starts_with("Length")) else panic("a list has a length")
-  top = lines.find_where(line => line.starts_with("Phrases")) else panic("a list has headings")
-  lines[top + 1..end - 1].map(line => {
-    words = line.words().map(word => Text(word))
-    Row {
-      phrases: words[0],
-      take_name: words[1],
-      file: words[2],
-      times: words[3..6].map(word => model.read_time(word)),
-      rest: copy words[6..],
-    }
-  })
-}
-
 // The rows that this path should have, and how long they last.
 fn expected_rows(song: Song, path: [Size]) -> (List<Row>, Int) {
   var rows = List<Row>(), first: Size = 0, length = 0
   for last, source in path {
     if last + 1 < path.size and not model.begins_clip(song, path, last + 1) { continue }
 
-    var rest: List<Text> = [song.phrases[first].name]
+    var cost = "", speed = "", position = length
     if first > 0 and path[first - 1] != source {
-      rest.insert(0, "{model.splice_cost(song, first, path[first - 1], source)}")
+      cost = "{model.splice_cost(song, first, path[first - 1], source)}"
     }
 
-    var position = length
     if song.backing_tempo is some(tempo) {
       position = model.place_of(song, first, tempo)
-      speed = model.speed_of(song, source, tempo, 10_000)
-      rest.insert(0, "{speed / 100}.{(speed % 100).zero_pad(2)}%")
+      hundredths = model.speed_of(song, source, tempo, 10_000)
+      speed = "{hundredths / 100}.{(hundredths % 100).zero_pad(2)}%"
     }
 
     rows.push(Row {
       phrases: if first == last { "{last + 1}" } else { "{first + 1}-{last + 1}" },
       take_name: song.takes[source].name,
       file: song.takes[source].file,
-      times: [model.start_of(song, first, source), model.end_of(song, last, source), position],
-      rest,
+      time_in: model.time_text(model.start_of(song, first, source)),
+      time_out: model.time_text(model.end_of(song, last, source)),
+      at: model.time_text(position),
+      speed,
+      cost,
+      begins_with: song.phrases[first].name,
     })
 
     for at in first..=last {
@@ -336,14 +293,17 @@ fn expected_rows(song: Song, path: [Size]) -> (List<Row>, Int) {
 
 fn expect_modeled_list(song: Song) {
   comp = Sheet(song).comp else return
-  if song.phrases.is_empty() { return }
-
   report = report_of(song)
+  if song.phrases.is_empty() {
+    expect lines_of_list(report.text) == ["There are no phrases yet."]
+    return
+  }
+
   backward = backward_phrases(song, comp.path)
   expect report.is_usable == backward.is_empty()
   expect report.text.count("Correct the start times.") == backward.size
   if not report.is_usable {
-    expect not report.text.contains("Length")
+    expect not report.text.contains("Length") and lines_of_list(report.text).size == backward.size
     expect backward.all(
       at => report.text.contains("In take {comp.path[at] + 1}, phrase {at + 1} would")
     )
@@ -351,12 +311,12 @@ fn expect_modeled_list(song: Song) {
   }
 
   (rows, length) = expected_rows(song, comp.path)
-  expect printed_rows(report.text) == rows
-  expect report.text.contains("\nLength {timing.text(length)}\n")
-  expect checks_of(song) == expected_checks(song, comp.path)
+  expect read_list(report.text).rows == rows
+  expect report.text.contains("\n\nLength {model.time_text(length)}\n")
+  expect check_lines(report.text) == expected_checks(song, comp.path)
 }
 
-test "every column of the printed list is the model's, unless a phrase runs backward" (
+test "the printed list has each phrase once, with the model's columns, unless one runs backward" (
   sketch: Sketch,
 ) {
   expect_modeled_list(sketch.song())
@@ -389,7 +349,7 @@ fn expected_checks(song: Song, path: [Size]) -> List<Text> {
     check = "Check take {source + 1}:"
     if model.begins_clip(song, path, at) {
       if model.not_yet_over(song, at, source).min() is some(earlier) {
-        start = timing.text(model.start_of(song, at, source))
+        start = model.time_text(model.start_of(song, at, source))
         expected.push(
           "{check} phrase {at + 1} starts at {start}, before phrase {earlier + 1} is over."
         )
@@ -403,7 +363,7 @@ fn expected_checks(song: Song, path: [Size]) -> List<Text> {
     }
 
     if model.is_distorted(song, at, source) {
-      length = timing.text(model.length_of(song, at, source))
+      length = model.time_text(model.length_of(song, at, source))
       expected.push(
         "{check} the start time of phrase {at + 2} makes phrase {at + 1} last {length}."
       )
@@ -435,11 +395,7 @@ test "every Check line that's called for is given after Length, in order, and no
   }
 
   path = (Sheet(song).comp else panic("a list has a comp")).path
-  expected = expected_checks(song, path)
-  lines = report.text.lines().filter(line => not line.is_empty()).map(line => Text(line))
-  length = lines.find_where(line => line.starts_with("Length")) else panic("a list has a length")
-  retakes = lines.find_where(line => line.ends_with("singing again") or line.starts_with("Nothing"))
-  expect lines[length + 1..retakes else panic("the advice comes last")] == expected
+  expect read_list(report.text).checks == expected_checks(song, path)
 }
 
 test "start times in any order give the model's clips, and change no comp and cut no held note" (

@@ -7,11 +7,12 @@ import server/scenarios {
   write_file,
 }
 import ./keys { ctrl_c, down, right }
+import ./list_reader { check_lines }
 import ./main { with_files }
 import ./samples { song_of }
 import ./scene {
   Exit, deny, example, fill_disk, first_ratings, has_folder, named_rescue, open, press, rescue_file,
-  rescues, saved_song, screen, with_example, with_song, warnings_in,
+  rescues, saved_song, screen, with_example, with_song,
 }
 import ./song { Rating, Song }
 
@@ -185,7 +186,7 @@ test "an ordinary session makes no folder, and gives no warning" with scenarios 
   with_example(() => {
     program = open("song.json", "Harbor")
     program.type_text("1q")
-    expect program.wait_for_exit(5s) == 0 and warnings_in(screen(program)).is_empty()
+    expect program.wait_for_exit(5s) == 0 and check_lines(screen(program)).is_empty()
     expect not has_folder(rescues)
   })
 }

@@ -98,7 +98,3 @@ pub fn has_folder(path: Str) -> Bool { main_host().edit_disk(disk => disk.is_fol
 pub fn deny(paths: [Text]) { main_host().edit_disk(disk => disk.denied = copy paths) }
 
 pub fn fill_disk() { main_host().edit_disk(disk => disk.free_bytes = 0) }
-
-pub fn warnings_in(text: Str) -> List<Text> {
-  text.lines().filter(line => line.starts_with("Check")).map(line => Text(line.trim_end()))
-}

@@ -1,3 +1,4 @@
+import ./list_reader { read_time }
 import ./model
 import ./samples { Sketch, song_of, two_lines }
 import ./song { Beats, Cell, Phrase, Rating, Rest, Take }
@@ -117,7 +118,7 @@ expect read_cue(
 test "a time reads back as it's written" (cue: Cue) { expect read_cue(text(cue.units)) == cue }
 
 test "any time is written so that a person reads the same one" (ms: u32) {
-  expect model.read_time(text(ms)) == ms
+  expect read_time(text(ms)) == ms
 }
 
 test "any text can be typed as a time" (typed: Text) { _ = read_cue(typed) }

@@ -2,6 +2,7 @@
 import random
 import ./desk { Desk, body }
 import ./keys { clear, down, end, left, right, up }
+import ./list_reader { read_list }
 import ./model
 import ./samples { Few, Sketch, large_song, muting, song_of, two_lines }
 import ./song { Beats, Costs, Cue, Hundredths, Rating, Rest, Song, Take, Tempo }
@@ -588,32 +589,24 @@ test "each key makes its own change and no other, and the screen keeps up" (
   }
 }
 
-// The edit list after these keys: its total, each clip's row up to its Cost, and all that's below
-// those as far as the advice.
+// The edit list after these keys: its total and splices, its rows and its length. It has to have no
+// Check line, and no phrase to sing again.
 fn Desk.list_after(edit self, keys: Str) -> List<Text> {
   _ = @press(keys)
-  lines = @press("e").lines()[2..].map(line => line.words().list())
+  screen = @press("e")
   _ = @press("q")
 
-  var shown = List<Text>()
-  for words in lines {
-    match words {
-      ["Total", total, .., splices, _] => shown.push("{total} {splices}")
-      ["Nothing", ..] => break
-      [] | ["Phrases", ..] => {}
-      else => shown.push(words.filter(word => word is not "Verse" | "Chorus").join(" "))
-    }
-  }
-
-  shown
+  list = read_list(screen)
+  expect list.checks.is_empty() and screen.contains("Nothing needs singing again.")
+  ["{list.total}: {list.splices}"] + list.rows.map(row => row.words()) + ["Length {list.length}"]
 }
 
 test "a rest begins a clip, whether or not there's a splice in it" {
   var desk = Desk(two_lines())
   expect desk.list_after("") == [
     "17: 1",
-    "1 1 a.wav 0:08.000 0:12.000 0:08.000 100.00%",
-    "2 2 b.wav 0:28.000 0:32.000 0:28.000 100.00% 0",
+    "1 1 a.wav 0:08.000 0:12.000 0:08.000 100.00% Verse",
+    "2 2 b.wav 0:28.000 0:32.000 0:28.000 100.00% 0 Chorus",
     "Length 0:32.000",
   ]
   expect desk.list_after("{down}{right}7") == two_clips_of_take_1
@@ -621,8 +614,8 @@ test "a rest begins a clip, whether or not there's a splice in it" {
 
 const two_clips_of_take_1: List<Text> = [
   "16: 0",
-  "1 1 a.wav 0:08.000 0:12.000 0:08.000 100.00%",
-  "2 1 a.wav 0:28.000 0:32.000 0:28.000 100.00%",
+  "1 1 a.wav 0:08.000 0:12.000 0:08.000 100.00% Verse",
+  "2 1 a.wav 0:28.000 0:32.000 0:28.000 100.00% Chorus",
   "Length 0:32.000",
 ]
 
@@ -630,15 +623,15 @@ test "another microphone still costs in a rest, and a note that's held through o
   var desk = Desk(two_lines())
   expect desk.list_after("{right}m\t\tSM7\r") == two_clips_of_take_1
   expect desk.list_after("uh")
-    == ["16: 0", "1-2 1 a.wav 0:08.000 0:32.000 0:08.000 100.00%", "Length 0:32.000"]
+    == ["16: 0", "1-2 1 a.wav 0:08.000 0:32.000 0:08.000 100.00% Verse", "Length 0:32.000"]
 }
 
 test "a take at another tempo has its own times and speed, but the same place" {
   var desk = Desk(two_lines())
   expect desk.list_after("p{right}m\t\t\t{clear}125\r{down}p") == [
     "12: 1",
-    "1 1 a.wav 0:08.000 0:12.000 0:08.000 100.00%",
-    "2 2 b.wav 0:26.880 0:30.720 0:28.000 96.00% 5",
+    "1 1 a.wav 0:08.000 0:12.000 0:08.000 100.00% Verse",
+    "2 2 b.wav 0:26.880 0:30.720 0:28.000 96.00% 5 Chorus",
     "Length 0:32.000",
   ]
 }
@@ -646,29 +639,29 @@ test "a take at another tempo has its own times and speed, but the same place" {
 test "a start time begins a clip that's put back on its beat, unless a note is held into it" {
   var desk = Desk(two_lines())
   expect desk.list_after("{down}n\t\t{clear}0\r")
-    == ["16: 0", "1-2 1 a.wav 0:08.000 0:16.000 0:08.000 100.00%", "Length 0:16.000"]
+    == ["16: 0", "1-2 1 a.wav 0:08.000 0:16.000 0:08.000 100.00% Verse", "Length 0:16.000"]
   expect desk.list_after("s0:12.3\r") == [
     "16: 0",
-    "1 1 a.wav 0:08.000 0:12.000 0:08.000 100.00%",
-    "2 1 a.wav 0:12.300 0:16.300 0:12.000 100.00%",
+    "1 1 a.wav 0:08.000 0:12.000 0:08.000 100.00% Verse",
+    "2 1 a.wav 0:12.300 0:16.300 0:12.000 100.00% Chorus",
     "Length 0:16.000",
   ]
   expect desk.list_after("s{clear}0:11.8\r") == [
     "16: 0",
-    "1 1 a.wav 0:08.000 0:11.800 0:08.000 100.00%",
-    "2 1 a.wav 0:11.800 0:15.800 0:12.000 100.00%",
+    "1 1 a.wav 0:08.000 0:11.800 0:08.000 100.00% Verse",
+    "2 1 a.wav 0:11.800 0:15.800 0:12.000 100.00% Chorus",
     "Length 0:16.000",
   ]
   expect desk.list_after("s{clear}0:12.3\r{up}h")
-    == ["16: 0", "1-2 1 a.wav 0:08.000 0:16.300 0:08.000 100.00%", "Length 0:16.000"]
+    == ["16: 0", "1-2 1 a.wav 0:08.000 0:16.300 0:08.000 100.00% Verse", "Length 0:16.000"]
 }
 
 test "removing the first phrase keeps the intro if the next has no rest, and undo parts them" {
   var desk = Desk(two_lines())
   expect desk.list_after("xy")
-    == ["8: 0", "1 2 b.wav 0:16.000 0:20.000 0:16.000 100.00%", "Length 0:20.000"]
+    == ["8: 0", "1 2 b.wav 0:16.000 0:20.000 0:16.000 100.00% Chorus", "Length 0:20.000"]
   expect desk.list_after("u{down}n\t\t{clear}0\r{up}xy")
-    == ["8: 0", "1 2 b.wav 0:08.000 0:12.000 0:08.000 100.00%", "Length 0:12.000"]
+    == ["8: 0", "1 2 b.wav 0:08.000 0:12.000 0:08.000 100.00% Chorus", "Length 0:12.000"]
   _ = desk.press("u")
   expect desk.app.sheet.song.phrases.map(phrase => (phrase.name, phrase.rest else 0))
     == [("Verse", 16), ("Chorus", 0)]
