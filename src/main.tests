@@ -1,9 +1,10 @@
 // These tests run the real main on a simulated machine.
 import tasks
 import server/scenarios { main_host, read_file, read_file_bytes, run_command }
-import ./keys { backing_of_92, clear, ctrl_c, down, left, right, start_keys }
+import ./keys { backing_of_92, clear, ctrl_c, down, right, start_keys }
 import ./list_reader { check_lines, clips_in, read_list }
-import ./samples { muting, song_of, two_lines }
+import ./reaper { expect_no_project }
+import ./samples { song_of, two_lines }
 import ./scene {
   example, fill_disk, open, press, print_after, replace_song, run_with, saved_song, screen,
   with_example, with_file, with_song,
@@ -281,10 +282,6 @@ test "--reaper puts Check lines on standard error, and still succeeds" with scen
   })
 }
 
-fn expect_no_project(ran: scenarios.CommandResult, reason: Str) {
-  expect ran.exit_code == 1 and ran.stdout.is_empty() and ran.stderr.contains(reason)
-}
-
 test "--reaper needs an audio file for each chosen take, and --print doesn't" with scenarios {
   var song = two_lines()
   song.takes[1].file = ""
@@ -324,143 +321,6 @@ test "a take's name sends no code to the terminal, in --reaper's warnings or rea
     errors = run_with("--reaper").stderr
     expect errors.lines().size == 1 and errors.contains("take")
     expect not errors.trim_end().chars.any(char => char.is_unsafe_to_print())
-  })
-}
-
-test "a muted take is left out of the example's list, and is still muted at the next run"
-    with scenarios {
-  with_example(() => {
-    before = run_command("--print song.json")
-    ran = print_after("{right.repeat(3)}M")
-    expect ran.exit_code == 0 and ran.stdout == """
-      Harbor Lights: edit list
-      Muted: 4
-      Total 120: 128 in ratings, less 8 for 4 splices
-
-      Phrases  Take  File              In       Out        At  Cost  Begins with
-      1-3      3     vox_03.wav  0:04.880  0:20.532  0:00.000        Lamps along the…
-      4-6      5     vox_05.wav  0:19.602  0:30.037  0:15.652     1  till you came a…
-      7-10     9     vox_09.wav  0:05.500  0:26.370  0:26.087     2  Harbor lights
-      11-13    5     vox_05.wav  0:50.907  1:06.559  0:46.957     2  Salt on every w…
-      14-16    12    vox_12.wav  1:03.677  1:21.549  1:02.609     3  and never said
-
-      Length 1:20.481
-
-      Worth singing again
-        9 call me home
-            No unmuted take is rated above 5.
-
-      """
-
-    program = open("song.json", "Harbor")
-    shown = screen(program)
-    expect shown.contains("mic  A   A   A   ×A  A ")
-    expect shown.contains("4 till you came a…  4   6  ╰4───9──[7]")
-    program.type_text("q")
-    expect program.wait_for_exit(5s) == 0 and print_after("{right.repeat(3)}M") == before
-  })
-}
-
-test "muted takes are named in the table's order, and each is one step to undo" with scenarios {
-  keys = "{right.repeat(8)}M{left.repeat(5)}M"
-  with_example(() => {
-    match each("", "u", "uu", "uurr") {
-      "u" => expect print_after("{keys}u").stdout.lines()[1] == "Muted: 9"
-      "uu" => expect print_after("{keys}uu").stdout.lines()[1].starts_with("Total 121:")
-      more => {
-        printed = print_after("{keys}{more}").stdout
-        list = read_list(printed)
-        expect printed.lines()[1] == "Muted: 4, 9"
-        expect list.total == 118 and printed.lines()[2].ends_with(" 4 splices")
-        expect list.rows.map(row => "{row.phrases} {row.take_name}")
-          == ["1-3 3", "4-6 5", "7-9 6", "10-13 5", "14-16 12"]
-        expect list.rows[2].time_in == "0:31.277" and list.rows[2].time_out == "0:46.929"
-      }
-    }
-  })
-}
-
-test "muting the example's pinned take gives no list, until that phrase is unpinned"
-    with scenarios {
-  with_example(() => {
-    ran = print_after("{right.repeat(11)}M")
-    expect ran.exit_code == 1
-      and ran.stdout.lines()[1..4] == [
-        "Muted: 12",
-        "There's no comp yet.",
-        "Phrase 14 is pinned to take 12, which is muted. Unpin it, or unmute the take.",
-      ]
-
-    unpinned = print_after("{right.repeat(11)}{down.repeat(13)}p")
-    expect unpinned.exit_code == 0 and not unpinned.stdout.contains("vox_12")
-  })
-}
-
-test "a phrase is worth singing again while its only good take is muted" with scenarios {
-  with_song(two_lines(), () => {
-    muted = print_after("M").stdout
-    expect muted.contains("Total 13:") and muted.count("b.wav") == 2 and not muted.contains("a.wav")
-    expect muted.ends_with("  1 Verse\n      No unmuted take is rated above 5.\n")
-    unmuted = print_after("M").stdout
-    expect unmuted.contains("Total 17:") and unmuted.ends_with("Nothing needs singing again.\n")
-  })
-}
-
-test "with every take muted, there's no comp, no list and no project" with scenarios {
-  with_song(two_lines(), () => {
-    ran = print_after("M{right}M")
-    expect ran.exit_code == 1
-      and ran.stdout.lines()[1..3] == ["Muted: 1, 2", "There's no comp yet."]
-    expect ran.stdout.count("No unmuted take contains it.") == 2
-    expect_no_project(run_command("--reaper song.json"), "no comp")
-    shown = screen(open("song.json", "Two lines"))
-    expect shown.count("gap") == 2 and not shown.contains("[")
-  })
-}
-
-test "--reaper needs no audio file for a muted take" with scenarios {
-  with_song(two_lines(), () => {
-    _ = print_after("{right}m\t{clear}\r")
-    expect_no_project(run_command("--reaper song.json"), "take 2")
-    _ = print_after("{right}M")
-    ran = run_command("--reaper song.json")
-    expect ran.exit_code == 0 and ran.stderr.is_empty()
-    expect ran.stdout.count("<ITEM") == 2 and ran.stdout.count(`FILE "a.wav"`) == 2
-    expect ran.stdout.contains("POSITION 8.000") and ran.stdout.contains("POSITION 28.000")
-  })
-}
-
-test "what's changed in a muted take counts once it's unmuted" with scenarios {
-  with_song(two_lines(), () => {
-    expect print_after("{right}M").stdout.contains("Total 16:")
-    expect print_after("{right}{down}9m{clear}late\r").stdout.contains("\nMuted: late\nTotal 16:")
-    expect print_after("{right}s8\rt\r").stdout.contains("\nMuted: late\nTotal 16:")
-    expect saved_song().takes.size == 3 and saved_song().phrases[0].cells[1].cue == 8
-    expect print_after("{right}M").stdout.contains("edit list\nTotal 18:")
-  })
-}
-
-test "a take is still muted when it's the only one left" with scenarios {
-  with_song(two_lines(), () => {
-    expect print_after("{right}M{left}Xy").stdout.contains("\nMuted: 2\nThere's no comp yet.")
-  })
-}
-
-test "M in a new song makes no file" with scenarios {
-  with_files([], () => {
-    program = open("new.json", "Untitled")
-    program.type_text("Mq")
-    expect program.wait_for_exit(5s) == 0 and read_file("new.json") is none
-  })
-}
-
-test "muting is saved by the time that it's shown" with scenarios {
-  with_song(two_lines(), () => {
-    program = open("song.json", "Two lines")
-    press(program, "M", "Take 1, muted")
-    program.signal(:kill)
-    _ = program.wait_for_exit(10s)
-    expect saved_song() == muting(two_lines(), [0])
   })
 }
 

@@ -1,12 +1,17 @@
+import server/scenarios { CommandResult }
 import ./list_reader { read_list, read_time }
 import ./model
-import ./samples { Sketch, muting, two_lines, without_muted }
+import ./samples { Sketch, two_lines }
 
-fn text_of(song: Song) -> Text { of_sheet(Sheet(song)).text() }
+pub fn text_of(song: Song) -> Text { of_sheet(Sheet(song)).text() }
 
-fn reasons_of(song: Song) -> List<Text> {
+pub fn reasons_of(song: Song) -> List<Text> {
   _ = of_sheet(Sheet(song)) catch e { return e.reasons }
   []
+}
+
+pub fn expect_no_project(ran: CommandResult, reason: Str) {
+  expect ran.exit_code == 1 and ran.stdout.is_empty() and ran.stderr.contains(reason)
 }
 
 test "the tempo has no trailing zeros after a point" {
@@ -53,24 +58,6 @@ test "any other file is named just as it is" {
   var song = two_lines()
   song.takes[0].file = each(`C:\it's <1> {a}.flac`, " 港の灯.wav ")
   expect text_of(song).contains("\n        FILE \"{song.takes[0].file}\"\n")
-}
-
-test "the project is the one that removing the muted take would give, unless it has a pin" (
-  sketch: Sketch,
-  choice: u8,
-) {
-  source = Size(choice) % sketch.take_count
-  var song = muting(Song { ..sketch.song(), backing_tempo: 100 }, [source])
-  song.takes[source].file = each("hum.wav", "")
-  if song.phrases.any(phrase => phrase.pin is some(pin) and song.takes[pin].status is not none) {
-    expect reasons_of(song).first() == "There's no comp yet."
-    return
-  }
-
-  expect reasons_of(song) == reasons_of(without_muted(song))
-  if not reasons_of(song).is_empty() { return }
-  expect of_sheet(Sheet(song)).warnings == of_sheet(Sheet(without_muted(song))).warnings
-  expect text_of(song) == text_of(without_muted(song)) and not text_of(song).contains("hum.wav")
 }
 
 // What follows this word on each line that starts with it.

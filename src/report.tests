@@ -1,10 +1,10 @@
 import random
 import ./list_reader { Row, check_lines, clips_in, lines_of_list, read_list }
 import ./model
-import ./samples { Sketch, muting, song_of, two_lines, without_muted }
+import ./samples { Sketch, song_of, two_lines }
 import ./song { Cell, Cue, Rating, Seconds }
 
-fn report_of(song: Song) -> Report { of_sheet(Sheet(song)) }
+pub fn report_of(song: Song) -> Report { of_sheet(Sheet(song)) }
 
 test "each clip has its own take's times, and its place in the comp" {
   var song = song_of(["9 .", "9 .", "2 9", "1 9", "9 ."])
@@ -181,65 +181,6 @@ test "a name can't send codes to the terminal" {
   (song.title, song.phrases[0].name, song.takes[0].name) = ("\x1b[2J", "\x1b[2J", "\x1b[2J")
   if each(false, true) { song.toggle_mute(0) }
   expect not report_of(song).text.contains("\x1b")
-}
-
-test "the muted takes are named under the heading, even with no comp or no phrases" {
-  expect report_of(muting(two_lines(), [1, 0])).text == """
-    Two lines: edit list
-    Muted: 1, 2
-    There's no comp yet.
-
-    Worth singing again
-      1 Verse
-          No unmuted take contains it.
-      2 Chorus
-          No unmuted take contains it.
-    """
-  expect report_of(Song { ..muting(two_lines(), [1]), phrases: [] }).text
-    .starts_with("Two lines: edit list\nMuted: 2\nThere are no phrases yet.\n")
-}
-
-test "a pin on a muted take is named as what stands in the way of a comp" {
-  expect report_of(muting(song_of(["9 9 ~", "9 9*"]), [1])).text == """
-    Test: edit list
-    Muted: 2
-    There's no comp yet.
-    Phrase 2 is pinned to take 2, which is muted. Unpin it, or unmute the take.
-
-    Nothing needs singing again.
-    """
-}
-
-test "muting prints what removing would, but gives no list if that would drop a pin" (
-  sketch: Sketch,
-  is_muted: [Bool; 3],
-) {
-  var song = sketch.song()
-  for source in 0..song.takes.size {
-    song.takes[source].status = if is_muted[source] { :muted } else { none }
-  }
-
-  report = report_of(song)
-  if song.phrases.any(phrase => phrase.pin is some(pin) and is_muted[pin]) {
-    expect not report.is_usable and report.text.contains("There's no comp yet.")
-    expect report.text.contains("which is muted")
-      or report.text.contains("No unmuted take")
-      or report.text.contains("No one unmuted take")
-    return
-  }
-
-  removed = report_of(without_muted(song))
-  var expected = removed.text.lines().map(line => Text(line))
-  names = song.takes.filter(source => source.status is not none).map(source => source.name)
-  if not names.is_empty() {
-    expected = expected.map(line => {
-      line.replace("No take", "No unmuted take").replace("No one take", "No one unmuted take")
-    })
-
-    expected.insert(1, "Muted: {names.join(", ")}")
-  }
-
-  expect report == Report { ..removed, text: expected.join("\n") }
 }
 
 // The phrases that would end no later than they start. With any of those, there's no list.

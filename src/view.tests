@@ -4,7 +4,7 @@ import ./desk { Desk, body }
 import ./keys { clear, down, end, left, right, up }
 import ./list_reader { read_list }
 import ./model
-import ./samples { Few, Sketch, large_song, muting, song_of, two_lines }
+import ./samples { Few, Sketch, large_song, song_of, two_lines }
 import ./song { Beats, Costs, Cue, Hundredths, Rating, Rest, Song, Take, Tempo }
 import ./table_reader
 
@@ -40,25 +40,6 @@ test "the header and the details show changes of microphone and tempo" {
   expect screen.lines()[3].words().list() == ["bpm", "120", "118.5", "cost"]
   expect screen.contains("Take 2, vox2.wav, mic B SM7, 118.5 bpm")
   expect screen.contains("spliced in for 2 + 3 mic + 2 tempo")
-}
-
-test "a muted take is marked in the header and the details, and keeps its ratings and times" {
-  var desk = Desk(muting(song_of(["9 5", "9 ."]), [0]))
-  screen = desk.press("")
-  expect screen.lines()[2].words().list() == ["mic", "×A", "A"]
-  expect body(screen, 2)
-    == ["  1 A             9   5       again", "  2 B             9   ·       gap"]
-  expect screen.contains("Take 1, muted, mic A, 120 bpm, 0:00.000 to 0:04.000")
-  expect screen.contains("No unmuted take is rated above 5.")
-  expect desk.press(right).contains("Take 2, mic A")
-}
-
-test "a pin on a muted take is a clash, until it's unpinned or moved" {
-  var desk = Desk(muting(song_of(["9* 6"]), [0]))
-  screen = desk.press("")
-  expect body(screen, 1) == ["  1 A             9 * 6       clash"]
-  expect screen.contains("Phrase 1 is pinned to take 1, which is muted.")
-  expect desk.press(each("p", "{right}p")).contains("total 6")
 }
 
 test "the cursor stops at the edges" {
@@ -126,42 +107,6 @@ test "h takes away a splice" {
   var desk = Desk(song_of(["9 2", "1 9"]))
   expect desk.press("h").contains("total 11, 0 splices")
   expect desk.press("h").contains("total 16, 1 splice")
-}
-
-test "M mutes the take at the cursor or unmutes it, and undo takes that back" {
-  song = song_of(["5 9"])
-  var desk = Desk(song)
-  expect desk.press("{right}M").contains("The comp changed. Its total was 9, and is now 5.")
-  expect desk.app.sheet.song == muting(song, [1])
-  expect desk.press("e").contains("Test: edit list\nMuted: 2\nTotal 5")
-  expect desk.press("q{each("M", "u")}").contains("total 9") and desk.app.sheet.song == song
-}
-
-test "M needs a take, but no phrase" {
-  var desk = Desk(Song {})
-  expect desk.press("Mu").contains("nothing to undo")
-  expect desk.press("t\rM").contains("Take 1, muted")
-}
-
-test "muting a take with a pin says why there's no comp, though that phrase is out of sight" {
-  var song = song_of(List.filled(30, "9 6"[..]))
-  song.phrases[29].pin = 0
-  var desk = Desk(song)
-  screen = desk.press("M")
-  expect screen.contains("no comp yet") and not screen.contains("clash")
-  expect screen.contains(
-    "Phrase 30 is pinned to take 1, which is muted. Unpin it, or unmute the take."
-  )
-  expect not desk.press("M").contains("muted") and desk.app.sheet.song == song
-}
-
-test "muting and unmuting leave the song and its comp as they were" (sketch: Sketch, source: Few) {
-  var desk = Desk(sketch.song())
-  desk.app.move_by(0, source)
-  before = desk.press("e")
-  _ = desk.press("qM")
-  expect desk.app.sheet.song != sketch.song()
-  expect desk.press("Me") == before and desk.app.sheet.song == sketch.song()
 }
 
 test "a mark that makes no sense is refused, with the reason" {
@@ -327,14 +272,6 @@ test "a new take doesn't get the name of one that's still there" {
   expect desk.app.sheet.song.takes.map(source => source.name) == ["2", "3"]
 }
 
-test "a muted take stays muted through its form, and a new take after it isn't muted" {
-  var song = song_of(["5"])
-  song.toggle_mute(0)
-  var desk = Desk(song)
-  _ = desk.press("m{clear}late\rt\r")
-  expect desk.app.sheet.song.takes == [Take { name: "late", status: :muted }, Take { name: "2" }]
-}
-
 test "changing a cost or a microphone changes the comp" {
   var desk = Desk(song_of(["9 5", "5 9"]))
   expect desk.press("c\t{clear}0\r").contains("total 18, 1 splice")
@@ -405,13 +342,6 @@ test "e shows the edit list and ? the keys, and nothing can be marked behind the
   var desk = Desk(song_of(["9 1"]))
   expect desk.press(key).contains(text)
   expect desk.press("5xq").contains("[9]") and not desk.session.has_quit()
-}
-
-test "the help and the table's key lines both name M" {
-  var desk = Desk(song_of(["9 1"]))
-  expect desk.press("").contains("M mute  s start time  c costs")
-  screen = desk.press("?")
-  expect screen.contains("M    mute this take, or unmute it") and screen.contains("×A  muted")
 }
 
 test "the opening words give way to the speed, so that a row fits, but no figure does" {
