@@ -1,13 +1,13 @@
 // These tests run the real main on a simulated machine.
 import tasks
 import server/scenarios { main_host, read_file, read_file_bytes, run_command }
-import ./keys { backing_of_92, clear, ctrl_c, down, right, start_keys }
-import ./list_reader { check_lines, clips_in, read_list }
+import ./keys { backing_of_92, clear, ctrl_c, down, right }
+import ./list_reader { read_list }
 import ./reaper { expect_no_project }
 import ./samples { song_of, two_lines }
 import ./scene {
-  example, fill_disk, open, press, print_after, replace_song, run_with, saved_song, screen,
-  with_example, with_file, with_song,
+  example, fill_disk, open, press, replace_song, run_with, saved_song, screen, with_example,
+  with_file, with_song,
 }
 import ./song { Song, Take }
 
@@ -321,120 +321,6 @@ test "a take's name sends no code to the terminal, in --reaper's warnings or rea
     errors = run_with("--reaper").stderr
     expect errors.lines().size == 1 and errors.contains("take")
     expect not errors.trim_end().chars.any(char => char.is_unsafe_to_print())
-  })
-}
-
-test "a slip in a start time is warned of, and the list is still given" with scenarios {
-  (typed, times, warnings): (Str, Str, List<Text>) = each(
-    (
-      "1.04",
-      "0:01.040  0:18.912",
-      ["Check take 12: phrase 14 starts at 0:01.040, before phrase 1 is over."],
-    ),
-    ("1:04", "1:04.000  1:21.872", []),
-  )
-  with_example(() => {
-    program = open("song.json", "Harbor")
-    press(program, "{down.repeat(13)}{right.repeat(11)}s{typed}\re", "Length 1:")
-    expect check_lines(screen(program)) == warnings
-    program.type_text("qq")
-    expect program.wait_for_exit(5s) == 0 and check_lines(screen(program)) == warnings
-
-    ran = run_command("--print song.json")
-    expect ran.exit_code == 0 and ran.stdout.contains(times) and check_lines(ran.stdout) == warnings
-  })
-}
-
-test "a line that's sung again alone is warned of, until it has a start time" with scenarios {
-  to_phrase_9 = "{right.repeat(12)}{down.repeat(8)}"
-  with_example(() => {
-    _ = print_after("t\t\t\t{clear}92\r{down.repeat(8)}9")
-    ran = print_after("{to_phrase_9}p")
-    expect ran.exit_code == 0 and ran.stdout.contains("Total 123:")
-    expect clips_in(ran.stdout).has("9 13 0:36.522 0:41.739 0:36.522")
-    expect check_lines(ran.stdout)
-      == ["Check take 13: phrase 9 is timed through phrase 1, which the take lacks."]
-
-    timed = print_after("{to_phrase_9}s0:01.5\r").stdout
-    expect clips_in(timed).has("9 13 0:01.500 0:06.717 0:36.522") and check_lines(timed).is_empty()
-  })
-}
-
-test "clearing a rating moves no clip, but one that's timed through it is warned of"
-    with scenarios {
-  with_example(() => {
-    before = run_command("--print song.json").stdout
-    after = print_after("{right.repeat(3)}{down}0").stdout
-    expect clips_in(after) == clips_in(before) and clips_in(after).size == 5
-    expect check_lines(after)
-      == ["Check take 4: phrase 4 is timed through phrase 2, which the take lacks."]
-  })
-}
-
-test "a start time that stretches or cuts the phrase before it is warned of, wherever Check lines go"
-    with scenarios {
-  (backing, typed, out, lasts): (Str, Str, Str, Str?) = each(
-    ("", "2:05", "2:05.000", "1:49.685"),
-    ("", "0:15.4", "0:15.400", "0:00.085"),
-    ("", "0:20.5", "0:20.500", none),
-    (backing_of_92, "2:05", "0:20.532", none),
-    (backing_of_92, "0:15.4", "0:15.400", "0:00.085"),
-  )
-  var warnings = List<Text>()
-  if lasts is some(time) {
-    warnings.push("Check take 3: the start time of phrase 4 makes phrase 3 last {time}.")
-  }
-
-  with_example(() => {
-    program = open("song.json", "Harbor")
-    press(program, "{backing}{start_keys(4, 3, typed)}e", "Length ")
-    expect check_lines(screen(program)) == warnings
-    program.type_text("qq")
-    expect program.wait_for_exit(5s) == 0 and check_lines(screen(program)) == warnings
-
-    ran = run_command("--print song.json")
-    expect ran.exit_code == 0 and check_lines(ran.stdout) == warnings
-    expect clips_in(ran.stdout)[0] == "1-3 3 0:04.880 {out} 0:00.000"
-    if backing.is_empty() { return }
-
-    project = run_command("--reaper song.json")
-    expect project.exit_code == 0 and check_lines(project.stderr) == warnings
-  })
-}
-
-test "a chorus may be used twice from one take, unless a note is held into it" with scenarios {
-  warnings: List<Text> = ["Check take 12: phrase 15 starts at 0:27.932, before phrase 7 is over."]
-  with_example(() => {
-    ran = print_after(start_keys(15, 12, "0:27.932"))
-    expect ran.exit_code == 0 and check_lines(ran.stdout) == warnings
-    expect ran.stdout.contains("Total 121: 129 in ratings, less 8 for 4 splices")
-    expect ran.stdout.contains("""
-      14       12    vox_12.wav  1:03.677  1:08.783  1:02.609     3  and never said
-      15-16    12    vox_12.wav  0:27.932  0:40.698  1:07.715        Harbor lights (…
-
-      Length 1:20.481
-      """)
-
-    if each(false, true) {
-      expect clips_in(print_after(backing_of_92).stdout)[5] == "15-16 12 0:27.932 0:40.698 1:07.826"
-      project = run_command("--reaper song.json")
-      expect project.exit_code == 0 and project.stdout.count("<ITEM") == 6
-      expect check_lines(project.stderr) == warnings
-    }
-
-    held = print_after("{down.repeat(13)}h")
-    expect held.exit_code == 1 and not held.stdout.contains("Length")
-    expect held.stdout.contains(
-      "In take 12, phrase 14 would start at 1:03.677 and end at 0:27.932. Correct the start times."
-    )
-  })
-}
-
-test "going back in a take, for a phrase that isn't chosen, changes nothing" with scenarios {
-  with_example(() => {
-    before = run_command("--print song.json")
-    expect print_after(start_keys(4, 3, "0:02.05")) == before and before.exit_code == 0
-    expect saved_song().phrases[3].cells[2].cue == 2.05
   })
 }
 

@@ -1,8 +1,7 @@
-import random
-import ./list_reader { Row, check_lines, clips_in, lines_of_list, read_list }
+import ./checks { expected_checks }
+import ./list_reader { Row, check_lines, lines_of_list, read_list }
 import ./model
-import ./samples { Sketch, song_of, two_lines }
-import ./song { Cell, Cue, Rating, Seconds }
+import ./samples { Sketch, song_of, song_with_slips, two_lines }
 
 pub fn report_of(song: Song) -> Report { of_sheet(Sheet(song)) }
 
@@ -63,74 +62,6 @@ test "times that run backward in a held note are reported in place of a wrong li
   report = report_of(song)
   expect not report.is_usable and not report.text.contains("Length")
   expect report.text.contains("In take 1, phrase 2 would start at 0:04.000 and end at 0:03.000.")
-}
-
-test "a clip that starts before an earlier phrase is over is warned of, but not at the same time" {
-  var song = song_of(["9 1", ". 9", "9 1"])
-  song.phrases[0].cells[0].cue = 0.5
-  song.phrases[2].cells[0].cue = 4.499
-  report = report_of(song)
-  expect report.is_usable and report.text.contains("Total 23")
-  expect report.text.ends_with("""
-    Length 0:12.000
-
-    Check take 1: phrase 3 starts at 0:04.499, before phrase 1 is over.
-
-    Nothing needs singing again.
-    """)
-
-  song.phrases[2].cells[0].cue = 4.5
-  expect not report_of(song).text.contains("Check")
-}
-
-// One take of two phrases that last 4 s. The first starts at 0:10, and the second at `cue`.
-fn two_starts(cue: Cue) -> Song {
-  var song = song_of(["9", "9"])
-  (song.phrases[0].cells[0].cue, song.phrases[1].cells[0].cue) = (10, cue)
-  song
-}
-
-test "a phrase may last just half or twice as long as it would, but no less or more" {
-  (cue, checks): (Cue, List<Text>) = each(
-    (12, []),
-    (18, []),
-    (11.999, ["Check take 1: the start time of phrase 2 makes phrase 1 last 0:01.999."]),
-    (18.001, ["Check take 1: the start time of phrase 2 makes phrase 1 last 0:08.001."]),
-  )
-  text = report_of(two_starts(cue)).text
-  expect check_lines(text) == checks and clips_in(text).size == 1
-}
-
-test "a phrase that starts just when the one before does is a second clip, and is suspect" {
-  text = report_of(two_starts(10)).text
-  expect clips_in(text) == ["1 1 0:10.000 0:14.000 0:00.000", "2 1 0:10.000 0:14.000 0:04.000"]
-  expect check_lines(text)
-    == ["Check take 1: phrase 2 starts at 0:10.000, before phrase 1 is over."]
-  expect clips_in(report_of(two_starts(10.001)).text) == ["1-2 1 0:10.000 0:14.001 0:00.000"]
-}
-
-test "a note that's held through a rest would last through it with no start time too" {
-  var song = Song { ..two_starts(30.3), backing_tempo: 120 }
-  (song.phrases[0].is_held, song.phrases[1].rest) = (true, 32)
-  text = report_of(song).text
-  expect clips_in(text) == ["1-2 1 0:10.000 0:34.300 0:00.000"] and check_lines(text).is_empty()
-  song.phrases[1].cells[0].cue = 14
-  expect check_lines(report_of(song).text)
-    == ["Check take 1: the start time of phrase 2 makes phrase 1 last 0:04.000."]
-}
-
-test "a clip's lines say that it's suspect, then what it's timed through, then what's distorted" {
-  var song = song_of(["1 9", "1 9", ". 9", "9 .", "9 .", "9 ."])
-  cues: [Cue?; 6] = [100, none, 0, none, 5, 50]
-  for at, cue in cues { song.phrases[at].cells[0].cue = cue }
-  song.phrases[1].cells[1].cue = 1
-  expect check_lines(report_of(song).text) == [
-    "Check take 2: the start time of phrase 2 makes phrase 1 last 0:01.000.",
-    "Check take 1: phrase 4 starts at 0:04.000, before phrase 1 is over.",
-    "Check take 1: phrase 4 is timed through phrase 3, which the take lacks.",
-    "Check take 1: the start time of phrase 5 makes phrase 4 last 0:01.000.",
-    "Check take 1: the start time of phrase 6 makes phrase 5 last 0:45.000.",
-  ]
 }
 
 test "a phrase that rounds to no time at all isn't blamed on the start times" {
@@ -261,82 +192,6 @@ test "the printed list has each phrase once, with the model's columns, unless on
   sketch: Sketch,
 ) {
   expect_modeled_list(sketch.song())
-}
-
-// Three takes of phrases that last 4 s, with free splices, so that there are many clips. Some start
-// times are on a multiple of 2 s, in any order, or a millisecond to either side. Sketches almost
-// never have both a list and a suspect clip.
-fn song_with_slips(seed: u64) -> Song {
-  var rng = random.new(seed)
-  var song = song_of(List.filled(2 + rng.below(7), "1 1 1"[..]))
-  song.costs.splice = 0
-  for at in 0..song.phrases.size {
-    for source in 0..3 {
-      ms = 2000 * rng.below(2 * at + 6) + rng.below(3) - 1
-      song.phrases[at].cells[source] = Cell {
-        rating: if rng.below(5) == 0 { none } else { Rating.of(1 + rng.below(9)) },
-        cue: if rng.below(3) == 0 { Cue.of(Seconds.units(ms)) } else { none },
-      }
-    }
-  }
-
-  song
-}
-
-// The Check lines that this path should have.
-fn expected_checks(song: Song, path: [Size]) -> List<Text> {
-  var expected = List<Text>()
-  for at, source in path {
-    check = "Check take {source + 1}:"
-    if model.begins_clip(song, path, at) {
-      if model.not_yet_over(song, at, source).min() is some(earlier) {
-        start = model.time_text(model.start_of(song, at, source))
-        expected.push(
-          "{check} phrase {at + 1} starts at {start}, before phrase {earlier + 1} is over."
-        )
-      }
-
-      if model.lacked_on_the_way(song, at, source).min() is some(lacked) {
-        expected.push(
-          "{check} phrase {at + 1} is timed through phrase {lacked + 1}, which the take lacks."
-        )
-      }
-    }
-
-    if model.is_distorted(song, at, source) {
-      length = model.time_text(model.length_of(song, at, source))
-      expected.push(
-        "{check} the start time of phrase {at + 2} makes phrase {at + 1} last {length}."
-      )
-    }
-  }
-
-  expected
-}
-
-test "every Check line that's called for is given after Length, in order, and no other" (
-  seed: u64,
-  is_backed: Bool,
-  is_held: Bool,
-) {
-  var song = song_with_slips(seed)
-  if is_backed {
-    song.backing_tempo = 100
-    song.phrases[Int(seed % 8) % song.phrases.size].rest = 8
-  }
-
-  if is_held {
-    song.phrases[Int(seed / 8 % 8) % song.phrases.size].is_held = true
-  }
-
-  report = report_of(song)
-  if not report.is_usable {
-    expect not report.text.contains("Check")
-    return
-  }
-
-  path = (Sheet(song).comp else panic("a list has a comp")).path
-  expect read_list(report.text).checks == expected_checks(song, path)
 }
 
 test "start times in any order give the model's clips, and change no comp and cut no held note" (

@@ -102,6 +102,26 @@ fn cue_of(at: Size, choice: u8) -> Cue? {
   Cue.of(Seconds.units(if choice % 8 == 7 { 0 } else { 10_000 * at + 7 * Int(choice) }))
 }
 
+// Three takes of phrases that last 4 s, with free splices, so that there are many clips. Some start
+// times are on a multiple of 2 s, in any order, or a millisecond to either side. Sketches almost
+// never have both a list and a suspect clip.
+pub fn song_with_slips(seed: u64) -> Song {
+  var rng = random.new(seed)
+  var song = song_of(List.filled(2 + rng.below(7), "1 1 1"[..]))
+  song.costs.splice = 0
+  for at in 0..song.phrases.size {
+    for source in 0..3 {
+      ms = 2000 * rng.below(2 * at + 6) + rng.below(3) - 1
+      song.phrases[at].cells[source] = Cell {
+        rating: if rng.below(5) == 0 { none } else { Rating.of(1 + rng.below(9)) },
+        cue: if rng.below(3) == 0 { Cue.of(Seconds.units(ms)) } else { none },
+      }
+    }
+  }
+
+  song
+}
+
 const wide_rests: [Rest?] = [none, none, 0, 16, 9999.99]
 
 // A song that may be too large for the screen. Its marks all suit one path, so that it has a comp,
