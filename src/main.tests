@@ -1,7 +1,8 @@
 // These tests run the real main on a simulated machine.
 import tasks
 import server/scenarios { main_host, read_file, read_file_bytes, run_command }
-import ./keys { backing_of_92, clear, ctrl_c, down, right }
+import ./backing_track { lay_example_on_backing }
+import ./keys { clear, ctrl_c, down, right }
 import ./list_reader { read_list }
 import ./reaper { expect_no_project }
 import ./samples { song_of, two_lines }
@@ -178,42 +179,6 @@ test "with no backing tempo, the example prints as it always has, and takes no r
 
     press(open("song.json", "Harbor"), "n\t\t4\r", "A rest needs a backing tempo.")
     expect read_file_bytes("song.json") == example
-  })
-}
-
-test "the file doesn't change if the backing tempo is blanked under a rest" with scenarios {
-  with_song(two_lines(), () => {
-    program = open("song.json", "Two lines")
-    press(program, "c!\t\t\t\t\t{clear}\r", "needs a backing tempo")
-    program.type_text(ctrl_c)
-    expect program.wait_for_exit(5s) == 130 and read_file("song.json") == json.encode(two_lines())
-  })
-}
-
-// Gives the example a backing tempo, an intro and a gap, and then types these keys and quits.
-fn lay_example_on_backing(keys: Str = "") {
-  program = open("song.json", "Harbor")
-  program.type_text("{backing_of_92}n\t\t16\r{down.repeat(10)}n\t\t32\r{keys}q")
-  expect program.wait_for_exit(5s) == 0
-}
-
-test "the example is laid on a backing track" with scenarios {
-  with_example(() => {
-    lay_example_on_backing()
-    expect run_command("--print song.json").stdout.contains("""
-      Total 122: 129 in ratings, less 7 for 4 splices
-
-      Phrases  Take  File              In       Out        At    Speed  Cost  Begins with
-      1-3      3     vox_03.wav  0:04.880  0:20.532  0:10.435  100.00%        Lamps along the…
-      4-6      4     vox_04.wav  0:18.362  0:28.797  0:26.087  100.00%     1  till you came a…
-      7-10     9     vox_09.wav  0:05.500  0:26.370  0:36.522  100.00%     2  Harbor lights
-      11-13    5     vox_05.wav  1:11.776  1:27.428  1:18.261  100.00%     1  Salt on every w…
-      14-16    12    vox_12.wav  1:24.102  1:41.974  1:33.913   97.87%     3  and never said
-
-      Length 1:52.174
-
-      Worth singing again
-      """)
   })
 }
 

@@ -1,7 +1,7 @@
 import ./checks { expected_checks }
 import ./list_reader { Row, check_lines, lines_of_list, read_list }
 import ./model
-import ./samples { Sketch, song_of, song_with_slips, two_lines }
+import ./samples { Sketch, song_of, song_with_slips }
 
 pub fn report_of(song: Song) -> Report { of_sheet(Sheet(song)) }
 
@@ -26,34 +26,6 @@ test "each clip has its own take's times, and its place in the comp" {
 
     Nothing needs singing again.
     """
-}
-
-test "with a backing tempo, each clip has its place on the backing track, and a speed" {
-  expect report_of(two_lines()).text == """
-    Two lines: edit list
-    Total 17: 17 in ratings, less 0 for 1 splice
-
-    Phrases  Take  File         In       Out        At    Speed  Cost  Begins with
-    1        1     a.wav  0:08.000  0:12.000  0:08.000  100.00%        Verse
-    2        2     b.wav  0:28.000  0:32.000  0:28.000  100.00%     0  Chorus
-
-    Length 0:32.000
-
-    Nothing needs singing again.
-    """
-}
-
-test "a half is rounded upward in At, Speed and Length, and only once" {
-  var song = Song { ..song_of(["9", "9"]), backing_tempo: 240 }
-  song.takes[0].tempo = 204.8
-  for edit phrase in song.phrases { (phrase.rest, phrase.beats) = (0.01, 0.01) }
-  song.phrases[1].beats = 0.02
-  text = report_of(song).text
-  expect text.contains("0:00.003  117.19%") and text.contains("0:00.008  117.19%")
-  expect text.contains("Length 0:00.013")
-
-  (song.backing_tempo, song.takes[0].tempo) = (200.01, 200)
-  expect report_of(song).text.contains("100.01%")
 }
 
 test "times that run backward in a held note are reported in place of a wrong list" {

@@ -2,9 +2,8 @@
 import random
 import ./desk { Desk, body }
 import ./keys { clear, down, end, left, right, up }
-import ./list_reader { read_list }
 import ./model
-import ./samples { Few, Sketch, large_song, song_of, two_lines }
+import ./samples { Few, Sketch, large_song, song_of }
 import ./song { Beats, Costs, Cue, Hundredths, Rating, Rest, Song, Take, Tempo }
 import ./table_reader
 
@@ -19,16 +18,6 @@ test "the comp is drawn through the table, with its splices, pins and held notes
   ]
   expect screen.contains("total 27, 2 splices")
     and screen.contains("B: from take 3, spliced in for 2")
-}
-
-test "a rest is shown before its phrase's name, however narrow the column is" {
-  var song = two_lines()
-  song.phrases[1].rest = 9999.99
-  var desk = Desk(song)
-  expect body(desk.press(""), 2).map(line => Text(line[..20]))
-    == ["  1 (16) Verse      ", "  2 (9999.99) Chorus"]
-  desk.session.resize((30, 24))
-  expect desk.press("").contains("  2 (9999.99) C… ")
 }
 
 test "the header and the details show changes of microphone and tempo" {
@@ -297,27 +286,6 @@ test "a mistake keeps the form open at the field that's wrong, and changes nothi
   expect not desk.press("\x1b").contains(message) and desk.app.sheet.song == song
 }
 
-test "the last fields of the forms set the backing tempo and the rests" {
-  var desk = Desk(song_of(["5"]))
-  expect desk.press("c").contains("Backing tempo")
-  expect desk.press("\t\t\t\t\t92.5\rn").contains("Rest before, in beats")
-  _ = desk.press("\t\t10000\raB\t\t0.01\raC\r")
-  expect desk.app.sheet.song.backing_tempo == 92.5
-  expect desk.app.sheet.song.phrases.map(phrase => phrase.rest) == [10_000, 0.01, none]
-}
-
-test "the backing tempo can't be blanked until each rest is blank or 0" {
-  blank_tempo = "c\t\t\t\t\t{clear}\r"
-  var desk = Desk(two_lines())
-  expect desk.press(blank_tempo).contains("The rest before phrase 1 needs a backing tempo.")
-  expect desk.app.sheet.song == two_lines() and desk.session.focused_name() == "field 5"
-  _ = desk.press("\x1b")
-  expect desk.press("n\t\t{clear}\r{blank_tempo}").contains("The rest before phrase 2 needs")
-  _ = desk.press("\x1b")
-  _ = desk.press("{down}n\t\t{clear}0\r{blank_tempo}")
-  expect desk.app.form is none and desk.app.sheet.song.backing_tempo is none
-}
-
 test "s sets when a phrase starts in a take, and an empty time goes back to the tempo" {
   var desk = Desk(song_of(["5 5", "5 5"]))
   expect desk.press("s1:02.5\r").contains("1:02.500 (set) to 1:06.500")
@@ -342,18 +310,6 @@ test "e shows the edit list and ? the keys, and nothing can be marked behind the
   var desk = Desk(song_of(["9 1"]))
   expect desk.press(key).contains(text)
   expect desk.press("5xq").contains("[9]") and not desk.session.has_quit()
-}
-
-test "the opening words give way to the speed, so that a row fits, but no figure does" {
-  var song = two_lines()
-  (song.takes[0].file, song.phrases[0].name) = ("vox_01.wav", "Lamps along the quay")
-  var desk = Desk(song)
-  expect desk.press("e").contains("0:08.000  100.00%        Lamps …\n2 ")
-  desk.session.resize((100, 24))
-  expect desk.press("qe").contains("100.00%        Lamps along the…")
-  desk.session.resize((each(40..=72), 24))
-  screen = desk.press("qe")
-  expect screen.count("100.00%") == 2 and screen.contains("Cost")
 }
 
 test "a long edit list scrolls" {
@@ -517,82 +473,4 @@ test "each key makes its own change and no other, and the screen keeps up" (
       table_reader.expect_table(frame, versions[current], desk.app.cursor)
     }
   }
-}
-
-// The edit list after these keys: its total and splices, its rows and its length. It has to have no
-// Check line, and no phrase to sing again.
-fn Desk.list_after(edit self, keys: Str) -> List<Text> {
-  _ = @press(keys)
-  screen = @press("e")
-  _ = @press("q")
-
-  list = read_list(screen)
-  expect list.checks.is_empty() and screen.contains("Nothing needs singing again.")
-  ["{list.total}: {list.splices}"] + list.rows.map(row => row.words()) + ["Length {list.length}"]
-}
-
-test "a rest begins a clip, whether or not there's a splice in it" {
-  var desk = Desk(two_lines())
-  expect desk.list_after("") == [
-    "17: 1",
-    "1 1 a.wav 0:08.000 0:12.000 0:08.000 100.00% Verse",
-    "2 2 b.wav 0:28.000 0:32.000 0:28.000 100.00% 0 Chorus",
-    "Length 0:32.000",
-  ]
-  expect desk.list_after("{down}{right}7") == two_clips_of_take_1
-}
-
-const two_clips_of_take_1: List<Text> = [
-  "16: 0",
-  "1 1 a.wav 0:08.000 0:12.000 0:08.000 100.00% Verse",
-  "2 1 a.wav 0:28.000 0:32.000 0:28.000 100.00% Chorus",
-  "Length 0:32.000",
-]
-
-test "another microphone still costs in a rest, and a note that's held through one isn't cut" {
-  var desk = Desk(two_lines())
-  expect desk.list_after("{right}m\t\tSM7\r") == two_clips_of_take_1
-  expect desk.list_after("uh")
-    == ["16: 0", "1-2 1 a.wav 0:08.000 0:32.000 0:08.000 100.00% Verse", "Length 0:32.000"]
-}
-
-test "a take at another tempo has its own times and speed, but the same place" {
-  var desk = Desk(two_lines())
-  expect desk.list_after("p{right}m\t\t\t{clear}125\r{down}p") == [
-    "12: 1",
-    "1 1 a.wav 0:08.000 0:12.000 0:08.000 100.00% Verse",
-    "2 2 b.wav 0:26.880 0:30.720 0:28.000 96.00% 5 Chorus",
-    "Length 0:32.000",
-  ]
-}
-
-test "a start time begins a clip that's put back on its beat, unless a note is held into it" {
-  var desk = Desk(two_lines())
-  expect desk.list_after("{down}n\t\t{clear}0\r")
-    == ["16: 0", "1-2 1 a.wav 0:08.000 0:16.000 0:08.000 100.00% Verse", "Length 0:16.000"]
-  expect desk.list_after("s0:12.3\r") == [
-    "16: 0",
-    "1 1 a.wav 0:08.000 0:12.000 0:08.000 100.00% Verse",
-    "2 1 a.wav 0:12.300 0:16.300 0:12.000 100.00% Chorus",
-    "Length 0:16.000",
-  ]
-  expect desk.list_after("s{clear}0:11.8\r") == [
-    "16: 0",
-    "1 1 a.wav 0:08.000 0:11.800 0:08.000 100.00% Verse",
-    "2 1 a.wav 0:11.800 0:15.800 0:12.000 100.00% Chorus",
-    "Length 0:16.000",
-  ]
-  expect desk.list_after("s{clear}0:12.3\r{up}h")
-    == ["16: 0", "1-2 1 a.wav 0:08.000 0:16.300 0:08.000 100.00% Verse", "Length 0:16.000"]
-}
-
-test "removing the first phrase keeps the intro if the next has no rest, and undo parts them" {
-  var desk = Desk(two_lines())
-  expect desk.list_after("xy")
-    == ["8: 0", "1 2 b.wav 0:16.000 0:20.000 0:16.000 100.00% Chorus", "Length 0:20.000"]
-  expect desk.list_after("u{down}n\t\t{clear}0\r{up}xy")
-    == ["8: 0", "1 2 b.wav 0:08.000 0:12.000 0:08.000 100.00% Chorus", "Length 0:12.000"]
-  _ = desk.press("u")
-  expect desk.app.sheet.song.phrases.map(phrase => (phrase.name, phrase.rest else 0))
-    == [("Verse", 16), ("Chorus", 0)]
 }
