@@ -4,7 +4,6 @@
 import cli
 import file_details
 import io
-import json
 import printf
 import screen_io { ScreenIo }
 import terminal

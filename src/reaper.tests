@@ -1,7 +1,10 @@
-import server/scenarios { CommandResult }
+import server/scenarios { CommandResult, read_file, run_command }
+import ./backing_track { lay_example_on_backing }
+import ./keys { down, right }
 import ./list_reader { read_list, read_time }
 import ./model
-import ./samples { Sketch, two_lines }
+import ./samples { Sketch, song_of, two_lines }
+import ./scene { replace_song, run_with, with_example, with_song }
 
 pub fn text_of(song: Song) -> Text { of_sheet(Sheet(song)).text() }
 
@@ -113,4 +116,92 @@ test "no item runs into the next, but for a start time inside a held note" (
     rounding = song.takes[item.clip.source].tempo.units.ceil_div(tempo.units) + 1
     expect item.position + item.length <= next.position + rounding
   }
+}
+
+test "--reaper prints a project, and changes no file" with scenarios {
+  var song = two_lines()
+  (song.takes[1].tempo, song.phrases[0].pin, song.phrases[1].pin) = (125, 0, 1)
+  with_song(song, () => {
+    ran = run_with("--reaper")
+    expect ran.exit_code == 0 and ran.stderr.is_empty()
+    expect ran.stdout == """
+      <REAPER_PROJECT 0.1
+        TEMPO 120 4 4
+        <TRACK
+          NAME "Comp"
+          <ITEM
+            NAME "1"
+            POSITION 8.000
+            LENGTH 4.000
+            SOFFS 8.000
+            PLAYRATE 1.000000 1
+            FADEIN 1 0.005 0
+            FADEOUT 1 0.005 0
+            <SOURCE WAVE
+              FILE "a.wav"
+            >
+          >
+          <ITEM
+            NAME "2"
+            POSITION 28.000
+            LENGTH 4.000
+            SOFFS 26.880
+            PLAYRATE 0.960000 1
+            FADEIN 1 0.005 0
+            FADEOUT 1 0.005 0
+            <SOURCE WAVE
+              FILE "b.wav"
+            >
+          >
+        >
+      >
+
+      """
+  })
+}
+
+test "--reaper puts Check lines on standard error, and still succeeds" with scenarios {
+  (keys, offset, warnings): (Text, Str, Str) = each(
+    ("", "84.102", ""),
+    (
+      "{down.repeat(3)}{right.repeat(11)}s1.04\r",
+      "1.040",
+      "Check take 12: phrase 14 starts at 0:01.040, before phrase 1 is over.\n",
+    ),
+  )
+  with_example(() => {
+    lay_example_on_backing(keys)
+    ran = run_command("--reaper song.json")
+    expect ran.exit_code == 0 and ran.stderr == warnings and not ran.stdout.contains("Check")
+    expect ran.stdout.split_text("<ITEM").list()[5].lines()[1..6].map(line => line.trim()) == [
+      `NAME "14-16"`,
+      "POSITION 93.913",
+      "LENGTH 18.261",
+      "SOFFS {offset}",
+      "PLAYRATE 0.978723 1",
+    ]
+  })
+}
+
+test "--reaper needs an audio file for each chosen take, and --print doesn't" with scenarios {
+  var song = two_lines()
+  song.takes[1].file = ""
+  var pinned = copy song
+  pinned.phrases[1].pin = 0
+  with_song(song, () => {
+    expect_no_project(run_with("--reaper"), "take 2")
+    expect run_with("--print").exit_code == 0
+    replace_song(pinned)
+    expect run_with("--reaper").exit_code == 0
+  })
+}
+
+test "--reaper needs a song, a backing tempo and an edit list" with scenarios {
+  with_example(() => {
+    expect_no_project(run_command("--reaper song.json"), "needs a backing tempo")
+    replace_song(Song { ..song_of(["9", "."]), backing_tempo: 120 })
+    expect_no_project(run_with("--reaper"), "no comp")
+    expect_no_project(run_command("--reaper missing.json"), "no such file")
+    expect read_file("missing.json") is none
+  })
 }

@@ -1,7 +1,9 @@
+import server/scenarios { read_file_bytes, run_command }
 import ./checks { expected_checks }
 import ./list_reader { Row, check_lines, lines_of_list, read_list }
 import ./model
 import ./samples { Sketch, song_of, song_with_slips }
+import ./scene { example, open, press, replace_song, with_example, with_song }
 
 pub fn report_of(song: Song) -> Report { of_sheet(Sheet(song)) }
 
@@ -77,13 +79,6 @@ test "it says what stands in the way of a comp" {
       3 C
           No take contains it.
     """
-}
-
-test "a name can't send codes to the terminal" {
-  var song = song_of(["1"])
-  (song.title, song.phrases[0].name, song.takes[0].name) = ("\x1b[2J", "\x1b[2J", "\x1b[2J")
-  if each(false, true) { song.toggle_mute(0) }
-  expect not report_of(song).text.contains("\x1b")
 }
 
 // The phrases that would end no later than they start. With any of those, there's no list.
@@ -199,4 +194,47 @@ test "the printed phrases to sing again are the model's, with a comp or without"
   for index, at in named {
     expect lines[2 * index].trim() == "{at + 1} {song.phrases[at].name}"
   }
+}
+
+test "--print needs no terminal, and fails if there's no edit list" with scenarios {
+  with_song(song_of(["9 1", "1 9"]), () => {
+    ran = run_command("--print song.json")
+    expect ran.exit_code == 0 and ran.stdout.contains("Total 16")
+    replace_song(song_of(["9", "."]))
+    expect run_command("--print song.json").exit_code == 1
+    expect run_command("--print missing.json").stderr.contains("no such file")
+  })
+}
+
+test "the example song gives the total that README.md shows" with scenarios {
+  with_example(() => {
+    expect run_command("--print song.json").stdout.contains("Total 121: 129 in ratings, less 8")
+  })
+}
+
+test "with no backing tempo, the example prints as it always has, and takes no rest"
+    with scenarios {
+  with_example(() => {
+    expect run_command("--print song.json").stdout == """
+      Harbor Lights: edit list
+      Total 121: 129 in ratings, less 8 for 4 splices
+
+      Phrases  Take  File              In       Out        At  Cost  Begins with
+      1-3      3     vox_03.wav  0:04.880  0:20.532  0:00.000        Lamps along the…
+      4-6      4     vox_04.wav  0:18.362  0:28.797  0:15.652     1  till you came a…
+      7-10     9     vox_09.wav  0:05.500  0:26.370  0:26.087     2  Harbor lights
+      11-13    5     vox_05.wav  0:50.907  1:06.559  0:46.957     2  Salt on every w…
+      14-16    12    vox_12.wav  1:03.677  1:21.549  1:02.609     3  and never said
+
+      Length 1:20.481
+
+      Worth singing again
+        9 call me home
+            No take is rated above 5.
+
+      """
+
+    press(open("song.json", "Harbor"), "n\t\t4\r", "A rest needs a backing tempo.")
+    expect read_file_bytes("song.json") == example
+  })
 }

@@ -1,9 +1,13 @@
 // What the screen shows, and what the keys and the forms do.
 import random
+import tasks
+import server/scenarios
 import ./desk { Desk, body }
 import ./keys { clear, down, end, left, right, up }
+import ./list_reader { read_list }
 import ./model
 import ./samples { Few, Sketch, large_song, song_of }
+import ./scene { open, press, saved_song, screen, with_example, with_song }
 import ./song { Beats, Costs, Cue, Hundredths, Rating, Rest, Song, Take, Tempo }
 import ./table_reader
 
@@ -244,6 +248,18 @@ test "no key, even with y after it, moves a time unless the screen said that it 
   }
 }
 
+test "removing a phrase says that later times may move up, and they do" with scenarios {
+  with_example(() => {
+    program = open("song.json", "Harbor")
+    press(program, "{down}x", "Remove the phrase flicker")
+    expect screen(program).contains("It counts as never sung, so later times may move up.")
+    program.type_text("yq")
+    expect program.wait_for_exit(5s) == 0
+    rows = read_list(screen(program)).rows
+    expect rows.first_where(row => row.begins_with.starts_with("Salt on"))?.time_in == "0:45.689"
+  })
+}
+
 test "removing a take moves no times, so its question doesn't speak of them" {
   var desk = Desk(song_of(["1 2", "3 4"]))
   screen = desk.press("X")
@@ -266,6 +282,30 @@ test "changing a cost or a microphone changes the comp" {
   expect desk.press("c\t{clear}0\r").contains("total 18, 1 splice")
   expect desk.press("m\t\tU87\r").contains("total 15, 1 splice")
   expect desk.press("{right}m\t\t u87 \r").contains("total 18, 1 splice")
+}
+
+test "Alt-B in a form goes back a word, and what's typed next stays in the form" with scenarios {
+  with_song(song_of(["7"]), () => {
+    program = open("song.json")
+    press(program, "n{clear}Verse end", "Verse end")
+    program.type_text("\x1bb2 \rq")
+    expect program.wait_for_exit(5s) == 0
+    expect saved_song().phrases[0].cells[0].rating == 7
+    expect saved_song().phrases[0].name == "Verse 2 end"
+  })
+}
+
+test "no key with Alt changes the song, or leaves the screen that it's pressed on" with scenarios {
+  (keys, shown) = each(("", "add phrase"), ("n", "Length in"), ("x", "Remove"), ("e", "Length 0"))
+  with_song(song_of(["7 8", "5 6"]), () => {
+    program = open("song.json")
+    press(program, keys, shown)
+    for code in 32..128 {
+      program.type_text("\x1b{Char(u8(code))}")
+      _ = tasks.sleep(1s)
+      expect saved_song() == song_of(["7 8", "5 6"]) and screen(program).contains(shown)
+    }
+  })
 }
 
 test "a mistake keeps the form open at the field that's wrong, and changes nothing" {
