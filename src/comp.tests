@@ -114,7 +114,7 @@ fn judge(song: Song, path: [Size]) -> (Int, Int)? {
   (total, splices)
 }
 
-test "it finds what trying every path finds" (sketch: Sketch) {
+test "the search finds what trying every path finds" (sketch: Sketch) {
   song = sketch.song()
   expected = every_path(song)
     .filter_map(path => judge(song, path).map(((total, splices)) => (-total, splices, path)))

@@ -57,7 +57,7 @@ test "each chosen take whose file can't be named is refused, once, and no other 
   expect reasons_of(song).size == 2
 }
 
-test "any other file is named just as it is" {
+test "an audio file that can be named in a project is named just as it is" {
   var song = two_lines()
   song.takes[0].file = each(`C:\it's <1> {a}.flac`, " 港の灯.wav ")
   expect text_of(song).contains("\n        FILE \"{song.takes[0].file}\"\n")

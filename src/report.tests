@@ -49,7 +49,7 @@ test "a phrase that rounds to no time at all isn't blamed on the start times" {
   )
 }
 
-test "nor is one that a later start time doesn't reach, with a backing tempo" {
+test "with a backing tempo, a phrase of no time isn't blamed on a start time that it doesn't reach" {
   var song = Song { ..song_of(["9", "9", "9"]), backing_tempo: 120 }
   song.takes[0].tempo = 1000
   for edit phrase in song.phrases { phrase.beats = 0.01 }
@@ -57,7 +57,7 @@ test "nor is one that a later start time doesn't reach, with a backing tempo" {
   expect report_of(song).text.contains("and end at 0:00.001. Make it longer.")
 }
 
-test "nor is one that runs for its own beats because the take goes back for the next" {
+test "a phrase of no time isn't blamed on a start time that goes back for the next phrase" {
   var song = song_of(["9", "9", "9"])
   song.takes[0].tempo = 1000
   for edit phrase in song.phrases { phrase.beats = 0.01 }
@@ -69,7 +69,7 @@ test "there's no list without a comp" {
   expect not report_of(each(Song {}, song_of(["9", "."]))).is_usable
 }
 
-test "it says what stands in the way of a comp" {
+test "the report says what stands in the way of a comp" {
   expect report_of(song_of(["9* 9 ~", "9 9*", ". ."])).text == """
     Test: edit list
     There's no comp yet.

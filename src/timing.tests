@@ -95,7 +95,7 @@ test "any tempo, lengths and start times agree with the model" (
   expect spans(song, 0) == modeled_spans(song, 0)
 }
 
-test "so do any rests and held notes, with a backing tempo" (
+test "any rests and held notes agree with the model, with a backing tempo" (
   tempo: Tempo,
   backing_tempo: Tempo,
   rows: List<(Beats, Rest?, Bool, Cell)>,
