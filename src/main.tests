@@ -13,7 +13,7 @@ pub fn with_files(files: [(Str, [u8])], settings: [Str] = ["HOME=/home/producer"
   })
 }
 
-test "it shows the song in the file, and q prints the edit list" with scenarios {
+test "the program shows the song in the file, and q prints the edit list" with scenarios {
   with_song(song_of(["7 ."]), () => {
     program = open("song.json")
     expect screen(program).contains("7")
@@ -48,7 +48,7 @@ test "a file that isn't a song is refused, and left alone" with scenarios {
   })
 }
 
-test "it says so if there's no terminal" with scenarios {
+test "the program says so if there's no terminal" with scenarios {
   with_song(song_of(["7"]), () => {
     ran = run_command("song.json")
     expect ran.exit_code == 1 and ran.stderr.contains("can't use the terminal")
@@ -59,5 +59,21 @@ test "--reaper with --print is a usage error" with scenarios {
   with_song(two_lines(), () => {
     ran = run_with("--print --reaper")
     expect ran.exit_code == 2 and ran.stdout.is_empty() and ran.stderr.contains("together")
+  })
+}
+
+test "naming no file, or two, is a usage error that points to --help" with scenarios {
+  with_files([], () => {
+    before = main_host().edit_disk(disk => disk.files.keys())
+    ran = run_command(each("", "one.json two.json"))
+    expect ran.exit_code == 2 and ran.stdout.is_empty() and ran.stderr.contains("--help")
+    expect main_host().edit_disk(disk => disk.files.keys()) == before
+  })
+}
+
+test "--help names both options" with scenarios {
+  with_files([], () => {
+    ran = run_command("--help")
+    expect ran.exit_code == 0 and ran.stdout.contains("--print") and ran.stdout.contains("--reaper")
   })
 }

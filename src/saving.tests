@@ -287,6 +287,24 @@ test "a replaced file is noticed behind a form, a question or a page, and so is 
   })
 }
 
+test "even a newline that's added to the file is kept, and saving works again once it's gone"
+    with scenarios {
+  with_example(() => {
+    program = open("song.json", "Harbor")
+    press(program, "1", "flicker in the rain: from")
+    mine = read_file("song.json") else panic("it's saved")
+    write_file("song.json", mine + "\n")
+    press(program, "", "NOT SAVED")
+    expect named_rescue(screen(program)) == 1 and read_file("song.json") == mine + "\n"
+
+    write_file("song.json", mine)
+    expect becomes_true(5s, () => not screen(program).contains("NOT SAVED"))
+    expect Exit.q.stop(program) == 0
+    paths = main_host().edit_disk(disk => disk.files.keys())
+    expect paths.filter(path => path.starts_with(rescues)) == [rescue_file(1)]
+  })
+}
+
 test "a file that's removed after the last change is made again" with scenarios {
   with_rated_example(program => {
     remove_file(album_song)

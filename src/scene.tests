@@ -14,6 +14,8 @@ import ./song { Song }
 pub const example: [u8] = embed "../examples/harbor-lights.json"
 pub const rescues = "/home/producer/best-take-rescues"
 
+pub fn example_song() -> Song { json.decode_saved<Song>(example) }
+
 pub fn with_song(song: Song, scene: fn()) { with_file(json.encode(song), scene) }
 
 pub fn with_example(scene: fn()) { with_file(example, scene) }

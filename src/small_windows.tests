@@ -1,13 +1,15 @@
 // Windows that are too small for the table or a form.
 import extra/tui
 import server/scenarios { read_file_bytes }
+import ./app { Cursor }
 import ./desk { Desk }
-import ./keys { clear, end, right }
+import ./keys { clear, down, end, right }
 import ./samples { Sketch, large_song, song_of, two_lines }
 import ./scene {
   deny, example, first_ratings, open, press, rescue_file, saved_song, screen, settle, with_example,
-  with_song,
+  with_song, example_song,
 }
+import ./table_reader
 
 test "a screen of any size can be drawn" (sketch: Sketch, columns: u8, rows: u8) {
   var desk = Desk(sketch.song(), (Int(columns), Int(rows)))
@@ -99,6 +101,17 @@ test "at each height that's too short, it says so at once, and only q acts" {
   desk.session.resize((80, each(1..=11)))
   expect desk.press("11q").contains("Window too small")
   expect desk.app.sheet.song == song and desk.session.has_quit()
+}
+
+test "the arrows, the edit list and the help still work in a window that's too small" {
+  var desk = Desk(example_song(), (80, 11))
+  expect desk.press("").contains("Window too small")
+  expect desk.press("{down}{down}{right}e").contains("Total 121")
+  expect desk.press("\x1b").contains("Window too small")
+  expect desk.press("?").contains("Rows are phrases and columns are takes.")
+  _ = desk.press("\x1b")
+  desk.session.resize((80, 24))
+  table_reader.expect_table(desk.frame_after(""), example_song(), Cursor { at: 2, source: 1 })
 }
 
 test "a window too short for a phrase says so, and takes no marks until it's larger"

@@ -1,13 +1,17 @@
 // What the screen shows, and what the keys and the forms do.
+import json
 import random
 import tasks
-import server/scenarios
+import server/scenarios { read_file, read_file_bytes }
 import ./desk { Desk, body }
-import ./keys { clear, down, end, left, right, up }
-import ./list_reader { read_list }
+import ./keys { clear, down, end, home, left, page_down, page_up, right, up }
+import ./list_reader { check_lines, read_list }
 import ./model
 import ./samples { Few, Sketch, large_song, song_of }
-import ./scene { open, press, saved_song, screen, with_example, with_song }
+import ./scene {
+  Exit, example, open, press, replace_song, run_with, saved_song, screen, with_example, with_song,
+  example_song,
+}
 import ./song { Beats, Costs, Cue, Hundredths, Rating, Rest, Song, Take, Tempo }
 import ./table_reader
 
@@ -35,12 +39,42 @@ test "the header and the details show changes of microphone and tempo" {
   expect screen.contains("spliced in for 2 + 3 mic + 2 tempo")
 }
 
+test "microphones get letters up to Z and then numbers, in order of first use" {
+  var song = song_of(["5 ".repeat(28)])
+  for source in 0..27 { song.takes[source].microphone = "m{source + 1}" }
+  song.takes[27].microphone = "m2"
+  var desk = Desk(song)
+  expect desk.press(right.repeat(25)).contains("Take 26, mic Z m26,")
+  expect desk.press(right).contains("Take 27, mic 27 m27,")
+  expect desk.press(right).contains("Take 28, mic B m2,")
+}
+
 test "the cursor stops at the edges" {
   var desk = Desk(song_of(["1 2", "3 4"]))
   _ = desk.press("{up}{left}")
   expect desk.app.cursor == Cursor { at: 0, source: 0 }
   _ = desk.press("{down}{right}".repeat(3))
   expect desk.app.cursor == Cursor { at: 1, source: 1 }
+}
+
+test "PgDn and PgUp move ten phrases, and End and Home to the ends, in one take" with scenarios {
+  with_example(() => {
+    program = open("song.json", "Harbor")
+    press(program, right.repeat(2), "Take 3,")
+    for (key, number) in [
+      (page_down, 11),
+      (page_down, 16),
+      (page_up, 6),
+      (page_up, 1),
+      (end, 16),
+      (home, 1),
+    ] {
+      press(program, key, "\n{example_song().phrases[number - 1].name}: from take")
+      expect screen(program).contains("Take 3,")
+    }
+
+    expect Exit.q.stop(program) == 0 and read_file_bytes("song.json") == example
+  })
 }
 
 test "twelve takes fit in 80 columns, and a larger table scrolls" {
@@ -201,6 +235,22 @@ test "phrases are inserted, renamed and removed at the cursor" {
   expect desk.app.cursor.at == 1
 }
 
+test "a phrase that's added inside a held note is a gap, until one take has the whole note" {
+  var desk = Desk(example_song())
+  screen = desk.press("{down.repeat(4)}aOh\r")
+  expect desk.app.sheet.song.phrases[5].beats == 4 and screen.contains("no comp yet")
+  expect body(screen, 8).map(line => line.ends_with("gap"))
+    == [false, false, false, false, true, true, true, false]
+  expect screen.contains("No take contains it. Sing 5-7 in one go.")
+
+  page = desk.press("{right.repeat(4)}7e")
+  expect page.contains("Total 128: 137 in ratings, less 9 for 5 splices")
+  expect read_list(page).rows[2].words()
+    == "5-7 5 vox_05.wav 0:24.820 0:32.646 0:20.870 1 Hold the door"
+  expect check_lines(page)
+    == ["Check take 12: phrase 15 is timed through phrase 6, which the take lacks."]
+}
+
 test "a file's mark on the last phrase doesn't forbid a splice to a phrase that's added there" {
   var desk = Desk(song_of(["9 1 ~"]))
   expect not desk.press("").contains("┏")
@@ -266,6 +316,21 @@ test "removing a take moves no times, so its question doesn't speak of them" {
   expect screen.contains("Remove take 1?") and not screen.contains("later times")
 }
 
+test "undoing the removal of a take brings back its pins, and the cursor" with scenarios {
+  with_example(() => {
+    before = run_with("--print")
+    program = open("song.json", "Harbor")
+    press(
+      program,
+      "{right.repeat(11)}Xy",
+      "Removed take 12, with its ratings and pins. Press u to undo.",
+    )
+    expect screen(program).contains("total 120, 3 splices") and screen(program).contains("Take 11,")
+    press(program, "u", "Take 12,")
+    expect saved_song().phrases[13].pin == 11 and run_with("--print") == before
+  })
+}
+
 test "there's no question when there's nothing to remove" {
   var desk = Desk(Song {})
   expect not desk.press(each("x", "X")).contains("Remove")
@@ -275,6 +340,22 @@ test "a new take doesn't get the name of one that's still there" {
   var desk = Desk(song_of(["1 2"]))
   _ = desk.press("Xyt\r")
   expect desk.app.sheet.song.takes.map(source => source.name) == ["2", "3"]
+}
+
+test "a file may give two takes one name, but their form won't save it" with scenarios {
+  var song = example_song()
+  song.takes[1].name = "1"
+  with_example(() => {
+    before = run_with("--print")
+    replace_song(song)
+    expect run_with("--print") == before
+
+    program = open("song.json", "Harbor")
+    press(program, "m\r", "Another take has that name.")
+    expect read_file("song.json") == json.encode(song)
+    press(program, "a\r", "Take 1a,")
+    expect saved_song().takes[..2].map(recording => recording.name) == ["1a", "1"]
+  })
 }
 
 test "changing a cost or a microphone changes the comp" {
