@@ -1,7 +1,7 @@
 // Finds the best path through the takes.
 //
-// How well the rest of a song can go depends only on which take supplied the phrase before. So the
-// search works back from the end, noting the best next step after each take, and then follows
+// How well the remainder of a song can go depends only on which take supplied the phrase before. So
+// the search works back from the end, noting the best next step after each take, and then follows
 // those steps from the start.
 part proofs/comp
 
@@ -34,7 +34,7 @@ pub fn splice_cost(costs: Costs, from: Take, to: Take, is_in_rest: Bool) -> Spli
 pub fn SpliceCost.total(self) -> Int { @base + @microphone + @tempo }
 
 // Of two equal totals, the one with fewer splices is better.
-fn Score.beats(self, other: Score) -> Bool {
+fn Score.is_better_than(self, other: Score) -> Bool {
   @total > other.total or (@total == other.total and @splices < other.splices)
 }
 
@@ -50,12 +50,12 @@ fn score_through(song: Song, at: Size, previous: Size, source: Size, later: [Ste
   rating = try phrase.cells[source].rating
   if song.takes[source].is_muted() { return none }
   if phrase.pin is some(pin) and pin != source { return none }
-  rest = if at + 1 == song.phrases.size { Score {} } else { (try later[source]).score }
-  if at == 0 or previous == source { return Score { ..rest, total: rest.total + rating } }
+  onward = if at + 1 == song.phrases.size { Score {} } else { (try later[source]).score }
+  if at == 0 or previous == source { return Score { ..onward, total: onward.total + rating } }
   if song.phrases[at - 1].is_held { return none }
 
   cost = splice_cost(song.costs, song.takes[previous], song.takes[source], phrase.has_rest())
-  Score { total: rest.total + rating - cost.total(), splices: rest.splices + 1 }
+  Score { total: onward.total + rating - cost.total(), splices: onward.splices + 1 }
 }
 
 // A tie goes to the earliest take.
@@ -70,7 +70,7 @@ fn best_step(song: Song, at: Size, previous: Size, later: [Step?]) -> Step? {
     invariant is_best_step(best, song, at, previous, later, source)
 
     score = score_through(song, at, previous, source, later) else continue
-    if best is not some(step) or score.beats(step.score) { best = Step { source, score } }
+    if best is not some(step) or score.is_better_than(step.score) { best = Step { source, score } }
   }
 
   best

@@ -79,12 +79,12 @@ fn phrase_fields(name: Str, beats: Beats, rest: Rest?) -> List<Field> {
   ]
 }
 
-fn take_fields(source: Take) -> List<Field> {
+fn take_fields(recording: Take) -> List<Field> {
   [
-    Field { label: "Name", value: source.name },
-    Field { label: "Audio file", value: source.file },
-    Field { label: "Microphone", value: source.microphone },
-    Field { label: "Tempo in bpm", value: decimal_text(source.tempo) },
+    Field { label: "Name", value: recording.name },
+    Field { label: "Audio file", value: recording.file },
+    Field { label: "Microphone", value: recording.microphone },
+    Field { label: "Tempo in bpm", value: decimal_text(recording.tempo) },
   ]
 }
 

@@ -47,7 +47,7 @@ fn Layout.new(song: Song, cursor: Cursor, columns: Size) -> Layout {
     song.phrases.map(phrase => rest_mark(phrase).size + tui.display_width(phrase.name)).max() else 0
   name_width = max(min_name_width, min(longest_name, room - shown * min_column_width))
   longest_heading = song.takes
-      .map(source => max(tui.display_width(source.name), decimal_text(source.tempo).size))
+      .map(recording => max(tui.display_width(recording.name), decimal_text(recording.tempo).size))
       .max()
     else 0
   wanted = min(longest_heading + 1, (room - name_width) / shown)
@@ -150,10 +150,10 @@ fn draw_name(edit frame: Frame, row: Int, song: Song, at: Size, layout: Layout, 
     held_style,
   )
   frame.put(1, row, "{at + 1}".pad_start(layout.number_width + 1), faint)
-  (left, rest) = (layout.number_width + 3, rest_mark(song.phrases[at]))
-  frame.put(left, row, rest, rest_style)
-  name = tui.truncate(song.phrases[at].name, layout.name_width - rest.size)
-  frame.put(left + rest.size, row, name, Style { bold: is_selected, underline: is_selected })
+  (left, mark) = (layout.number_width + 3, rest_mark(song.phrases[at]))
+  frame.put(left, row, mark, rest_style)
+  name = tui.truncate(song.phrases[at].name, layout.name_width - mark.size)
+  frame.put(left + mark.size, row, name, Style { bold: is_selected, underline: is_selected })
 }
 
 // The beats of a rest go before the phrase's name. The longest still fits in the narrowest column.

@@ -128,7 +128,8 @@ test "muting prints what removing would, but gives no list if that would drop a 
 
   removed = report_of(without_muted(song))
   var expected = removed.text.lines().map(line => Text(line))
-  names = song.takes.filter(source => source.status is not none).map(source => source.name)
+  names =
+    song.takes.filter(recording => recording.status is not none).map(recording => recording.name)
   if not names.is_empty() {
     expected = expected.map(line => {
       line.replace("No take", "No unmuted take").replace("No one take", "No one unmuted take")

@@ -68,15 +68,17 @@ fn item_of(entry: Entry, song: Song, tempo: Tempo) -> Item {
 
   claim is_stretched(result, entry.span.end - entry.span.start, song, tempo)
 
-  source = song.takes[entry.clip.source]
+  recording = song.takes[entry.clip.source]
   Item {
     clip: entry.clip,
     position: entry.position,
-    length: (entry.span.end - entry.span.start).mul_div(source.tempo.units, tempo.units, :half_up)
-      else panic("no song lasts for millions of years"),
+    length: (entry.span.end - entry.span.start).mul_div(
+      recording.tempo.units, tempo.units, :half_up,
+    ) else panic("no song lasts for millions of years"),
     offset: entry.span.start,
-    rate: Rate.from_ratio(tempo.units, source.tempo.units, :half_up) else panic("a tempo isn't 0"),
-    file: source.file,
+    rate: Rate.from_ratio(tempo.units, recording.tempo.units, :half_up)
+      else panic("a tempo isn't 0"),
+    file: recording.file,
   }
 }
 
@@ -91,9 +93,9 @@ pub spec fn is_in_place(item: Item, song: Song, path: [Size], tempo: Tempo) -> B
 
 // Whether it plays `recorded` milliseconds of its take at the backing tempo.
 pub spec fn is_stretched(item: Item, recorded: Int, song: Song, tempo: Tempo) -> Bool {
-  song.takes.get(item.clip.source) is some(source)
-    and is_nearest(item.length, recorded * source.tempo.units, tempo.units)
-    and is_nearest(item.rate.units, 1_000_000 * tempo.units, source.tempo.units)
+  song.takes.get(item.clip.source) is some(recording)
+    and is_nearest(item.length, recorded * recording.tempo.units, tempo.units)
+    and is_nearest(item.rate.units, 1_000_000 * tempo.units, recording.tempo.units)
 }
 
 // A half goes upward.

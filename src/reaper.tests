@@ -65,7 +65,7 @@ test "an audio file that can be named in a project is named just as it is" {
 
 // What follows this word on each line that starts with it.
 fn values(project: Str, word: Str) -> List<Text> {
-  project.lines().filter_map(line => line.trim().strip_prefix("{word} ").map(rest => Text(rest)))
+  project.lines().filter_map(line => line.trim().strip_prefix("{word} ").map(value => Text(value)))
 }
 
 fn with_places(number: Int, places: Size) -> Text {

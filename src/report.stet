@@ -31,7 +31,7 @@ pub fn of_sheet(sheet: Sheet, room: Int? = none) -> Report {
 
 fn heading(song: Song) -> List<Text> {
   var lines: List<Text> = ["{song.title}: edit list"]
-  muted = song.takes.filter(source => source.is_muted()).map(source => source.name)
+  muted = song.takes.filter(recording => recording.is_muted()).map(recording => recording.name)
   if not muted.is_empty() { lines.push("Muted: {muted.join(", ")}") }
   lines
 }
@@ -120,18 +120,18 @@ fn clip_table(sheet: Sheet, list: EditList, room: Int?) -> List<Text> {
   var rows: List<List<Text>> = [headings]
   for entry in list.entries {
     edit_list.Entry { clip, span, position, .. } = entry
-    source = sheet.song.takes[clip.source]
+    recording = sheet.song.takes[clip.source]
     var row: List<Text> = [
       phrase_numbers(clip.first, clip.end),
-      source.name,
-      source.file,
+      recording.name,
+      recording.file,
       timing.text(span.start),
       timing.text(span.end),
       timing.text(position),
       if sheet.splice_before(clip.first) is some(cost) { "{cost.total()}" } else { "" },
       tui.truncate(sheet.song.phrases[clip.first].name, opening_words_width),
     ]
-    if backing_tempo is some(tempo) { row.insert(speed_column, speed(source, tempo)) }
+    if backing_tempo is some(tempo) { row.insert(speed_column, speed(recording, tempo)) }
     rows.push(row)
   }
 
@@ -150,8 +150,8 @@ fn fitted(lines: [Str], room: Int?) -> List<Text> {
   lines.map(line => Text(line))
 }
 
-fn speed(source: Take, backing_tempo: Tempo) -> Text {
-  percent = Hundredths.from_ratio(100 * backing_tempo.units, source.tempo.units, :half_up)
+fn speed(recording: Take, backing_tempo: Tempo) -> Text {
+  percent = Hundredths.from_ratio(100 * backing_tempo.units, recording.tempo.units, :half_up)
     else panic("a tempo isn't 0")
   "{percent}%"
 }

@@ -168,7 +168,7 @@ test "start times in any order give the model's clips, and change no comp and cu
 ) {
   var song = song_with_slips(seed)
   if is_backed { song.backing_tempo = 100 }
-  for edit source in song.takes { source.file = "vox.wav" }
+  for edit recording in song.takes { recording.file = "vox.wav" }
   for at in 0..song.phrases.size { song.phrases[at].is_held = holds[at] }
 
   var untimed = copy song

@@ -232,7 +232,12 @@ fn can_supply(song: Song, stretch: Stretch, source: Size) -> Bool {
 
 // Says why, in words that follow the phrase's name.
 pub fn Retake.explanation(self, song: Song) -> Text {
-  noun: Str = if song.takes.any(source => source.is_muted()) { "unmuted take" } else { "take" }
+  noun: Str = if song.takes.any(recording => recording.is_muted()) {
+    "unmuted take"
+  } else {
+    "take"
+  }
+
   why: Text = match @reason {
     :in_no_take => "No {noun} contains it."
     :no_take_has_the_stretch => "No one {noun} has all of its held note."

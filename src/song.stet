@@ -1,4 +1,11 @@
 // A song's phrases and takes, and all that the producer has noted about them.
+//
+// Four names mean the same throughout the program:
+// - `at` is a phrase's position in the song, counted from 0.
+// - `source` is a take's position, and `recording` is the Take itself. Neither is called `take`,
+//   because Stet reserves that word.
+// - A `cue` is what the screen calls a start time. It has that name in the song's file, so it
+//   stays.
 import json { Json }
 import ./edits
 import ./rules

@@ -6,7 +6,7 @@ test "removing a take leaves the other pins on their own takes" {
   var song = song_of(["1* 2 3", "4 5* 6", "7 8 9*"])
   song.remove_take(1)
   expect song.phrases == song_of(["1* 3", "4 6", "7 9*"]).phrases
-  expect song.takes.map(source => source.name) == ["1", "3"]
+  expect song.takes.map(recording => recording.name) == ["1", "3"]
 }
 
 test "a phrase that's put inside a held note doesn't open a place to cut" {
@@ -45,5 +45,5 @@ test "muting keeps a take's ratings and pins, and stays with it when another is 
   song.toggle_mute(1)
   song.remove_take(0)
   expect song.phrases == song_of(["2* 3"]).phrases
-  expect song.takes.map(source => source.is_muted()) == [true, false]
+  expect song.takes.map(recording => recording.is_muted()) == [true, false]
 }

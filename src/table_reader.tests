@@ -48,10 +48,11 @@ fn headings(row: [Spot]) -> List<(Size, Text)> {
 pub fn expect_table(frame: Frame, song: Song, cursor: Cursor) {
   (spots, lines) = (spots_of(frame), frame.text().lines().map(line => Text(line)))
   columns = headings(spots[take_row])
-  first_take = song.takes.find_where(source => source.name == columns[0].1) else panic("it's named")
+  first_take =
+    song.takes.find_where(recording => recording.name == columns[0].1) else panic("it's named")
   end_take = first_take + columns.size
   expect columns.map(((_, name)) => name)
-    == song.takes[first_take..end_take].map(source => source.name)
+    == song.takes[first_take..end_take].map(recording => recording.name)
 
   for index, (column, _) in columns {
     expect (spots[mic_row][column].char == '×')

@@ -132,13 +132,13 @@ fn title_bar(sheet: Sheet) {
 
 fn cell_details(app: App) -> Text {
   if app.sheet.song.takes.is_empty() { return "Press t to add a take." }
-  (song, source) = (app.sheet.song, app.sheet.song.takes[app.cursor.source])
+  (song, recording) = (app.sheet.song, app.sheet.song.takes[app.cursor.source])
   parts: List<Text> = [
-    "Take {source.name}",
-    if source.is_muted() { "muted" } else { "" },
-    source.file,
-    "mic {grid.microphone_letter(song, app.cursor.source)} {source.microphone}".trim(),
-    "{decimal_text(source.tempo)} bpm",
+    "Take {recording.name}",
+    if recording.is_muted() { "muted" } else { "" },
+    recording.file,
+    "mic {grid.microphone_letter(song, app.cursor.source)} {recording.microphone}".trim(),
+    "{decimal_text(recording.tempo)} bpm",
     cell_times(app),
   ]
   parts.filter(part => not part.is_empty()).join(", ")

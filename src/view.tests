@@ -339,7 +339,7 @@ test "there's no question when there's nothing to remove" {
 test "a new take doesn't get the name of one that's still there" {
   var desk = Desk(song_of(["1 2"]))
   _ = desk.press("Xyt\r")
-  expect desk.app.sheet.song.takes.map(source => source.name) == ["2", "3"]
+  expect desk.app.sheet.song.takes.map(recording => recording.name) == ["2", "3"]
 }
 
 test "a file may give two takes one name, but their form won't save it" with scenarios {
