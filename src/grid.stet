@@ -158,7 +158,7 @@ fn draw_name(edit frame: Frame, row: Int, song: Song, at: Size, layout: Layout, 
 
 // The beats of a rest go before the phrase's name. The longest still fits in the narrowest column.
 fn rest_mark(phrase: Phrase) -> Text {
-  if phrase.rest is some(beats) and beats > 0 { "({decimal_text(beats)}) " } else { "" }
+  if phrase.has_rest() { "({decimal_text(phrase.rest_beats())}) " } else { "" }
 }
 
 // A bracket down the margin ties together the phrases that can't be cut apart.

@@ -75,7 +75,9 @@ pub Song is Json { is_saved = true }
 
 pub fn Take.is_muted(self) -> Bool { @status is some(:muted) }
 
-pub fn Phrase.has_rest(self) -> Bool { @rest is some(beats) and beats > 0 }
+pub fn Phrase.rest_beats(self) -> Rest { @rest else 0 }
+
+pub fn Phrase.has_rest(self) -> Bool { @rest_beats() > 0 }
 
 // Whether no note is held into this phrase. That's so at both ends of the song.
 pub fn Song.can_cut_before(self, at: Size) -> Bool {

@@ -48,7 +48,7 @@ pub fn spans(song: Song, source: Size) -> List<Span> {
     invariant at == 0 or found[at - 1].end == anchor + rules.duration(song, source, hundredths)
 
     cell = phrase.cells[source]
-    hundredths += phrase.rest?.units else 0
+    hundredths += phrase.rest_beats().units
     if cell.cue is some(cue) { (anchor, hundredths) = (cue.units, 0) }
 
     // Measuring both ends from the anchor keeps rounding from adding up.
@@ -92,7 +92,7 @@ pub fn counted_lengths(song: Song, source: Size) -> List<Int> {
   for at, phrase in song.phrases {
     invariant hundredths == rules.beats_since_cue(song, at - 1, source) + rules.beats(song, at - 1)
 
-    hundredths += phrase.rest?.units else 0
+    hundredths += phrase.rest_beats().units
     if phrase.cells[source].cue is not none { hundredths = 0 }
     start = duration(hundredths, tempo)
     hundredths += phrase.beats.units
@@ -106,7 +106,7 @@ pub fn counted_lengths(song: Song, source: Size) -> List<Int> {
 fn held_rest(song: Song, at: Size, source: Size) -> Int {
   next = song.phrases.get(at + 1) else return 0
   if not song.phrases[at].is_held or next.cells[source].rating is none { return 0 }
-  next.rest?.units else 0
+  next.rest_beats().units
 }
 
 // For each phrase, the first one that the take lacks of those that its start is counted through.
@@ -151,7 +151,7 @@ pub fn backing_spans(song: Song, tempo: Tempo) -> List<Span> {
   for at, phrase in song.phrases {
     invariant hundredths == rules.song_beats(song, at) and hundredths >= 0
 
-    hundredths += phrase.rest?.units else 0
+    hundredths += phrase.rest_beats().units
     start = duration(hundredths, tempo)
     hundredths += phrase.beats.units
     found.push(Span { start, end: duration(hundredths, tempo) })
