@@ -193,7 +193,7 @@ pub fn App.open_page(edit self, text: Str) {
 
 pub fn App.open_form(edit self, subject: form.Subject) { @form = Form.about(subject, @sheet.song) }
 
-// Closes the form if it's filled in correctly. Otherwise returns the field that's wrong.
+// Closes the form if it's filled in correctly. Otherwise returns the wrong field's position.
 pub fn App.submit_form(edit self) -> Size? {
   // A form with a mistake in it changes nothing, even if its other fields are right.
   claim if old @form is some(open) and result is none {
@@ -205,8 +205,9 @@ pub fn App.submit_form(edit self) -> Size? {
   var filled = try @form.take()
   @change((edit song) => filled.apply(edit song)) catch mistake {
     filled.problem = mistake.message
+    wrong = filled.position_of(mistake.field)
     @form = filled
-    return mistake.field
+    return wrong
   }
 
   if filled.subject is :new_phrase(at) { @cursor.at = at }

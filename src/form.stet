@@ -15,9 +15,26 @@ pub type Subject =
   | cue(at: Size, source: Size)
   | settings
 
-pub data Field { label: Text, value: Text }
+pub table FieldName | label: Str {
+  phrase_name       | "Name or words"
+  beats             | "Length in beats"
+  rest              | "Rest before, in beats"
+  take_name         | "Name"
+  file              | "Audio file"
+  microphone        | "Microphone"
+  tempo             | "Tempo in bpm"
+  cue               | "Starts at, as in 1:05.25"
+  title             | "Title"
+  splice_cost       | "Cost of any splice"
+  microphone_cost   | "  more if the mic changes"
+  bpm_cost          | "  more for each bpm apart"
+  good_enough       | "Sing again if rated below"
+  backing_tempo     | "Backing tempo"
+}
+
+pub data Field { name: FieldName, value: Text }
 pub data Form { subject: Subject, title: Text, fields: List<Field>, problem: Text = "" }
-pub data Mistake { field: Size, message: Text }
+pub data Mistake { field: FieldName, message: Text }
 
 // Returns the form, filled in from the song, or none if its subject isn't there.
 pub fn Form.about(subject: Subject, song: Song) -> Form? {
@@ -35,10 +52,7 @@ pub fn Form.about(subject: Subject, song: Song) -> Form? {
     :cue(at, source) => {
       cell = try (try song.phrases.get(at)).cells.get(source)
       value = if cell.cue is some(cue) { timing.text(cue.units) } else { "" }
-      (
-        "Phrase {at + 1} in take {song.takes[source].name}",
-        [Field { label: "Starts at, as in 1:05.25", value }],
-      )
+      ("Phrase {at + 1} in take {song.takes[source].name}", [Field { name: :cue, value }])
     }
     :settings => ("Song and costs", settings_fields(song))
   }
@@ -51,51 +65,56 @@ pub fn Form.apply(self, edit song: Song) {
   claim if succeeds and edits.has_sound_pins(old song) { edits.has_sound_pins(song) }
 
   match @subject {
-    :new_phrase(at) => song.insert_phrase(at, @name(), @beats(1), @rest(2, song))
+    :new_phrase(at) => song.insert_phrase(at, @name(:phrase_name), @beats(), @rest(song))
     :phrase(at) => {
-      (song.phrases[at].name, song.phrases[at].beats) = (@name(), @beats(1))
-      song.phrases[at].rest = @rest(2, song)
+      (song.phrases[at].name, song.phrases[at].beats) = (@name(:phrase_name), @beats())
+      song.phrases[at].rest = @rest(song)
     }
     :new_take => song.add_take(@read_take(song.takes))
     :old_take(source) => {
       entered = @read_take(song.takes[..source] + song.takes[source + 1..])
       song.takes[source] = Take { ..entered, status: song.takes[source].status }
     }
-    :cue(at, source) => song.phrases[at].cells[source].cue = @cue(0)
+    :cue(at, source) => song.phrases[at].cells[source].cue = @cue()
     :settings => {
-      song.title = @name()
-      song.costs = Costs { splice: @points(1), microphone_change: @points(2), per_bpm: @points(3) }
-      song.good_enough = @rating(4)
-      song.backing_tempo = @backing_tempo(5, song)
+      song.title = @name(:title)
+      song.costs = Costs {
+        splice: @points(:splice_cost),
+        microphone_change: @points(:microphone_cost),
+        per_bpm: @points(:bpm_cost),
+      }
+
+      song.good_enough = @good_enough()
+      song.backing_tempo = @backing_tempo(song)
     }
   }
 }
 
 fn phrase_fields(name: Str, beats: Beats, rest: Rest?) -> List<Field> {
   [
-    Field { label: "Name or words", value: name },
-    Field { label: "Length in beats", value: decimal_text(beats) },
-    Field { label: "Rest before, in beats", value: text_or_blank(rest) },
+    Field { name: :phrase_name, value: name },
+    Field { name: :beats, value: decimal_text(beats) },
+    Field { name: :rest, value: text_or_blank(rest) },
   ]
 }
 
 fn take_fields(recording: Take) -> List<Field> {
   [
-    Field { label: "Name", value: recording.name },
-    Field { label: "Audio file", value: recording.file },
-    Field { label: "Microphone", value: recording.microphone },
-    Field { label: "Tempo in bpm", value: decimal_text(recording.tempo) },
+    Field { name: :take_name, value: recording.name },
+    Field { name: :file, value: recording.file },
+    Field { name: :microphone, value: recording.microphone },
+    Field { name: :tempo, value: decimal_text(recording.tempo) },
   ]
 }
 
 fn settings_fields(song: Song) -> List<Field> {
   [
-    Field { label: "Title", value: song.title },
-    Field { label: "Cost of any splice", value: "{song.costs.splice}" },
-    Field { label: "  more if the mic changes", value: "{song.costs.microphone_change}" },
-    Field { label: "  more for each bpm apart", value: "{song.costs.per_bpm}" },
-    Field { label: "Sing again if rated below", value: "{song.good_enough}" },
-    Field { label: "Backing tempo", value: text_or_blank(song.backing_tempo) },
+    Field { name: :title, value: song.title },
+    Field { name: :splice_cost, value: "{song.costs.splice}" },
+    Field { name: :microphone_cost, value: "{song.costs.microphone_change}" },
+    Field { name: :bpm_cost, value: "{song.costs.per_bpm}" },
+    Field { name: :good_enough, value: "{song.good_enough}" },
+    Field { name: :backing_tempo, value: text_or_blank(song.backing_tempo) },
   ]
 }
 
@@ -110,37 +129,43 @@ fn next_take(song: Song) -> Take {
 }
 
 fn Form.read_take(self, others: [Take]) -> Take {
-  name = @name()
+  name = @name(:take_name)
   if others.any(other => other.name == name) {
-    fail Mistake { field: 0, message: "Another take has that name." }
+    fail Mistake { field: :take_name, message: "Another take has that name." }
   }
 
   // Typing u87 for U87 mustn't be charged as a change of microphone.
-  key = unicode.name_key(@text(2))
+  key = unicode.name_key(@text(:microphone))
   known = others.first_where(other => unicode.name_key(other.microphone) == key)
-  microphone = if known is some(other) { other.microphone } else { Text(@text(2)) }
-  Take { name, file: @text(1), microphone, tempo: @tempo(3) }
+  microphone = if known is some(other) { other.microphone } else { Text(@text(:microphone)) }
+  Take { name, file: @text(:file), microphone, tempo: @tempo(:tempo) }
 }
 
-fn Form.text(self, field: Size) -> Str { unicode.trim(@fields[field].value) }
-
-// Every form that has a name has it first.
-fn Form.name(self) -> Text {
-  if @text(0).is_empty() { fail Mistake { field: 0, message: "It needs a name." } }
-  @text(0)
+pub fn Form.position_of(self, name: FieldName) -> Size {
+  @fields.find_where(field => field.name == name) else panic("a form has its subject's fields")
 }
 
-fn Form.points(self, field: Size) -> Points {
+fn Form.text(self, field: FieldName) -> Str { unicode.trim(@fields[@position_of(field)].value) }
+
+fn Form.name(self, field: FieldName) -> Text {
+  if @text(field).is_empty() { fail Mistake { field, message: "It needs a name." } }
+  @text(field)
+}
+
+fn Form.points(self, field: FieldName) -> Points {
   if @text(field).to_int() is some(number) and Points.of(number) is some(points) { return points }
   fail Mistake { field, message: "A cost is a whole number from 0 to 1000." }
 }
 
-fn Form.rating(self, field: Size) -> Rating {
-  if @text(field).to_int() is some(number) and Rating.of(number) is some(rating) { return rating }
-  fail Mistake { field, message: "A rating is from 1 to 9." }
+fn Form.good_enough(self) -> Rating {
+  if @text(:good_enough).to_int() is some(number) and Rating.of(number) is some(rating) {
+    return rating
+  }
+
+  fail Mistake { field: :good_enough, message: "A rating is from 1 to 9." }
 }
 
-fn Form.tempo(self, field: Size) -> Tempo {
+fn Form.tempo(self, field: FieldName) -> Tempo {
   if Hundredths.read(@text(field)) is some(number) and Tempo.of(number) is some(tempo) {
     return tempo
   }
@@ -148,22 +173,25 @@ fn Form.tempo(self, field: Size) -> Tempo {
   fail Mistake { field, message: "A tempo is from 1 to 1000, to two decimal places at most." }
 }
 
-fn Form.beats(self, field: Size) -> Beats {
-  if Hundredths.read(@text(field)) is some(number) and Beats.of(number) is some(beats) {
+fn Form.beats(self) -> Beats {
+  if Hundredths.read(@text(:beats)) is some(number) and Beats.of(number) is some(beats) {
     return beats
   }
 
-  fail Mistake { field, message: "A length is from 0.01 to 10000 beats." }
+  fail Mistake { field: :beats, message: "A length is from 0.01 to 10000 beats." }
 }
 
 // An empty field or a 0 removes the rest.
-fn Form.rest(self, field: Size, song: Song) -> Rest? {
-  if @text(field).is_empty() { return none }
-  rest = read_rest(@text(field))
-    else fail Mistake { field, message: "A rest is from 0 to 10000 beats, to two decimal places." }
+fn Form.rest(self, song: Song) -> Rest? {
+  if @text(:rest).is_empty() { return none }
+  rest = read_rest(@text(:rest)) else fail Mistake {
+    field: :rest,
+    message: "A rest is from 0 to 10000 beats, to two decimal places.",
+  }
+
   if rest == 0 { return none }
   if song.backing_tempo is none {
-    fail Mistake { field, message: "A rest needs a backing tempo. Set one first, with c." }
+    fail Mistake { field: :rest, message: "A rest needs a backing tempo. Set one first, with c." }
   }
 
   rest
@@ -172,21 +200,24 @@ fn Form.rest(self, field: Size, song: Song) -> Rest? {
 fn read_rest(typed: Str) -> Rest? { Rest.of(try Hundredths.read(typed)) }
 
 // An empty field removes the backing tempo.
-fn Form.backing_tempo(self, field: Size, song: Song) -> Tempo? {
-  if not @text(field).is_empty() { return @tempo(field) }
+fn Form.backing_tempo(self, song: Song) -> Tempo? {
+  if not @text(:backing_tempo).is_empty() { return @tempo(:backing_tempo) }
   if song.phrases.find_where(phrase => phrase.has_rest()) is some(at) {
-    fail Mistake { field, message: "The rest before phrase {at + 1} needs a backing tempo." }
+    fail Mistake {
+      field: :backing_tempo,
+      message: "The rest before phrase {at + 1} needs a backing tempo.",
+    }
   }
 
   none
 }
 
 // An empty field removes the cue.
-fn Form.cue(self, field: Size) -> Cue? {
-  if @text(field).is_empty() { return none }
-  if timing.read_cue(@text(field)) is some(cue) { return cue }
+fn Form.cue(self) -> Cue? {
+  if @text(:cue).is_empty() { return none }
+  if timing.read_cue(@text(:cue)) is some(cue) { return cue }
   fail Mistake {
-    field,
+    field: :cue,
     message: "Type a time such as 1:05.25, up to 24 hours, or nothing to go by the tempo.",
   }
 }

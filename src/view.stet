@@ -264,7 +264,7 @@ fn form_fields(edit open: Form) -> Bool {
   for number in 0..open.fields.size {
     ui.row(padding: (1, 0), () => {
       ui.label(
-        open.fields[number].label,
+        open.fields[number].name.label,
         style: Style { bold: ui.has_focus("field {number}") },
         width: :fixed(form_label_width),
       )

@@ -7,7 +7,7 @@ import ./desk { Desk, body }
 import ./keys { clear, down, end, home, left, page_down, page_up, right, up }
 import ./list_reader { check_lines, read_list }
 import ./model
-import ./samples { Few, Sketch, large_song, song_of }
+import ./samples { Few, Sketch, large_song, song_of, two_lines }
 import ./scene {
   Exit, example, open, press, replace_song, run_with, saved_song, screen, with_example, with_song,
   example_song,
@@ -387,6 +387,31 @@ test "no key with Alt changes the song, or leaves the screen that it's pressed o
       expect saved_song() == song_of(["7 8", "5 6"]) and screen(program).contains(shown)
     }
   })
+}
+
+test "each form shows the song's values beside their labels, in order" {
+  (key, rows): (Str, List<Str>) = each(
+    ("n", ["Name or words Verse", "Length in beats 8", "Rest before, in beats 16"]),
+    ("m", ["Name 1", "Audio file a.wav", "Microphone U87", "Tempo in bpm 120"]),
+    ("s", ["Starts at, as in 1:05.25 0:07.500"]),
+    (
+      "c",
+      [
+        "Title Two lines",
+        "Cost of any splice 2",
+        "more if the mic changes 3",
+        "more for each bpm apart 1",
+        "Sing again if rated below 6",
+        "Backing tempo 120",
+      ],
+    ),
+  )
+  var song = two_lines()
+  (song.takes[0].microphone, song.phrases[0].cells[0].cue) = ("U87", 7.5)
+  var desk = Desk(song)
+  inside = desk.press(key).lines().filter_map(line => line.split_text("│").get(1))
+  expect inside[..rows.size].map(line => line.words().list().join(" "))
+    == rows.map(row => Text(row))
 }
 
 test "a mistake keeps the form open at the field that's wrong, and changes nothing" {
