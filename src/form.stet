@@ -201,6 +201,9 @@ fn read_rest(typed: Str) -> Rest? { Rest.of(try Hundredths.read(typed)) }
 
 // An empty field removes the backing tempo.
 fn Form.backing_tempo(self, song: Song) -> Tempo? {
+  // No rest is left without a backing tempo. With this, Song needn't check each phrase again.
+  claim if succeeds and result is none { song.phrases.all(phrase => not phrase.has_rest()) }
+
   if not @text(:backing_tempo).is_empty() { return @tempo(:backing_tempo) }
   if song.phrases.find_where(phrase => phrase.has_rest()) is some(at) {
     fail Mistake {
