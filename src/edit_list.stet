@@ -1,8 +1,10 @@
-// The edit list's numbers: where each clip is cut from, and where it goes. Times are in
-// milliseconds.
+// The edit list: where each clip is cut from and where it goes, or else why there's no list. Times
+// are in milliseconds.
 import ./clips { Clip }
+import ./comp { Comp }
 import ./rules
-import ./song { Song }
+import ./sheet { Sheet }
+import ./song { Song, phrase_numbers }
 import ./timing { Span }
 
 // `span` is the clip's place in its take's recording, and `position` is its place in the comp.
@@ -27,6 +29,46 @@ pub data EditList { entries: List<Entry>, length: Int }
 // starts, or that skips a phrase. This has the position and the times of each chosen phrase that's
 // at fault.
 pub data RunsBackward { phrases: List<(Size, Span)> }
+
+// Why a song isn't ready to be cut, in sentences for the producer.
+pub data NotReady { reasons: List<Text> }
+
+pub fn of_sheet(sheet: Sheet) -> (Comp, EditList) {
+  // Nothing from a muted take is in the list.
+  claim if succeeds {
+    every entry in result.1.entries { sheet.song.takes[entry.clip.source].status is none }
+  }
+
+  song = sheet.song
+  if song.phrases.is_empty() { fail NotReady { reasons: ["There are no phrases yet."] } }
+  comp = sheet.comp else fail NotReady { reasons: why_no_comp(sheet) }
+
+  list = of_path(song, comp.path) catch backward {
+    fail NotReady {
+      reasons: backward.phrases.map(((at, span)) => timing_problem(song, at, comp.path[at], span)),
+    }
+  }
+
+  (comp, list)
+}
+
+fn why_no_comp(sheet: Sheet) -> List<Text> {
+  conflicts = sheet.pin_conflicts.map(stretch => {
+    stretch.muted_pin_problem(sheet.song)
+      else "At {phrase_numbers(stretch.first, stretch.end)}, no one take suits the pins and the held notes."
+  })
+
+  [Text("There's no comp yet.")] + conflicts
+}
+
+fn timing_problem(song: Song, at: Size, source: Size, span: Span) -> Text {
+  // Unless it's held into a start time, a phrase can only be at fault by lasting under a
+  // millisecond.
+  ends_at_cue =
+    not song.can_cut_before(at + 1) and song.phrases[at + 1].cells[source].cue is not none
+  remedy: Str = if ends_at_cue { "Correct the start times." } else { "Make it longer." }
+  "In take {song.takes[source].name}, phrase {at + 1} would start at {timing.text(span.start)} and end at {timing.text(span.end)}. {remedy}"
+}
 
 pub fn of_path(song: Song, path: [Size]) -> EditList {
   proved require rules.is_allowed(song, path)

@@ -1,11 +1,11 @@
 // The edit list as a project for the Reaper editor.
 import unicode
 import ./clips { Clip }
-import ./edit_list { Entry }
+import ./edit_list { Entry, NotReady }
 import ./report
 import ./rules
 import ./sheet { Sheet }
-import ./song { Seconds, Song, Tempo, decimal_text }
+import ./song { Seconds, Song, Tempo, decimal_text, phrase_numbers }
 
 pub type Rate = Decimal(6)
 
@@ -15,8 +15,6 @@ pub data Item { clip: Clip, position: Int, length: Int, offset: Int, rate: Rate,
 
 // `warnings` has the list's Check lines.
 pub data Project { tempo: Tempo, items: List<Item>, warnings: List<Text> }
-
-pub data NoProject { reasons: List<Text> }
 
 pub fn of_sheet(sheet: Sheet) -> Project {
   // The project has just the list's clips, at the list's places, from their own takes' files.
@@ -38,15 +36,14 @@ pub fn of_sheet(sheet: Sheet) -> Project {
   }
 
   song = sheet.song
-  tempo = song.backing_tempo else fail NoProject {
-    reasons: ["The song needs a backing tempo. Open it, and set one with c."],
-  }
+  tempo = song.backing_tempo
+    else fail NotReady { reasons: ["The song needs a backing tempo. Open it, and set one with c."] }
 
-  (_, list) = report.edit_list_of(sheet) catch e { fail NoProject { reasons: e.reasons } }
+  (_, list) = edit_list.of_sheet(sheet)
 
   chosen = Set.of(list.entries.map(entry => entry.clip.source)).keys()
   reasons = chosen.filter_map(source => file_problem(song, source))
-  if not reasons.is_empty() { fail NoProject { reasons } }
+  if not reasons.is_empty() { fail NotReady { reasons } }
 
   items = list.entries.map(entry => item_of(entry, song, tempo))
   Project { tempo, items, warnings: report.warnings(song, list) }
@@ -114,7 +111,7 @@ pub fn Project.text(self) -> Text {
   for item in @items {
     text += """
           <ITEM
-            NAME "{report.phrase_numbers(item.clip.first, item.clip.end)}"
+            NAME "{phrase_numbers(item.clip.first, item.clip.end)}"
             POSITION {Seconds.units(item.position)}
             LENGTH {Seconds.units(item.length)}
             SOFFS {Seconds.units(item.offset)}

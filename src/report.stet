@@ -5,8 +5,8 @@ import extra/tui
 import ./comp { Comp }
 import ./edit_list { EditList }
 import ./sheet { Sheet }
-import ./song { Hundredths, Song, Take, Tempo }
-import ./timing { Span }
+import ./song { Hundredths, Song, Take, Tempo, phrase_numbers }
+import ./timing
 
 // This keeps a usual edit list within 80 columns, if it has no column for the speed.
 const opening_words_width = 16
@@ -18,15 +18,24 @@ const speed_column = 6
 // `is_usable` says whether it has an edit list that can be cut from.
 pub data Report { text: Text, is_usable: Bool }
 
-pub data NoList { reasons: List<Text> }
-
 // `room` is the width of the window, if it's for one.
 pub fn of_sheet(sheet: Sheet, room: Int? = none) -> Report {
-  (lines, is_usable) = edit_list_lines(sheet, room)
+  (comp, list) = edit_list.of_sheet(sheet) catch e {
+    return Report { text: page(sheet, e.reasons), is_usable: false }
+  }
+
+  var lines = [summary(sheet.song, comp), ""] + clip_table(sheet, list, room)
+  check_lines = warnings(sheet.song, list)
+  if not check_lines.is_empty() { lines += [Text("")] + check_lines }
+  Report { text: page(sheet, lines), is_usable: true }
+}
+
+// Puts the heading above these lines, and the phrases to sing again below them.
+fn page(sheet: Sheet, lines: [Text]) -> Text {
   all = heading(sheet.song) + lines + [""] + retake_list(sheet)
 
   // Names come from a file that anyone may have written.
-  Report { text: all.map(line => printf.replace_control_chars(line)).join("\n"), is_usable }
+  all.map(line => printf.replace_control_chars(line)).join("\n")
 }
 
 fn heading(song: Song) -> List<Text> {
@@ -34,42 +43,6 @@ fn heading(song: Song) -> List<Text> {
   muted = song.takes.filter(recording => recording.is_muted()).map(recording => recording.name)
   if not muted.is_empty() { lines.push("Muted: {muted.join(", ")}") }
   lines
-}
-
-// Returns the edit list's lines and true, or else why there's no list and false.
-fn edit_list_lines(sheet: Sheet, room: Int?) -> (List<Text>, Bool) {
-  (comp, list) = edit_list_of(sheet) catch e { return (e.reasons, false) }
-  checks = warnings(sheet.song, list)
-  gap: List<Text> = if checks.is_empty() { [] } else { [""] }
-  ([summary(sheet.song, comp), ""] + clip_table(sheet, list, room) + gap + checks, true)
-}
-
-pub fn edit_list_of(sheet: Sheet) -> (Comp, EditList) {
-  // Nothing from a muted take is in the list.
-  claim if succeeds {
-    every entry in result.1.entries { sheet.song.takes[entry.clip.source].status is none }
-  }
-
-  song = sheet.song
-  if song.phrases.is_empty() { fail NoList { reasons: ["There are no phrases yet."] } }
-  comp = sheet.comp else fail NoList { reasons: why_no_comp(sheet) }
-
-  list = edit_list.of_path(song, comp.path) catch backward {
-    fail NoList {
-      reasons: backward.phrases.map(((at, span)) => timing_problem(song, at, comp.path[at], span)),
-    }
-  }
-
-  (comp, list)
-}
-
-fn why_no_comp(sheet: Sheet) -> List<Text> {
-  conflicts = sheet.pin_conflicts.map(stretch => {
-    stretch.muted_pin_problem(sheet.song)
-      else "At {phrase_numbers(stretch.first, stretch.end)}, no one take suits the pins and the held notes."
-  })
-
-  [Text("There's no comp yet.")] + conflicts
 }
 
 fn retake_list(sheet: Sheet) -> List<Text> {
@@ -82,15 +55,6 @@ fn retake_list(sheet: Sheet) -> List<Text> {
   }
 
   lines
-}
-
-fn timing_problem(song: Song, at: Size, source: Size, span: Span) -> Text {
-  // Unless it's held into a start time, a phrase can only be at fault by lasting under a
-  // millisecond.
-  ends_at_cue =
-    not song.can_cut_before(at + 1) and song.phrases[at + 1].cells[source].cue is not none
-  remedy: Str = if ends_at_cue { "Correct the start times." } else { "Make it longer." }
-  "In take {song.takes[source].name}, phrase {at + 1} would start at {timing.text(span.start)} and end at {timing.text(span.end)}. {remedy}"
 }
 
 fn summary(song: Song, comp: Comp) -> Text {
@@ -183,8 +147,4 @@ pub fn warnings(song: Song, list: EditList) -> List<Text> {
   }
 
   lines
-}
-
-pub fn phrase_numbers(first: Size, end: Size) -> Text {
-  if end == first + 1 { "{end}" } else { "{first + 1}-{end}" }
 }

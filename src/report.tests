@@ -178,7 +178,7 @@ test "start times in any order give the model's clips, and change no comp and cu
 
   expect Sheet(song).comp == Sheet(untimed).comp
   expect_modeled_list(song)
-  (_, list) = edit_list_of(Sheet(song)) catch _ { return }
+  (_, list) = edit_list.of_sheet(Sheet(song)) catch _ { return }
   expect list.entries[1..].all(entry => not holds[entry.clip.first - 1])
 }
 

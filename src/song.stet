@@ -86,6 +86,11 @@ pub fn Song.can_cut_before(self, at: Size) -> Bool {
 
 pub fn decimal_text(number: Hundredths) -> Text { number.text().without_trailing_zeros() }
 
+// Writes the phrases from `first` up to `end` as the producer numbers them, as in 4-6.
+pub fn phrase_numbers(first: Size, end: Size) -> Text {
+  if end == first + 1 { "{end}" } else { "{first + 1}-{end}" }
+}
+
 pub table Refusal | message: Str {
   pinned          | "This phrase is pinned to this take. Unpin it first, with p."
   not_contained   | "This take doesn't contain this phrase. Rate it first."
