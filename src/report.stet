@@ -3,17 +3,26 @@ import printf
 import unicode
 import extra/tui
 import ./comp { Comp }
-import ./edit_list { EditList }
+import ./edit_list { EditList, Entry }
 import ./sheet { Sheet }
 import ./song { Hundredths, Song, Take, Tempo, phrase_numbers }
 import ./timing
 
 // This keeps a usual edit list within 80 columns, if it has no column for the speed.
 const opening_words_width = 16
-const opening_words_heading = "Begins with"
 
-// It comes after At, and only if there's a backing tempo.
-const speed_column = 6
+// The columns of the table of clips, in order.
+table Column    | heading: Str  | align: unicode.Align {
+  phrases       | "Phrases"     | :left
+  take_name     | "Take"        | :left
+  file          | "File"        | :left
+  time_in       | "In"          | :right
+  time_out      | "Out"         | :right
+  position      | "At"          | :right
+  speed         | "Speed"       | :right
+  cost          | "Cost"        | :right
+  opening_words | "Begins with" | :left
+}
 
 // `is_usable` says whether it has an edit list that can be cut from.
 pub data Report { text: Text, is_usable: Bool }
@@ -64,50 +73,39 @@ fn summary(song: Song, comp: Comp) -> Text {
 }
 
 fn clip_table(sheet: Sheet, list: EditList, room: Int?) -> List<Text> {
-  backing_tempo = sheet.song.backing_tempo
-  var headings: List<Text> = [
-    "Phrases",
-    "Take",
-    "File",
-    "In",
-    "Out",
-    "At",
-    "Cost",
-    opening_words_heading,
-  ]
-  var alignments: List<unicode.Align> = [:left, :left, :left, :right, :right, :right, :right]
-  if backing_tempo is not none {
-    headings.insert(speed_column, "Speed")
-    alignments.insert(speed_column, :right)
-  }
+  has_speed = sheet.song.backing_tempo is not none
+  columns = Column.all.filter(column => has_speed or column != :speed)
+  var rows: List<List<Text>> = [columns.map(column => Text(column.heading))]
+  for entry in list.entries { rows.push(columns.map(column => cell(column, sheet, entry))) }
 
-  var rows: List<List<Text>> = [headings]
-  for entry in list.entries {
-    edit_list.Entry { clip, span, position, .. } = entry
-    recording = sheet.song.takes[clip.source]
-    var row: List<Text> = [
-      phrase_numbers(clip.first, clip.end),
-      recording.name,
-      recording.file,
-      timing.text(span.start),
-      timing.text(span.end),
-      timing.text(position),
-      if sheet.splice_before(clip.first) is some(cost) { "{cost.total()}" } else { "" },
-      tui.truncate(sheet.song.phrases[clip.first].name, opening_words_width),
-    ]
-    if backing_tempo is some(tempo) { row.insert(speed_column, speed(recording, tempo)) }
-    rows.push(row)
-  }
-
-  aligned = unicode.format_table(rows, alignments)
-  lines = fitted(aligned.lines(), if backing_tempo is none { none } else { room })
+  aligned = unicode.format_table(rows, columns.map(column => column.align))
+  lines = fitted(aligned.lines(), if has_speed { room } else { none })
   lines + ["", "Length {timing.text(list.length)}"]
+}
+
+fn cell(column: Column, sheet: Sheet, entry: Entry) -> Text {
+  song = sheet.song
+  clip = entry.clip
+  match column {
+    :phrases => phrase_numbers(clip.first, clip.end)
+    :take_name => song.takes[clip.source].name
+    :file => song.takes[clip.source].file
+    :time_in => timing.text(entry.span.start)
+    :time_out => timing.text(entry.span.end)
+    :position => timing.text(entry.position)
+    :speed => speed(song.takes[clip.source], song.backing_tempo else panic("a speed has a backing"))
+    :cost => if sheet.splice_before(clip.first) is some(cost) { "{cost.total()}" } else { "" }
+    :opening_words => tui.truncate(song.phrases[clip.first].name, opening_words_width)
+  }
 }
 
 // The speed would make each row wrap in a usual window, so the opening words give way to it. No
 // other column is ever cut short.
 fn fitted(lines: [Str], room: Int?) -> List<Text> {
-  if room is some(width) and lines[0].size - opening_words_heading.size < width {
+  // The first line has the headings. They're ASCII, so a byte there is a column on the screen.
+  opening_words_edge =
+    lines[0].find_bytes(Column.opening_words.heading) else panic("it has a heading")
+  if room is some(width) and opening_words_edge < width {
     return lines.map(line => tui.truncate(line, width))
   }
 
