@@ -153,7 +153,7 @@ pub fn of_path(song: Song, path: [Size]) -> EditList {
 
   finishes = List.filled_by(song.takes.size, source => finish_times(song, source, spans[source]))
   lacks = List.filled_by(song.takes.size, source => timing.first_lacked(song, source))
-  counted = List.filled_by(song.takes.size, source => timing.counted_lengths(song, source))
+  counted = List.filled_by(song.takes.size, source => timing.counted_spans(song, source))
   backing = song.backing_tempo.map(tempo => timing.backing_spans(song, tempo))
   cut = clips.of_path(song, path, spans)
   var entries = List<Entry>(), length = 0
@@ -190,12 +190,10 @@ pub fn of_path(song: Song, path: [Size]) -> EditList {
   EditList { entries, length }
 }
 
-fn distortions_in(song: Song, clip: Clip, spans: [Span], counted: [Int]) -> List<Distortion> {
+fn distortions_in(song: Song, clip: Clip, spans: [Span], counted: [Span]) -> List<Distortion> {
   proved require clip.first <= clip.end <= spans.size and counted.size == spans.size
   proved require timing.are_spans(spans, song, clip.source)
-  proved require every at, length in counted {
-    length == rules.counted_length(song, at, clip.source)
-  }
+  proved require timing.are_counted_spans(counted, song, clip.source)
 
   claim are_distortions(result, song, clip)
 
@@ -204,9 +202,8 @@ fn distortions_in(song: Song, clip: Clip, spans: [Span], counted: [Int]) -> List
     invariant are_distortions(found, song, Clip { ..clip, end: at })
 
     length = spans[at].end - spans[at].start
-    if 2 * length < counted[at] or length > 2 * counted[at] {
-      found.push(Distortion { at, length })
-    }
+    usual = counted[at].end - counted[at].start
+    if 2 * length < usual or length > 2 * usual { found.push(Distortion { at, length }) }
   }
 
   found

@@ -7,10 +7,9 @@ pub data Span { start: Int, end: Int }
 
 // Returns a span for each phrase.
 //
-// A phrase starts at its cue, if it has one. The others are counted on from the latest cue, or from
-// the start of the recording, at the take's tempo, through any rests. A phrase ends where the next
-// starts, but if the take lacks the next one or goes back for it, it just runs for its own beats.
-// With a backing tempo, it only runs longer than those if it's held.
+// A phrase starts where `counted_spans` puts it. It ends where the next starts, but if the take
+// lacks the next one or goes back for it, it just runs for its own beats. With a backing tempo, it
+// only runs longer than those if it's held.
 pub fn spans(song: Song, source: Size) -> List<Span> {
   require source < song.takes.size
 
@@ -31,35 +30,20 @@ pub fn spans(song: Song, source: Size) -> List<Span> {
     }
   }
 
-  tempo = song.takes[source].tempo
-  var found = List<Span>(), anchor = 0, hundredths = 0
+  var found = counted_spans(song, source)
+  spec counted = found
   for at, phrase in song.phrases {
-    // The earlier phrases have their starts, and all but the latest have their ends.
-    invariant found.size == at and hundredths >= 0 and anchor >= 0
-    invariant anchor == rules.latest_cue(song, at - 1, source)
-    invariant hundredths == rules.beats_since_cue(song, at - 1, source) + rules.beats(song, at - 1)
-    invariant every done, span in found {
-      span.start == rules.start_time(song, done, source) and span.start >= 0
+    // The phrases before the latest one have their ends. The others are still as they were counted.
+    invariant found.size == counted.size and every other, span in found {
+      span.start == counted[other].start
+        and span.end
+          == if other < at - 1 { rules.end_time(song, other, source) } else { counted[other].end }
     }
 
-    invariant every done in 0..at - 1 { found[done].end == rules.end_time(song, done, source) }
-
-    // The latest phrase runs for its own beats, until this one's start says otherwise.
-    invariant at == 0 or found[at - 1].end == anchor + rules.duration(song, source, hundredths)
-
-    cell = phrase.cells[source]
-    hundredths += phrase.rest_beats().units
-    if cell.cue is some(cue) { (anchor, hundredths) = (cue.units, 0) }
-
-    // Measuring both ends from the anchor keeps rounding from adding up.
-    start = anchor + duration(hundredths, tempo)
-    if at > 0 and cell.rating is not none and not goes_back(song, at, source, found[at - 1]) {
-      runs_on = song.backing_tempo is none or song.phrases[at - 1].is_held
-      if runs_on or start < found[at - 1].end { found[at - 1].end = start }
-    }
-
-    hundredths += phrase.beats.units
-    found.push(Span { start, end: anchor + duration(hundredths, tempo) })
+    if at == 0 or phrase.cells[source].rating is none { continue }
+    if goes_back(song, at, source, found[at - 1]) { continue }
+    runs_on = song.backing_tempo is none or song.phrases[at - 1].is_held
+    if runs_on or found[at].start < found[at - 1].end { found[at - 1].end = found[at].start }
   }
 
   found
@@ -80,26 +64,41 @@ pub spec fn are_spans(found: [Span], song: Song, source: Size) -> Bool {
   }
 }
 
-// How long each phrase would last with no start time on the next one.
-pub fn counted_lengths(song: Song, source: Size) -> List<Int> {
+// Returns the span that each phrase would have with no start time on the next one.
+//
+// A phrase starts at its cue, if it has one. The others are counted on from the latest cue, or from
+// the start of the recording, at the take's tempo, through any rests.
+pub fn counted_spans(song: Song, source: Size) -> List<Span> {
   require source < song.takes.size
 
-  claim result.size == song.phrases.size
-  claim every at, length in result { length == rules.counted_length(song, at, source) }
+  claim result.size == song.phrases.size and are_counted_spans(result, song, source)
+  claim every span in result { span.start >= 0 }
 
   tempo = song.takes[source].tempo
-  var found = List<Int>(), hundredths = 0
+  var found = List<Span>(), anchor = 0, hundredths = 0
   for at, phrase in song.phrases {
+    invariant found.size == at and hundredths >= 0 and anchor >= 0
+    invariant anchor == rules.latest_cue(song, at - 1, source)
     invariant hundredths == rules.beats_since_cue(song, at - 1, source) + rules.beats(song, at - 1)
 
     hundredths += phrase.rest_beats().units
-    if phrase.cells[source].cue is not none { hundredths = 0 }
-    start = duration(hundredths, tempo)
+    if phrase.cells[source].cue is some(cue) { (anchor, hundredths) = (cue.units, 0) }
+
+    // Measuring both ends from the anchor keeps rounding from adding up.
+    start = anchor + duration(hundredths, tempo)
     hundredths += phrase.beats.units
-    found.push(duration(hundredths + held_rest(song, at, source), tempo) - start)
+    end = anchor + duration(hundredths + held_rest(song, at, source), tempo)
+    found.push(Span { start, end })
   }
 
   found
+}
+
+pub spec fn are_counted_spans(found: [Span], song: Song, source: Size) -> Bool {
+  every at, span in found {
+    span.start == rules.start_time(song, at, source)
+      and span.end - span.start == rules.counted_length(song, at, source)
+  }
 }
 
 // The hundredths of a beat of rest that this phrase's last note is held through.
