@@ -8,22 +8,10 @@ import ./song { Song, phrase_numbers }
 import ./timing { Span }
 
 // `span` is the clip's place in its take's recording, and `position` is its place in the comp.
-pub data Entry {
-  clip: Clip,
-  span: Span,
-  position: Int,
-  // If the clip is suspect, the first earlier phrase of its take that isn't over when it starts.
-  unfinished: Size?,
-  // The first phrase that its take lacks, of those that its start is counted through.
-  lacked: Size?,
-  distortions: List<Distortion>,
-}
+pub data Entry { clip: Clip, span: Span, position: Int }
 
-// A phrase that the next one's start time makes last under half, or over twice, as long as it
-// would.
-pub data Distortion { at: Size, length: Int }
-
-pub data EditList { entries: List<Entry>, length: Int }
+// `spans` has each take's, which the Check lines need too.
+pub data EditList { entries: List<Entry>, length: Int, spans: List<List<Span>> }
 
 // Start times that are out of order inside a held note would give a clip that ends before it
 // starts, or that skips a phrase. This has the position and the times of each chosen phrase that's
@@ -115,27 +103,7 @@ pub fn of_path(song: Song, path: [Size]) -> EditList {
     }
   }
 
-  // Every suspect clip is marked, and no other.
-  claim if succeeds {
-    every entry in result.entries {
-      is_first_unfinished(entry.unfinished, song, entry.clip, entry.span.start)
-    }
-  }
-
-  // So is every clip that's timed through a phrase that its take lacks, and no other.
-  claim if succeeds {
-    every entry in result.entries {
-      timing.is_first_lacked(entry.lacked, song, entry.clip.first, entry.clip.source)
-    }
-  }
-
-  // So is every chosen phrase that the next one's start time distorts, and no other.
-  claim if succeeds {
-    every entry in result.entries { are_distortions(entry.distortions, song, entry.clip) }
-  }
-
-  // No part of a recording is used twice, or out of its order, without a warning.
-  claim if succeeds { are_marked_or_in_order(result.entries) }
+  claim if succeeds { is_cut_from(result, song) }
 
   spans = List.filled_by(song.takes.size, source => timing.spans(song, source))
   var backward = List<(Size, Span)>()
@@ -151,9 +119,6 @@ pub fn of_path(song: Song, path: [Size]) -> EditList {
 
   if not backward.is_empty() { fail RunsBackward { phrases: backward } }
 
-  finishes = List.filled_by(song.takes.size, source => finish_times(song, source, spans[source]))
-  lacks = List.filled_by(song.takes.size, source => timing.first_lacked(song, source))
-  counted = List.filled_by(song.takes.size, source => timing.counted_spans(song, source))
   backing = song.backing_tempo.map(tempo => timing.backing_spans(song, tempo))
   cut = clips.of_path(song, path, spans)
   var entries = List<Entry>(), length = 0
@@ -166,117 +131,41 @@ pub fn of_path(song: Song, path: [Size]) -> EditList {
     // With no backing tempo, `length` is where the next entry goes.
     invariant song.backing_tempo is not none or are_end_to_end(entries, length)
 
-    // The suspect ones among them are marked.
-    invariant every entry in entries {
-      is_first_unfinished(entry.unfinished, song, entry.clip, entry.span.start)
-    }
-
     proof a_clip_lasts_as_long_as_its_phrases(song, path, clip.source, clip.first, clip.end)
     span = Span {
       start: spans[clip.source][clip.first].start,
       end: spans[clip.source][clip.end - 1].end,
     }
 
-    unfinished = first_unfinished(song, clip, span.start, finishes[clip.source])
-    lacked = lacks[clip.source][clip.first]
-    distortions = distortions_in(song, clip, spans[clip.source], counted[clip.source])
     position = if backing is some(places) { places[clip.first].start } else { length }
-    entries.push(Entry { clip, span, position, unfinished, lacked, distortions })
+    entries.push(Entry { clip, span, position })
     length += span.end - span.start
   }
 
-  proof unmarked_clips_are_in_order(song, path, entries)
   if backing is some(places) and places.last() is some(last) { length = last.end }
-  EditList { entries, length }
+  EditList { entries, length, spans }
 }
 
-fn distortions_in(song: Song, clip: Clip, spans: [Span], counted: [Span]) -> List<Distortion> {
-  proved require clip.first <= clip.end <= spans.size and counted.size == spans.size
-  proved require timing.are_spans(spans, song, clip.source)
-  proved require timing.are_counted_spans(counted, song, clip.source)
-
-  claim are_distortions(result, song, clip)
-
-  var found = List<Distortion>()
-  for at in clip.first..clip.end {
-    invariant are_distortions(found, song, Clip { ..clip, end: at })
-
-    length = spans[at].end - spans[at].start
-    usual = counted[at].end - counted[at].start
-    if 2 * length < usual or length > 2 * usual { found.push(Distortion { at, length }) }
-  }
-
-  found
-}
-
-// Whether these are just the clip's distorted phrases, in order, with their lengths.
-pub spec fn are_distortions(found: [Distortion], song: Song, clip: Clip) -> Bool {
-  found.map(one => Int(one.at))
-      == range_list(clip.first, clip.end).filter(at => rules.is_distorted(song, at, clip.source))
-    and every one in found {
-      one.length
-        == rules.end_time(song, one.at, clip.source) - rules.start_time(song, one.at, clip.source)
+// What the Check lines rely on: the clips are in order, and each is cut from phrases of this song
+// that its take contains, at that take's times.
+pub spec fn is_cut_from(list: EditList, song: Song) -> Bool {
+  are_all_spans(list.spans, song)
+    and (every later, entry in list.entries {
+      every earlier in 0..later { list.entries[earlier].clip.end <= entry.clip.first }
+    })
+    and every entry in list.entries {
+      Clip { source, first, end } = entry.clip
+      source < song.takes.size
+        and first < end <= song.phrases.size
+        and rules.contains(song, end - 1, source)
+        and 0 <= entry.span.start == rules.start_time(song, first, source)
+        and entry.span.end == rules.end_time(song, end - 1, source)
     }
 }
 
-fn first_unfinished(song: Song, clip: Clip, start: Int, finishes: [Int]) -> Size? {
-  proved require start >= 0 and clip.first <= finishes.size
-  proved require are_finish_times(finishes, song, clip.source)
-
-  claim is_first_unfinished(result, song, clip, start)
-
-  finished = finishes.partition_point(time => time <= start)
-  prove every at in 0..finished { finishes[at] <= finishes[finished - 1] <= start }
-  if finished < clip.first { finished } else { none }
-}
-
-// For each phrase, the time by which a take is done with it and all the earlier ones that it
-// contains. These never go down, so they can be searched by halves.
-fn finish_times(song: Song, source: Size, spans: [Span]) -> List<Int> {
-  proved require spans.size == song.phrases.size
-  proved require timing.are_spans(spans, song, source)
-
-  claim result.size == spans.size and are_finish_times(result, song, source)
-
-  var times = List<Int>(), latest = 0
-  for at, span in spans {
-    invariant latest == (times.last() else 0)
-
-    if song.phrases[at].cells[source].rating is not none {
-      latest = max(latest, max(span.start, span.end))
-    }
-
-    times.push(latest)
-  }
-
-  times
-}
-
-spec fn are_finish_times(times: [Int], song: Song, source: Size) -> Bool {
-  times.is_sorted() and every at, time in times {
-    before = if at == 0 { 0 } else { times[at - 1] }
-    time
-      == if rules.contains(song, at, source) {
-        max(before, max(rules.start_time(song, at, source), rules.end_time(song, at, source)))
-      } else {
-        before
-      }
-  }
-}
-
-// Whether `found` is the first phrase before the clip that's unfinished at `time`, if there is one.
-pub spec fn is_first_unfinished(found: Size?, song: Song, clip: Clip, time: Int) -> Bool {
-  (found is not some(at) or (at < clip.first and rules.is_unfinished(song, at, clip.source, time)))
-    and every at in 0..(found else clip.first) {
-      not rules.is_unfinished(song, at, clip.source, time)
-    }
-}
-
-pub spec fn are_marked_or_in_order(entries: [Entry]) -> Bool {
-  every later, entry in entries {
-    entry.unfinished is not none or every earlier in entries[..later] {
-      earlier.clip.source != entry.clip.source or earlier.span.end <= entry.span.start
-    }
+pub spec fn are_all_spans(spans: [List<Span>], song: Song) -> Bool {
+  spans.size == song.takes.size and every source, own in spans {
+    own.size == song.phrases.size and timing.are_spans(own, song, source)
   }
 }
 
@@ -322,32 +211,4 @@ proof fn a_clip_lasts_as_long_as_its_phrases(
   if first + 1 < end {
     a_clip_lasts_as_long_as_its_phrases(song, path, source, first, end - 1)
   }
-}
-
-// A warning never blames a start time that isn't set, or that's on a phrase that the take lacks.
-pub proof fn only_a_start_time_distorts(song: Song, at: Size, source: Size) {
-  require at < song.phrases.size, source < song.takes.size
-  require rules.cue(song, at + 1, source) is none or not rules.contains(song, at + 1, source)
-
-  claim rules.end_time(song, at, source) - rules.start_time(song, at, source)
-    == rules.counted_length(song, at, source)
-  claim not rules.is_distorted(song, at, source)
-}
-
-// An earlier clip ends with a phrase that its take contains, so an unmarked clip starts after that.
-proof fn unmarked_clips_are_in_order(song: Song, path: [Size], entries: [Entry]) {
-  require rules.is_allowed(song, path)
-  require clips.are_clips_of(entries.map(entry => entry.clip), song, path, path.size)
-  require every entry in entries {
-    has_its_times(entry, song, path)
-      and is_first_unfinished(entry.unfinished, song, entry.clip, entry.span.start)
-  }
-
-  claim are_marked_or_in_order(entries)
-
-  prove every later in 0..entries.size {
-    every earlier in 0..later { entries[earlier].clip.end <= entries[later].clip.first }
-  }
-
-  prove every entry in entries { rules.contains(song, entry.clip.end - 1, entry.clip.source) }
 }

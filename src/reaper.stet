@@ -1,8 +1,8 @@
 // The edit list as a project for the Reaper editor.
 import unicode
+import ./checks
 import ./clips { Clip }
 import ./edit_list { Entry, NotReady }
-import ./report
 import ./rules
 import ./sheet { Sheet }
 import ./song { Seconds, Song, Tempo, decimal_text, phrase_numbers }
@@ -46,7 +46,7 @@ pub fn of_sheet(sheet: Sheet) -> Project {
   if not reasons.is_empty() { fail NotReady { reasons } }
 
   items = list.entries.map(entry => item_of(entry, song, tempo))
-  Project { tempo, items, warnings: report.warnings(song, list) }
+  Project { tempo, items, warnings: checks.lines(song, list) }
 }
 
 // Reaper has no way to escape a character in a quoted name.

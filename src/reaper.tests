@@ -5,6 +5,7 @@ import ./list_reader { read_list, read_time }
 import ./model
 import ./samples { Sketch, song_of, two_lines }
 import ./scene { replace_song, run_with, with_example, with_song }
+import ./report
 
 pub fn text_of(song: Song) -> Text { of_sheet(Sheet(song)).text() }
 

@@ -2,6 +2,7 @@
 import printf
 import unicode
 import extra/tui
+import ./checks
 import ./comp { Comp }
 import ./edit_list { EditList, Entry }
 import ./sheet { Sheet }
@@ -34,7 +35,7 @@ pub fn of_sheet(sheet: Sheet, room: Int? = none) -> Report {
   }
 
   var lines = [summary(sheet.song, comp), ""] + clip_table(sheet, list, room)
-  check_lines = warnings(sheet.song, list)
+  check_lines = checks.lines(sheet.song, list)
   if not check_lines.is_empty() { lines += [Text("")] + check_lines }
   Report { text: page(sheet, lines), is_usable: true }
 }
@@ -116,33 +117,4 @@ fn speed(recording: Take, backing_tempo: Tempo) -> Text {
   percent = Hundredths.from_ratio(100 * backing_tempo.units, recording.tempo.units, :half_up)
     else panic("a tempo isn't 0")
   "{percent}%"
-}
-
-// The Check lines, in the clips' order.
-pub fn warnings(song: Song, list: EditList) -> List<Text> {
-  var lines = List<Text>()
-  for entry in list.entries {
-    check = "Check take {song.takes[entry.clip.source].name}:"
-    number = entry.clip.first + 1
-    if entry.unfinished is some(earlier) {
-      lines.push(
-        "{check} phrase {number} starts at {timing.text(entry.span.start)}, before phrase {earlier + 1} is over."
-      )
-    }
-
-    if entry.lacked is some(lacked) {
-      lines.push(
-        "{check} phrase {number} is timed through phrase {lacked + 1}, which the take lacks."
-      )
-    }
-
-    for distortion in entry.distortions {
-      edit_list.Distortion { at, length } = distortion
-      lines.push(
-        "{check} the start time of phrase {at + 2} makes phrase {at + 1} last {timing.text(length)}."
-      )
-    }
-  }
-
-  lines
 }

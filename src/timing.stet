@@ -108,40 +108,6 @@ fn held_rest(song: Song, at: Size, source: Size) -> Int {
   next.rest_beats().units
 }
 
-// For each phrase, the first one that the take lacks of those that its start is counted through.
-pub fn first_lacked(song: Song, source: Size) -> List<Size?> {
-  require source < song.takes.size
-
-  claim result.size == song.phrases.size
-  claim every at, lacked in result { is_first_lacked(lacked, song, at, source) }
-
-  var found = List<Size?>(), lacked: Size? = none
-  for at, phrase in song.phrases {
-    // `lacked` is the first that the take lacks from the latest start time on.
-    invariant lacked is not some(first) or (first < at and not rules.contains(song, first, source))
-    invariant lacked is not some(first)
-      or every later in first + 1..at { rules.cue(song, later, source) is none }
-
-    invariant every earlier in 0..(lacked else at) {
-      not rules.is_timed_through_lacked(song, at, earlier, source)
-    }
-
-    cell = phrase.cells[source]
-    if cell.cue is not none { lacked = none }
-    found.push(lacked)
-    if lacked is none and cell.rating is none { lacked = at }
-  }
-
-  found
-}
-
-pub spec fn is_first_lacked(found: Size?, song: Song, at: Int, source: Int) -> Bool {
-  (found is not some(first) or rules.is_timed_through_lacked(song, at, first, source))
-    and every earlier in 0..(found else at) {
-      not rules.is_timed_through_lacked(song, at, earlier, source)
-    }
-}
-
 // Returns each phrase's span on a backing track with this tempo.
 pub fn backing_spans(song: Song, tempo: Tempo) -> List<Span> {
   claim result.size == song.phrases.size and are_on_their_beats(result, song, tempo)
