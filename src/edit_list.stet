@@ -1,10 +1,12 @@
 // The edit list: where each clip is cut from and where it goes, or else why there's no list. Times
 // are in milliseconds.
+part proofs/edit_list
+
 import ./clips { Clip }
 import ./comp { Comp }
 import ./rules
 import ./sheet { Sheet }
-import ./song { Song, phrase_numbers }
+import ./song { Song, Tempo, phrase_numbers }
 import ./timing { Span }
 
 // `span` is the clip's place in its take's recording, and `position` is its place in the comp.
@@ -13,15 +15,14 @@ pub data Entry { clip: Clip, span: Span, position: Int }
 // `spans` has each take's, which the Check lines need too.
 pub data EditList { entries: List<Entry>, length: Int, spans: List<List<Span>> }
 
-// Start times that are out of order inside a held note would give a clip that ends before it
-// starts, or that skips a phrase. This has the position and the times of each chosen phrase that's
-// at fault.
-pub data RunsBackward { phrases: List<(Size, Span)> }
-
 // Why a song isn't ready to be cut, in sentences for the producer.
 pub data NotReady { reasons: List<Text> }
 
 pub fn of_sheet(sheet: Sheet) -> (Comp, EditList) {
+  claim if succeeds {
+    sheet.comp == result.0 and is_list_of(result.1, sheet.song, result.0.path)
+  }
+
   // Nothing from a muted take is in the list.
   claim if succeeds {
     every entry in result.1.entries { sheet.song.takes[entry.clip.source].status is none }
@@ -31,13 +32,7 @@ pub fn of_sheet(sheet: Sheet) -> (Comp, EditList) {
   if song.phrases.is_empty() { fail NotReady { reasons: ["There are no phrases yet."] } }
   comp = sheet.comp else fail NotReady { reasons: why_no_comp(sheet) }
 
-  list = of_path(song, comp.path) catch backward {
-    fail NotReady {
-      reasons: backward.phrases.map(((at, span)) => timing_problem(song, at, comp.path[at], span)),
-    }
-  }
-
-  (comp, list)
+  (comp, of_path(song, comp.path))
 }
 
 fn why_no_comp(sheet: Sheet) -> List<Text> {
@@ -49,16 +44,7 @@ fn why_no_comp(sheet: Sheet) -> List<Text> {
   [Text("There's no comp yet.")] + conflicts
 }
 
-fn timing_problem(song: Song, at: Size, source: Size, span: Span) -> Text {
-  // Unless it's held into a start time, a phrase can only be at fault by lasting under a
-  // millisecond.
-  ends_at_cue =
-    not song.can_cut_before(at + 1) and song.phrases[at + 1].cells[source].cue is not none
-  remedy: Str = if ends_at_cue { "Correct the start times." } else { "Make it longer." }
-  "In take {song.takes[source].name}, phrase {at + 1} would start at {timing.text(span.start)} and end at {timing.text(span.end)}. {remedy}"
-}
-
-pub fn of_path(song: Song, path: [Size]) -> EditList {
+fn of_path(song: Song, path: [Size]) -> EditList {
   proved require rules.is_allowed(song, path)
 
   // There's a list unless a chosen phrase would end no later than it starts.
@@ -75,51 +61,56 @@ pub fn of_path(song: Song, path: [Size]) -> EditList {
     }
   }
 
-  // It has every phrase once and in order, from the take that the path names, at that take's times.
-  claim if succeeds {
-    clips.are_clips_of(result.entries.map(entry => entry.clip), song, path, path.size)
-  }
-
-  claim if succeeds {
-    every entry in result.entries { has_its_times(entry, song, path) }
-  }
-
-  claim if succeeds { result.length == rules.length(song, path) }
-
-  // No clip is empty or runs backward.
-  claim if succeeds {
-    every entry in result.entries { 0 <= entry.span.start < entry.span.end }
-  }
-
-  // With no backing tempo, they're laid end to end with no gap or overlap.
-  claim if succeeds and song.backing_tempo is none { are_end_to_end(result.entries, result.length) }
-
-  // With one, no rating, take or start time moves a clip off its first phrase's beat by more than
-  // half a millisecond.
-  claim if succeeds and song.backing_tempo is some(tempo) {
-    every entry in result.entries {
-      beat = rules.song_beats(song, entry.clip.first) + rules.rest(song, entry.clip.first)
-      2 * (entry.position * tempo.units - beat * 60_000).abs() <= tempo.units
-    }
-  }
-
-  claim if succeeds { is_cut_from(result, song) }
+  claim if succeeds { is_list_of(result, song, path) and is_cut_from(result, song) }
 
   spans = List.filled_by(song.takes.size, source => timing.spans(song, source))
-  var backward = List<(Size, Span)>()
-  for at, source in path {
-    // Any earlier phrase that runs backward has been noted.
-    invariant backward.is_empty() == every done in 0..at {
-      rules.start_time(song, done, path[done]) < rules.end_time(song, done, path[done])
+  backward = backward_phrases(song, path, spans)
+  if not backward.is_empty() {
+    fail NotReady {
+      reasons: backward.map(at => timing_problem(song, at, path[at], spans[path[at]][at])),
     }
-
-    span = spans[source][at]
-    if span.end <= span.start { backward.push((at, span)) }
   }
 
-  if not backward.is_empty() { fail RunsBackward { phrases: backward } }
+  tempo = song.backing_tempo else return end_to_end(song, path, spans)
+  on_backing(song, path, spans, tempo)
+}
 
-  backing = song.backing_tempo.map(tempo => timing.backing_spans(song, tempo))
+// The chosen phrases that would end no later than they start. Start times that are out of order
+// inside a held note would otherwise give a clip that runs backward, or that skips a phrase.
+fn backward_phrases(song: Song, path: [Size], spans: [List<Span>]) -> List<Size> {
+  proved require rules.is_allowed(song, path) and are_all_spans(spans, song)
+
+  claim result.is_empty() == runs_forward(song, path)
+
+  var found = List<Size>()
+  for at, source in path {
+    invariant found.is_empty() == runs_forward(song, path[..at])
+
+    span = spans[source][at]
+    if span.end <= span.start { found.push(at) }
+  }
+
+  found
+}
+
+fn timing_problem(song: Song, at: Size, source: Size, span: Span) -> Text {
+  // Unless it's held into a start time, a phrase can only be at fault by lasting under a
+  // millisecond.
+  ends_at_cue =
+    not song.can_cut_before(at + 1) and song.phrases[at + 1].cells[source].cue is not none
+  remedy: Str = if ends_at_cue { "Correct the start times." } else { "Make it longer." }
+  "In take {song.takes[source].name}, phrase {at + 1} would start at {timing.text(span.start)} and end at {timing.text(span.end)}. {remedy}"
+}
+
+fn end_to_end(song: Song, path: [Size], take spans: List<List<Span>>) -> EditList {
+  proved require rules.is_allowed(song, path) and are_all_spans(spans, song)
+  proved require runs_forward(song, path) and song.backing_tempo is none
+
+  claim is_list_of(result, song, path) and result.spans == spans
+
+  // There's no gap between two clips, and no overlap.
+  claim are_end_to_end(result.entries, result.length)
+
   cut = clips.of_path(song, path, spans)
   var entries = List<Entry>(), length = 0
   for index, clip in cut {
@@ -127,23 +118,60 @@ pub fn of_path(song: Song, path: [Size]) -> EditList {
     // phrases.
     invariant entries.map(entry => entry.clip) == cut[..index]
     invariant length == rules.comp_time(song, path, if index == 0 { 0 } else { cut[index - 1].end })
-
-    // With no backing tempo, `length` is where the next entry goes.
-    invariant song.backing_tempo is not none or are_end_to_end(entries, length)
+    invariant are_end_to_end(entries, length)
 
     proof a_clip_lasts_as_long_as_its_phrases(song, path, clip.source, clip.first, clip.end)
-    span = Span {
-      start: spans[clip.source][clip.first].start,
-      end: spans[clip.source][clip.end - 1].end,
-    }
-
-    position = if backing is some(places) { places[clip.first].start } else { length }
-    entries.push(Entry { clip, span, position })
+    span = span_of(clip, spans)
+    entries.push(Entry { clip, span, position: length })
     length += span.end - span.start
   }
 
-  if backing is some(places) and places.last() is some(last) { length = last.end }
   EditList { entries, length, spans }
+}
+
+fn on_backing(song: Song, path: [Size], take spans: List<List<Span>>, tempo: Tempo) -> EditList {
+  proved require rules.is_allowed(song, path) and are_all_spans(spans, song)
+  proved require runs_forward(song, path) and song.backing_tempo == tempo
+
+  claim is_list_of(result, song, path) and result.spans == spans
+
+  // No rating, take or start time moves a clip off its first phrase's beat by more than half a
+  // millisecond.
+  claim every entry in result.entries {
+    beat = rules.song_beats(song, entry.clip.first) + rules.rest(song, entry.clip.first)
+    2 * (entry.position * tempo.units - beat * 60_000).abs() <= tempo.units
+  }
+
+  places = timing.backing_spans(song, tempo)
+  cut = clips.of_path(song, path, spans)
+  var entries = List<Entry>()
+  for index, clip in cut {
+    invariant entries.map(entry => entry.clip) == cut[..index]
+
+    proof a_clip_lasts_as_long_as_its_phrases(song, path, clip.source, clip.first, clip.end)
+    entries.push(Entry { clip, span: span_of(clip, spans), position: places[clip.first].start })
+  }
+
+  EditList { entries, length: places.last()?.end else 0, spans }
+}
+
+fn span_of(clip: Clip, spans: [List<Span>]) -> Span {
+  Span { start: spans[clip.source][clip.first].start, end: spans[clip.source][clip.end - 1].end }
+}
+
+// It has every phrase once and in order, from the take that the path names, at that take's times.
+// No clip is empty or runs backward.
+pub spec fn is_list_of(list: EditList, song: Song, path: [Size]) -> Bool {
+  clips.are_clips_of(list.entries.map(entry => entry.clip), song, path, path.size)
+    and (every entry in list.entries { has_its_times(entry, song, path) })
+    and (every entry in list.entries { 0 <= entry.span.start < entry.span.end })
+    and list.length == rules.length(song, path)
+}
+
+spec fn runs_forward(song: Song, path: [Size]) -> Bool {
+  every at, source in path {
+    rules.start_time(song, at, source) < rules.end_time(song, at, source)
+  }
 }
 
 // What the Check lines rely on: the clips are in order, and each is cut from phrases of this song
@@ -165,7 +193,9 @@ pub spec fn is_cut_from(list: EditList, song: Song) -> Bool {
 
 pub spec fn are_all_spans(spans: [List<Span>], song: Song) -> Bool {
   spans.size == song.takes.size and every source, own in spans {
-    own.size == song.phrases.size and timing.are_spans(own, song, source)
+    own.size == song.phrases.size
+      and timing.are_spans(own, song, source)
+      and every span in own { span.start >= 0 }
   }
 }
 
@@ -184,31 +214,4 @@ pub spec fn are_end_to_end(entries: [Entry], length: Int) -> Bool {
 pub spec fn end_of_first(entries: [Entry], count: Int) -> Int {
   last = entries.get(count - 1) else return 0
   last.position + last.span.end - last.span.start
-}
-
-// Within a clip, each phrase ends where the next one starts.
-proof fn a_clip_lasts_as_long_as_its_phrases(
-  song: Song,
-  path: [Size],
-  source: Size,
-  first: Size,
-  end: Size,
-) {
-  require first < end <= path.size
-  require every at in first + 1..end { not rules.is_placed_afresh(song, at, source) }
-  require every at in first..end {
-    path[at] == source
-      and rules.contains(song, at, source)
-      and rules.start_time(song, at, source) < rules.end_time(song, at, source)
-  }
-
-  decreases end
-
-  claim rules.comp_time(song, path, end) - rules.comp_time(song, path, first)
-    == rules.end_time(song, end - 1, source) - rules.start_time(song, first, source)
-  claim rules.start_time(song, first, source) < rules.end_time(song, end - 1, source)
-
-  if first + 1 < end {
-    a_clip_lasts_as_long_as_its_phrases(song, path, source, first, end - 1)
-  }
 }
