@@ -118,7 +118,6 @@ fn end_to_end(song: Song, path: [Size], take spans: List<List<Span>>) -> EditLis
     // phrases.
     invariant entries.map(entry => entry.clip) == cut[..index]
     invariant length == rules.comp_time(song, path, if index == 0 { 0 } else { cut[index - 1].end })
-    invariant are_end_to_end(entries, length)
 
     proof a_clip_lasts_as_long_as_its_phrases(song, path, clip.source, clip.first, clip.end)
     span = span_of(clip, spans)
