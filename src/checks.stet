@@ -17,12 +17,10 @@ pub fn lines(song: Song, list: EditList) -> List<Text> {
   var found = List<Text>()
   for index, entry in list.entries {
     name = song.takes[entry.clip.source].name
-    if unfinished[index] is some(at) { found.push(line(name, suspect.words(entry, at))) }
-    if lacks[index] is some(at) { found.push(line(name, lacked.words(entry, at))) }
-    for distortion in distortions[index] { found.push(line(name, distorted.words(distortion))) }
+    if unfinished[index] is some(at) { found.push(suspect.line(name, entry, at)) }
+    if lacks[index] is some(at) { found.push(lacked.line(name, entry, at)) }
+    for distortion in distortions[index] { found.push(distorted.line(name, distortion)) }
   }
 
   found
 }
-
-fn line(take_name: Str, words: Str) -> Text { "Check take {take_name}: {words}" }

@@ -34,15 +34,20 @@ pub fn of_sheet(sheet: Sheet, room: Int? = none) -> Report {
     return Report { text: page(sheet, e.reasons), is_usable: false }
   }
 
-  var lines = [summary(sheet.song, comp), ""] + clip_table(sheet, list, room)
+  var lines: List<Text> = [summary(sheet.song, comp), ""]
+  lines.append(clip_table(sheet, list, room))
   check_lines = checks.lines(sheet.song, list)
-  if not check_lines.is_empty() { lines += [Text("")] + check_lines }
+  if not check_lines.is_empty() { lines.push("") }
+  lines.append(check_lines)
   Report { text: page(sheet, lines), is_usable: true }
 }
 
 // Puts the heading above these lines, and the phrases to sing again below them.
-fn page(sheet: Sheet, lines: [Text]) -> Text {
-  all = heading(sheet.song) + lines + [""] + retake_list(sheet)
+fn page(sheet: Sheet, take lines: List<Text>) -> Text {
+  var all = heading(sheet.song)
+  all.append(lines)
+  all.push("")
+  all.append(retake_list(sheet))
 
   // Names come from a file that anyone may have written.
   all.map(line => printf.replace_control_chars(line)).join("\n")
@@ -80,8 +85,9 @@ fn clip_table(sheet: Sheet, list: EditList, room: Int?) -> List<Text> {
   for entry in list.entries { rows.push(columns.map(column => cell(column, sheet, entry))) }
 
   aligned = unicode.format_table(rows, columns.map(column => column.align))
-  lines = fitted(aligned.lines(), if has_speed { room } else { none })
-  lines + ["", "Length {timing.text(list.length)}"]
+  var lines = fitted(aligned.lines(), if has_speed { room } else { none })
+  lines.append(["", "Length {timing.text(list.length)}"])
+  lines
 }
 
 fn cell(column: Column, sheet: Sheet, entry: Entry) -> Text {

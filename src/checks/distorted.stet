@@ -23,9 +23,9 @@ pub fn find(song: Song, list: EditList) -> List<List<Distortion>> {
   })
 }
 
-pub fn words(distortion: Distortion) -> Text {
+pub fn line(take_name: Str, distortion: Distortion) -> Text {
   Distortion { at, length } = distortion
-  "the start time of phrase {at + 2} makes phrase {at + 1} last {timing.text(length)}."
+  "Check take {take_name}: the start time of phrase {at + 2} makes phrase {at + 1} last {timing.text(length)}."
 }
 
 fn distortions_in(song: Song, clip: Clip, spans: [Span], counted: [Span]) -> List<Distortion> {

@@ -17,8 +17,8 @@ pub fn find(song: Song, list: EditList) -> List<Size?> {
   list.entries.map(entry => lacks[entry.clip.source][entry.clip.first])
 }
 
-pub fn words(entry: Entry, lacked: Size) -> Text {
-  "phrase {entry.clip.first + 1} is timed through phrase {lacked + 1}, which the take lacks."
+pub fn line(take_name: Str, entry: Entry, lacked: Size) -> Text {
+  "Check take {take_name}: phrase {entry.clip.first + 1} is timed through phrase {lacked + 1}, which the take lacks."
 }
 
 // For each phrase, the first one that the take lacks of those that its start is counted through.

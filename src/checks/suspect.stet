@@ -25,8 +25,8 @@ pub fn find(song: Song, list: EditList) -> List<Size?> {
   })
 }
 
-pub fn words(entry: Entry, unfinished: Size) -> Text {
-  "phrase {entry.clip.first + 1} starts at {timing.text(entry.span.start)}, before phrase {unfinished + 1} is over."
+pub fn line(take_name: Str, entry: Entry, unfinished: Size) -> Text {
+  "Check take {take_name}: phrase {entry.clip.first + 1} starts at {timing.text(entry.span.start)}, before phrase {unfinished + 1} is over."
 }
 
 fn first_unfinished(song: Song, clip: Clip, start: Int, finishes: [Int]) -> Size? {
