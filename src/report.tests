@@ -206,7 +206,7 @@ test "--print needs no terminal, and fails if there's no edit list" with scenari
   })
 }
 
-test "the example song gives the total that README.md shows" with scenarios {
+test "the example song gives a total of 121" with scenarios {
   with_example(() => {
     expect run_command("--print song.json").stdout.contains("Total 121: 129 in ratings, less 8")
   })
