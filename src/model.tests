@@ -1,5 +1,5 @@
-// Slow, plain versions of the rules in NOTES.md, for tests to compare the program with. They call
-// none of its code.
+// Slow, plain versions of the rules in README.md and NOTES.md, for tests to compare the program
+// with. They call none of its code.
 import ./song { Phrase, Song, Tempo }
 
 // When a phrase starts in a take's recording, in milliseconds.
